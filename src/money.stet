@@ -1,0 +1,31 @@
+// Amounts of money, and how they're typed and shown. There's no currency, so any will do.
+
+pub type Money = Decimal(2)
+
+// A price or a budget. The ceiling keeps any outline's total far from overflowing.
+pub type Price = Money where 0 <= it <= 999_999_999_999.99
+
+// Reads an amount such as 1250, 1250.5 or 1,250.50.
+pub fn parse_price(typed: Str) -> Price? {
+  text = typed.trim()
+  digits = text.replace(",", "")
+
+  // "12,50" may be meant as 12.50, so a comma counts only where it separates thousands.
+  if text != digits and text != digits.with_commas() { return none }
+  Price.of(try Money.read(digits))
+}
+
+pub fn shown(amount: Money) -> Text { amount.text().with_commas() }
+
+test "an amount is read with or without its commas and cents" {
+  expect parse_price(" 1250 ") == 1250 and parse_price("1,250.5") == 1250.50
+  expect parse_price("0") == 0
+}
+
+test "what isn't clearly an amount is refused" {
+  expect parse_price(each("", "-1", "12,50", "1,2500", "1.999", "ten", "1000000000000")) is none
+}
+
+test "an amount that's shown can be typed back in" (price: Price) {
+  expect parse_price(shown(price)) == price
+}

@@ -1,0 +1,52 @@
+// What it means to complete a scheme. The claims about prices are stated in these terms, which
+// call none of the code that works prices out.
+import ./outline { Node }
+
+// One way of settling every open question in a branch.
+pub spec type Outcome =
+  | left_out
+  | bought(Int)         // an item, at this many cents
+  | all(List<Outcome>)  // what becomes of each part of a package
+  | one(Int, Outcome)   // which option of a group is picked, and what becomes of it
+
+// What an outcome costs, in cents.
+pub spec fn cost(outcome: Outcome) -> Int {
+  match outcome {
+    :left_out => 0
+    :bought(cents) => cents
+    :all(parts) => parts.sum(part => cost(part))
+    :one(_, picked) => cost(picked)
+  }
+}
+
+// Whether picking this option agrees with what the client has said about the group.
+pub spec fn may_pick(group: Node, index: Int) -> Bool {
+  0 <= index < group.children.size
+    and group.children[index].answer != :no
+    and (group.children[index].answer == :yes
+      or every option in group.children { option.answer != :yes })
+}
+
+pub spec fn may_leave_out(part: Node) -> Bool {
+  part.answer == :no or (part.is_extra and part.answer == :open)
+}
+
+// Whether the outcome includes the node, and agrees with every answer inside it.
+pub spec fn completes(node: Node, outcome: Outcome) -> Bool {
+  match node.kind {
+    :item(price) => outcome is :bought(cents) and cents == price.units
+    :package => outcome is :all(parts)
+      and parts.size == node.children.size
+      and every i in 0..parts.size {
+        (parts[i] is :left_out and may_leave_out(node.children[i]))
+          or (node.children[i].answer != :no and completes(node.children[i], parts[i]))
+      }
+    :group => if any i in 0..node.children.size { may_pick(node, i) } {
+      outcome is :one(index, picked)
+        and may_pick(node, index)
+        and completes(node.children[index], picked)
+    } else {
+      outcome is :bought(0)
+    }
+  }
+}

@@ -1,0 +1,40 @@
+// The outline of a room: items, nested in packages and groups, with the client's answers.
+import unicode
+import ./money { Price }
+
+// A node keeps its id when it's moved or renamed.
+pub type Id = distinct Int
+
+pub type Name = Text where is_name(it), "must be one line of text, and not blank"
+
+pub fn is_name(text: Str) -> Bool {
+  not unicode.trim(text).is_empty() and not text.char_list().any(char => char.is_unsafe_to_print())
+}
+
+pub type Kind =
+  | item(Price)
+  | package  // All of its children are bought, apart from extras that aren't wanted.
+  | group    // Exactly one of its children is bought.
+
+pub type Answer = open | yes | no
+
+pub data Node {
+  id: Id,
+  name: Name,
+  kind: Kind,
+  // Whether the client may leave it out of its package. In a group, this has no effect.
+  is_extra: Bool = false,
+  answer: Answer = :open,
+  children: List<Node> = [],
+}
+
+// Whether the group's option at `index` can still end up as its pick.
+pub fn Node.is_candidate(self, index: Int) -> Bool {
+  require 0 <= index < @children.size
+
+  match @children[index].answer {
+    :yes => true
+    :no => false
+    :open => not @children.any(option => option.answer == :yes)
+  }
+}

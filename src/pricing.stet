@@ -1,0 +1,67 @@
+// What a branch of the outline can cost.
+part proofs/pricing
+
+import ./money { Money }
+import ./outcomes { Outcome, completes, cost, may_leave_out, may_pick }
+import ./outline { Node }
+
+pub type Extreme = cheapest | dearest
+
+spec fn is_as_good(cents: Int, other: Int, extreme: Extreme) -> Bool {
+  if extreme == :cheapest { cents <= other } else { cents >= other }
+}
+
+// The cost of a branch's cheapest or dearest outcome, given the answers inside it.
+pub fn price_of(node: Node, extreme: Extreme) -> Money {
+  // Some outcome costs exactly this, and none goes beyond it.
+  claim any outcome: Outcome { completes(node, outcome) and cost(outcome) == result.units } by {
+    best_completes(node, extreme)
+  }
+
+  claim every outcome: Outcome {
+    if completes(node, outcome) { is_as_good(result.units, cost(outcome), extreme) }
+  } by {
+    none_is_better(node, outcome, extreme)
+  }
+
+  claim result.units == cost(best_outcome(node, extreme))
+
+  match node.kind {
+    :item(price) => price
+    :package => {
+      var total: Money = 0
+      for index, part in node.children {
+        invariant total.units == node.children[..index].sum(done => cost(best_share(done, extreme)))
+
+        total += share_of(part, extreme)
+      }
+
+      total
+    }
+    :group => {
+      var best: Money? = none
+      for index, option in node.children {
+        invariant match best_pick(node, option_costs(node, extreme), index, extreme) {
+          some(at) => best is some(amount) and amount.units == option_costs(node, extreme)[at]
+          none => best is none
+        }
+
+        if not node.is_candidate(index) { continue }
+        price = price_of(option, extreme)
+        so_far = best else price
+        best = if extreme == :cheapest { min(so_far, price) } else { max(so_far, price) }
+      }
+
+      best else 0
+    }
+  }
+}
+
+// What one part adds to the price of its package.
+fn share_of(part: Node, extreme: Extreme) -> Money {
+  claim result.units == cost(best_share(part, extreme))
+
+  is_undecided = part.is_extra and part.answer == :open
+  if part.answer == :no or (is_undecided and extreme == :cheapest) { return 0 }
+  price_of(part, extreme)
+}

@@ -1,0 +1,55 @@
+import ./samples {
+  Sketch, chosen, extra, group, item, living_room, package, rejected, room, sketched,
+}
+
+fn range(node: Node) -> (Money, Money) { (price_of(node, :cheapest), price_of(node, :dearest)) }
+
+// The slow way: the total of every completion, one by one.
+fn all_totals(node: Node) -> List<Money> {
+  if node.kind is :item(price) { return [price] }
+  if node.kind is :group {
+    if node.children.is_empty() { return [0] }
+    has_pick = node.children.any(option => option.answer == :yes)
+    return node.children
+      .filter(option => option.answer == if has_pick { :yes } else { :open })
+      .flat_map(option => all_totals(option))
+  }
+
+  var totals: List<Money> = [0]
+  for part in node.children {
+    if part.answer == :no { continue }
+    var shares = all_totals(part)
+    if part.is_extra and part.answer == :open { shares.push(0) }
+    totals = totals.flat_map(total => shares.map(share => total + share))
+  }
+
+  totals
+}
+
+test "every branch has a cheapest and a dearest outcome" {
+  root = living_room()
+  expect range(root) == (1600, 4450)
+  expect root.children.map(part => range(part))
+    == [(300, 300), (1000, 2400), (300, 900), (850, 850)]
+}
+
+test "answers narrow the range" {
+  expect range(group("Rug", [item("Jute", 300), chosen(item("Wool", 900))])) == (900, 900)
+  expect range(group("Rug", [rejected(item("Jute", 300)), item("Wool", 900)])) == (900, 900)
+  expect range(room([chosen(extra(item("Lamp", 150)))])) == (150, 150)
+}
+
+test "a pick inside a rejected package doesn't count" {
+  corner = package("Corner", [item("Lamp", 150), group("Chair", [chosen(item("Oak", 700))])])
+  expect range(room([item("Paint", 300), rejected(extra(corner))])) == (300, 300)
+}
+
+test "an empty package or group costs nothing" {
+  expect range(room([package("Desk", []), group("Chair", [])])) == (0, 0)
+}
+
+test "the range is that of all the completions" (sketch: Sketch) {
+  root = sketched(sketch)
+  totals = all_totals(root)
+  expect totals.min() == price_of(root, :cheapest) and totals.max() == price_of(root, :dearest)
+}
