@@ -37,10 +37,7 @@ pub spec fn completes(node: Node, outcome: Outcome) -> Bool {
     :item(price) => outcome is :bought(cents) and cents == price.units
     :package => outcome is :all(parts)
       and parts.size == node.children.size
-      and every i in 0..parts.size {
-        (parts[i] is :left_out and may_leave_out(node.children[i]))
-          or (node.children[i].answer != :no and completes(node.children[i], parts[i]))
-      }
+      and every i in 0..parts.size { settles_part(node.children[i], parts[i]) }
     :group => if any i in 0..node.children.size { may_pick(node, i) } {
       outcome is :one(index, picked)
         and may_pick(node, index)
@@ -48,5 +45,36 @@ pub spec fn completes(node: Node, outcome: Outcome) -> Bool {
     } else {
       outcome is :bought(0)
     }
+  }
+}
+
+pub spec fn settles_part(part: Node, outcome: Outcome) -> Bool {
+  (outcome is :left_out and may_leave_out(part))
+    or (part.answer != :no and completes(part, outcome))
+}
+
+// A route leads down from a node, by the index of a child at each level.
+pub spec fn is_route(node: Node, route: [Int]) -> Bool {
+  if route.size == 0 { return true }
+  node.kind is not :item(_)
+    and 0 <= route[0] < node.children.size
+    and is_route(node.children[route[0]], route[1..])
+}
+
+// Whether the outcome includes the node at the end of the route, and agrees with every answer
+// except those that stand in that node's way.
+pub spec fn completes_with(node: Node, route: [Int], outcome: Outcome) -> Bool {
+  if route.size == 0 { return completes(node, outcome) }
+  step = route[0]
+  if not 0 <= step < node.children.size { return false }
+  match node.kind {
+    :item(_) => false
+    :package => outcome is :all(parts)
+      and parts.size == node.children.size
+      and completes_with(node.children[step], route[1..], parts[step])
+      and every i in 0..parts.size { i == step or settles_part(node.children[i], parts[i]) }
+    :group => outcome is :one(index, picked)
+      and index == step
+      and completes_with(node.children[step], route[1..], picked)
   }
 }

@@ -1,8 +1,8 @@
-// What a branch of the outline can cost.
+// What a branch of the outline can cost, and which options the budget still allows.
 part proofs/pricing
 
 import ./money { Money }
-import ./outcomes { Outcome, completes, cost, may_leave_out, may_pick }
+import ./outcomes { Outcome, completes, cost, completes_with, is_route, may_leave_out, may_pick }
 import ./outline { Node }
 
 pub type Extreme = cheapest | dearest
@@ -64,4 +64,33 @@ fn share_of(part: Node, extreme: Extreme) -> Money {
   is_undecided = part.is_extra and part.answer == :open
   if part.answer == :no or (is_undecided and extreme == :cheapest) { return 0 }
   price_of(part, extreme)
+}
+
+// The cost of the cheapest way to complete the scheme with the node at the end of the route. If
+// that node was passed over or turned down, this is what it would cost to change to it.
+pub fn cheapest_with(root: Node, route: [Int]) -> Money {
+  claim if is_route(root, route) { result.units == cost(best_with(root, route)) }
+
+  [step, ..] = route else return price_of(root, :cheapest)
+  on_route = cheapest_with(root.children[step], route[1..])
+  if root.kind is :group { return on_route }
+  price_of(root, :cheapest) - share_of(root.children[step], :cheapest) + on_route
+}
+
+// Whether the node at the end of the route should dim.
+pub fn is_out_of_reach(root: Node, route: [Int], budget: Money) -> Bool {
+  claim if is_route(root, route) {
+    result == every outcome: Outcome {
+      if completes_with(root, route, outcome) { cost(outcome) > budget.units }
+    }
+  }
+
+  proof best_with_completes(root, route)
+  prove every outcome: Outcome {
+    if completes_with(root, route, outcome) { cost(best_with(root, route)) <= cost(outcome) }
+  } by {
+    none_is_cheaper_with(root, route, outcome)
+  }
+
+  cheapest_with(root, route) > budget
 }

@@ -53,3 +53,26 @@ test "the range is that of all the completions" (sketch: Sketch) {
   totals = all_totals(root)
   expect totals.min() == price_of(root, :cheapest) and totals.max() == price_of(root, :dearest)
 }
+
+test "an option dims only once it costs a cent too much" {
+  // The velvet set needs 2,000 for its sofa, 300 for paint and 300 for the cheaper rug.
+  expect not is_out_of_reach(living_room(), [1, 1], 2600)
+  expect is_out_of_reach(living_room(), [1, 1], 2599.99)
+}
+
+test "an extra inside an option needs that option too" {
+  expect cheapest_with(living_room(), [1, 1, 1]) == 3000
+}
+
+test "an option that was passed over is priced in place of the pick" {
+  root = room([
+    chosen(extra(item("Lamp", 150))),
+    group("Rug", [item("Jute", 300), chosen(item("Wool", 900))]),
+  ])
+  expect cheapest_with(root, [1, 0]) == 450 and cheapest_with(root, [1, 1]) == 1050
+}
+
+test "an item in a rejected package is priced with all of its package" {
+  corner = package("Corner", [item("Lamp", 150), item("Chair", 700)])
+  expect cheapest_with(room([item("Paint", 300), rejected(extra(corner))]), [1, 0]) == 1150
+}

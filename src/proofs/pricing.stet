@@ -17,6 +17,16 @@ spec fn best_share(part: Node, extreme: Extreme) -> Outcome {
   best_outcome(part, extreme)
 }
 
+spec fn best_with(node: Node, route: [Int]) -> Outcome {
+  if route.size == 0 or not 0 <= route[0] < node.children.size {
+    return best_outcome(node, :cheapest)
+  }
+
+  on_route = best_with(node.children[route[0]], route[1..])
+  if node.kind is :group { return :one(route[0], on_route) }
+  :all(node.children.map(part => best_share(part, :cheapest)).with_item_at(route[0], on_route))
+}
+
 spec fn option_costs(group: Node, extreme: Extreme) -> [Int] {
   group.children.map(option => cost(best_outcome(option, extreme)))
 }
@@ -90,4 +100,35 @@ proof fn none_is_better(node: Node, outcome: Outcome, extreme: Extreme) {
   }
 
   if outcome is :one(index, picked) { none_is_better(node.children[index], picked, extreme) }
+}
+
+proof fn best_with_completes(node: Node, route: [Int]) {
+  claim if is_route(node, route) { completes_with(node, route, best_with(node, route)) }
+
+  best_completes(node, :cheapest)
+  if route.size > 0 and is_route(node, route) {
+    best_with_completes(node.children[route[0]], route[1..])
+  }
+}
+
+proof fn none_is_cheaper_with(node: Node, route: [Int], outcome: Outcome) {
+  claim if completes_with(node, route, outcome) { cost(best_with(node, route)) <= cost(outcome) }
+
+  if not completes_with(node, route, outcome) { return }
+  none_is_better(node, outcome, :cheapest)
+  if route.size == 0 { return }
+  step = route[0]
+  if outcome is :all(parts) and best_with(node, route) is :all(best) {
+    none_is_cheaper_with(node.children[step], route[1..], parts[step])
+    prove every i in 0..parts.size { cost(best[i]) <= cost(parts[i]) } by {
+      none_is_better(node.children[i], parts[i], :cheapest)
+      never_negative(node.children[i], parts[i])
+    }
+
+    compare_parts(best, parts, :cheapest)
+  }
+
+  if outcome is :one(_, picked) {
+    none_is_cheaper_with(node.children[step], route[1..], picked)
+  }
 }
