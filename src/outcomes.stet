@@ -1,6 +1,6 @@
 // What it means to complete a scheme. The claims about prices are stated in these terms, which
 // call none of the code that works prices out.
-import ./outline { Node }
+import ./outline { Kind, Node }
 
 // One way of settling every open question in a branch.
 pub spec type Outcome =
@@ -53,7 +53,6 @@ pub spec fn settles_part(part: Node, outcome: Outcome) -> Bool {
     or (part.answer != :no and completes(part, outcome))
 }
 
-// A route leads down from a node, by the index of a child at each level.
 pub spec fn is_route(node: Node, route: [Int]) -> Bool {
   if route.size == 0 { return true }
   node.kind is not :item(_)
@@ -77,4 +76,15 @@ pub spec fn completes_with(node: Node, route: [Int], outcome: Outcome) -> Bool {
       and index == step
       and completes_with(node.children[step], route[1..], picked)
   }
+}
+
+// The cost of the items that nothing but a change of mind can now leave out.
+pub spec fn agreed_cents(node: Node) -> Int {
+  if node.kind is :item(price) { return price.units }
+  node.children.sum(child => agreed_share(node.kind, child))
+}
+
+pub spec fn agreed_share(parent: Kind, child: Node) -> Int {
+  is_required = parent is :package and not may_leave_out(child)
+  if child.answer == :yes or is_required { agreed_cents(child) } else { 0 }
 }

@@ -28,13 +28,10 @@ pub data Node {
   children: List<Node> = [],
 }
 
-// Whether the group's option at `index` can still end up as its pick.
-pub fn Node.is_candidate(self, index: Int) -> Bool {
-  require 0 <= index < @children.size
+pub fn Node.has_pick(self) -> Bool { @children.any(option => option.answer == :yes) }
 
-  match @children[index].answer {
-    :yes => true
-    :no => false
-    :open => not @children.any(option => option.answer == :yes)
-  }
+// A route leads down from a node, by the index of a child at each level.
+pub fn Node.at(self, route: [Int]) -> read Node {
+  [step, ..] = route else return self
+  @children[step].at(route[1..])
 }

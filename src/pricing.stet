@@ -39,6 +39,7 @@ pub fn price_of(node: Node, extreme: Extreme) -> Money {
       total
     }
     :group => {
+      has_pick = node.has_pick()
       var best: Money? = none
       for index, option in node.children {
         invariant match best_pick(node, option_costs(node, extreme), index, extreme) {
@@ -46,7 +47,7 @@ pub fn price_of(node: Node, extreme: Extreme) -> Money {
           none => best is none
         }
 
-        if not node.is_candidate(index) { continue }
+        if option.answer == :no or (has_pick and option.answer == :open) { continue }
         price = price_of(option, extreme)
         so_far = best else price
         best = if extreme == :cheapest { min(so_far, price) } else { max(so_far, price) }

@@ -1,0 +1,95 @@
+// The outline as a flat list, in which each node knows where it stands with the client.
+import ./money { Money }
+import ./outcomes { agreed_cents, agreed_share }
+import ./outline { Answer, Id, Kind, Name, Node }
+
+// What a node is to its parent. The client is asked only about extras and options.
+pub type Role = part | extra | option
+
+// Whether a node will be bought. None stands better than its parent does.
+pub type Standing = agreed | undecided | left_out
+
+pub data Row {
+  id: Id,
+  name: Name,
+  kind: Kind,
+  answer: Answer,
+  route: List<Int> = [],
+  role: Role = :part,
+  standing: Standing = :agreed,
+  // Whether the client has said yes to this node, or to one that it's in.
+  is_in_chosen: Bool = false,
+}
+
+pub fn Row.agreed_price(self) -> Money {
+  if @standing == :agreed and @kind is :item(price) { price } else { 0 }
+}
+
+spec fn agreed_sum(rows: [Row]) -> Int { rows.sum(row => row.agreed_price().units) }
+
+// Lists the root and everything in it, with each node before its children.
+pub fn rows_of(root: Node) -> List<Row> {
+  claim agreed_sum(result) == agreed_cents(root)
+
+  var rows = List<Row>()
+  add_rows(edit rows, root, Row {
+    id: root.id,
+    name: root.name,
+    kind: root.kind,
+    answer: root.answer,
+  })
+
+  rows
+}
+
+// What the client has committed to so far.
+pub fn agreed_total(root: Node) -> Money {
+  claim result.units == agreed_cents(root)
+
+  rows_of(root).sum(row => row.agreed_price())
+}
+
+fn add_rows(edit rows: List<Row>, node: Node, row: Row) {
+  require row.kind == node.kind
+
+  spec added = if row.standing == :agreed { agreed_cents(node) } else { 0 }
+  claim agreed_sum(rows) == agreed_sum(old rows) + added
+
+  rows.push(row)
+  if node.kind is :item(_) { return }
+  has_pick = node.has_pick()
+  for index, child in node.children {
+    invariant agreed_sum(rows)
+      == agreed_sum(old rows)
+        + if row.standing == :agreed {
+          node.children[..index].sum(done => agreed_share(node.kind, done))
+        } else {
+          0
+        }
+
+    role = role_of(child, node.kind)
+    add_rows(edit rows, child, Row {
+      id: child.id,
+      name: child.name,
+      kind: child.kind,
+      answer: child.answer,
+      route: copy row.route + [index],
+      role,
+      standing: standing_of(row.standing, role, child.answer, has_pick),
+      is_in_chosen: row.is_in_chosen or child.answer == :yes,
+    })
+  }
+}
+
+pub fn role_of(node: Node, parent: Kind) -> Role {
+  if parent is :group { :option } else if node.is_extra { :extra } else { :part }
+}
+
+table standing_of(parent: Standing, role: Role, answer: Answer, has_pick: Bool) -> Standing {
+  :left_out | _       | _     | _    => :left_out
+  _         | _       | :no   | _    => :left_out
+  _         | _       | :yes  | _    => parent
+  _         | :part   | :open | _    => parent
+  _         | :option | :open | true => :left_out
+  _         | _       | :open | _    => :undecided
+}
