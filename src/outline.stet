@@ -30,6 +30,10 @@ pub data Node {
 
 pub fn Node.has_pick(self) -> Bool { @children.any(option => option.answer == :yes) }
 
+pub fn Node.is_all_ruled_out(self) -> Bool {
+  @kind is :group and not @children.is_empty() and @children.all(option => option.answer == :no)
+}
+
 // A route leads down from a node, by the index of a child at each level.
 pub fn Node.at(self, route: [Int]) -> read Node {
   [step, ..] = route else return self

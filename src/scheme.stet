@@ -1,0 +1,46 @@
+// A room's outline together with its budget, and what makes one well formed.
+import ./money { Price }
+import ./outline { Name, Node }
+import ./rows { role_of }
+
+// The JSON reader stops at 100 levels, and each level of the outline takes two.
+pub const max_nesting = 40
+
+pub data Scheme { root: Node, budget: Price? = none }
+
+pub fn Scheme.empty() -> Scheme {
+  Scheme { root: Node { id: 0, name: "Room", kind: :package } }
+}
+
+pub table Problem | message: Str {
+  too_deep        | "is nested more than 40 levels deep"
+  two_picks       | "has more than one pick"
+  all_ruled_out   | "has all of its options ruled out"
+  answered_part   | "has an answer, but is neither an option nor an extra"
+}
+
+pub data Flaw { name: Name, problem: Problem }
+
+pub Flaw is Shown {
+  fn text(self) -> Text { "“{@name}” {@problem.message}" }
+}
+
+pub fn Scheme.flaw(self) -> Flaw? { first_flaw(@root, 0) }
+
+fn first_flaw(node: Node, depth: Int) -> Flaw? {
+  if depth > max_nesting { return Flaw { name: node.name, problem: :too_deep } }
+  if node.kind is :group and node.children.count(option => option.answer == :yes) > 1 {
+    return Flaw { name: node.name, problem: :two_picks }
+  }
+
+  if node.is_all_ruled_out() { return Flaw { name: node.name, problem: :all_ruled_out } }
+  for child in node.children {
+    if role_of(child, node.kind) == :part and child.answer != :open {
+      return Flaw { name: child.name, problem: :answered_part }
+    }
+
+    if first_flaw(child, depth + 1) is some(flaw) { return flaw }
+  }
+
+  none
+}

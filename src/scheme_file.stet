@@ -1,0 +1,95 @@
+// A scheme as it's kept in a file: JSON that a person can read and edit.
+import json { Json }
+import ./money { Price }
+import ./outline { Answer, Id, Name, Node }
+import ./scheme { Scheme }
+
+data SavedScheme { name: Name, budget: Price? = none, contents: List<SavedNode> }
+type SavedNode = item(SavedItem) | package(SavedBranch) | group(SavedBranch)
+type SavedAnswer = yes | no
+
+// These fields are optional so that the usual case, which is none, isn't written.
+data SavedItem { name: Name, price: Price, extra: Bool? = none, answer: SavedAnswer? = none }
+
+data SavedBranch {
+  name: Name,
+  extra: Bool? = none,
+  answer: SavedAnswer? = none,
+  contents: List<SavedNode>,
+}
+
+SavedScheme is Json { is_saved = true }
+SavedNode is Json { tag = :member("type") }
+
+pub fn encode(scheme: Scheme) -> Text {
+  contents = scheme.root.children.map(child => to_saved(child))
+  written = json.encode_deep(SavedScheme {
+    name: scheme.root.name,
+    budget: scheme.budget,
+    contents,
+  }) catch _ {
+    panic("a scheme is never nested too deep to write")
+  }
+
+  json.pretty(written) + "\n"
+}
+
+pub fn decode(bytes: [u8]) -> Scheme {
+  saved = json.decode_saved<SavedScheme>(bytes)
+  var last_id: Id = 0
+  children = saved.contents.map(child => from_saved(child, edit last_id))
+  scheme = Scheme {
+    root: Node { id: 0, name: saved.name, kind: :package, children },
+    budget: saved.budget,
+  }
+
+  if scheme.flaw() is some(flaw) { fail flaw }
+  scheme
+}
+
+fn to_saved(node: Node) -> SavedNode {
+  extra: Bool? = if node.is_extra { true } else { none }
+  answer: SavedAnswer? = match node.answer {
+    :open => none
+    :yes => :yes
+    :no => :no
+  }
+
+  if node.kind is :item(price) {
+    return :item(SavedItem { name: node.name, price, extra, answer })
+  }
+
+  contents = node.children.map(child => to_saved(child))
+  branch = SavedBranch { name: node.name, extra, answer, contents }
+  if node.kind is :group { :group(branch) } else { :package(branch) }
+}
+
+fn from_saved(saved: SavedNode, edit last_id: Id) -> Node {
+  last_id += 1
+  id = last_id
+  match saved {
+    :item(item) => Node {
+      id,
+      name: item.name,
+      kind: :item(item.price),
+      is_extra: item.extra == true,
+      answer: answer_from(item.answer),
+    }
+    :package(branch) | :group(branch) => Node {
+      id,
+      name: branch.name,
+      kind: if saved is :group(_) { :group } else { :package },
+      is_extra: branch.extra == true,
+      answer: answer_from(branch.answer),
+      children: branch.contents.map(child => from_saved(child, edit last_id)),
+    }
+  }
+}
+
+fn answer_from(saved: SavedAnswer?) -> Answer {
+  match saved {
+    none => :open
+    some(:yes) => :yes
+    some(:no) => :no
+  }
+}

@@ -1,0 +1,49 @@
+import ./samples { Sketch, chosen, group, item, package, rejected, room, sketched }
+import ./scheme { Flaw, max_nesting }
+
+fn read_back(root: Node) -> Scheme { decode(encode(Scheme { root })) }
+
+fn with_contents(contents: Str) -> Text { `{"name":"Room","contents":[` + contents + "]}" }
+
+test "a scheme reads back as it was written" (sketch: Sketch, budget: Price?) {
+  original = Scheme { root: sketched(sketch), budget }
+  expect decode(encode(original)) == original
+}
+
+test "a file can be written by hand" {
+  rug = `{"type":"group","name":"Rug","contents":[{"type":"item","name":"Jute","price":300,"answer":"yes"}]}`
+  expect decode(with_contents(rug)).root == room([group("Rug", [chosen(item("Jute", 300))])])
+}
+
+test "a bad price, a bad name or an unknown field is refused" {
+  fields = each(
+    `"name":"Lamp","price":-1`,
+    `"name":"Lamp","price":1.005`,
+    `"name":" ","price":1`,
+    `"name":"\u001b[2J","price":1`,
+    `"name":"Lamp","price":1,"colour":"red"`,
+  )
+  expect decode(with_contents(`{"type":"item",` + fields + "}")) fails json.Error { .. }
+}
+
+test "answers that can't all have been given are refused" {
+  (jute, wool) = (item("Jute", 300), item("Wool", 900))
+  expect read_back(room([group("Rug", [chosen(jute), chosen(wool)])])) fails Flaw {
+    problem: :two_picks,
+    ..,
+  }
+
+  expect read_back(room([group("Rug", [rejected(jute), rejected(wool)])])) fails Flaw {
+    problem: :all_ruled_out,
+    ..,
+  }
+
+  expect read_back(room([rejected(jute)])) fails Flaw { problem: :answered_part, .. }
+}
+
+test "the deepest outline that's allowed reads back" {
+  var nest = item("Pea", 1)
+  for _ in 1..max_nesting { nest = package("Box", [nest]) }
+  expect read_back(room([nest])).root == room([nest])
+  expect read_back(room([package("Box", [nest])])) fails Flaw { problem: :too_deep, .. }
+}
