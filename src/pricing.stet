@@ -78,10 +78,10 @@ pub fn cheapest_with(root: Node, route: [Int]) -> Money {
   price_of(root, :cheapest) - share_of(root.children[step], :cheapest) + on_route
 }
 
-// Whether the node at the end of the route should dim.
-pub fn is_out_of_reach(root: Node, route: [Int], budget: Money) -> Bool {
+// How far the node at the end of the route is out of reach, or none if it shouldn't dim.
+pub fn excess_with(root: Node, route: [Int], budget: Money) -> Money? {
   claim if is_route(root, route) {
-    result == every outcome: Outcome {
+    (result is not none) == every outcome: Outcome {
       if completes_with(root, route, outcome) { cost(outcome) > budget.units }
     }
   }
@@ -93,5 +93,6 @@ pub fn is_out_of_reach(root: Node, route: [Int], budget: Money) -> Bool {
     none_is_cheaper_with(root, route, outcome)
   }
 
-  cheapest_with(root, route) > budget
+  total = cheapest_with(root, route)
+  if total > budget { total - budget } else { none }
 }

@@ -56,8 +56,8 @@ test "the range is that of all the completions" (sketch: Sketch) {
 
 test "an option dims only once it costs a cent too much" {
   // The velvet set needs 2,000 for its sofa, 300 for paint and 300 for the cheaper rug.
-  expect not is_out_of_reach(living_room(), [1, 1], 2600)
-  expect is_out_of_reach(living_room(), [1, 1], 2599.99)
+  expect excess_with(living_room(), [1, 1], 2600) is none
+  expect excess_with(living_room(), [1, 1], 2599.99) == 0.01
 }
 
 test "an extra inside an option needs that option too" {

@@ -21,6 +21,12 @@ pub data Row {
   is_in_chosen: Bool = false,
 }
 
+pub fn Row.parent_route(self) -> [Int] {
+  require not @route.is_empty()
+
+  @route[..@route.size - 1]
+}
+
 pub fn Row.agreed_price(self) -> Money {
   if @standing == :agreed and @kind is :item(price) { price } else { 0 }
 }

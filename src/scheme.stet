@@ -1,6 +1,7 @@
 // A room's outline together with its budget, and what makes one well formed.
-import ./money { Price }
+import ./money { Money, Price }
 import ./outline { Name, Node }
+import ./pricing
 import ./rows { role_of }
 
 // The JSON reader stops at 100 levels, and each level of the outline takes two.
@@ -10,6 +11,11 @@ pub data Scheme { root: Node, budget: Price? = none }
 
 pub fn Scheme.empty() -> Scheme {
   Scheme { root: Node { id: 0, name: "Room", kind: :package } }
+}
+
+// How far the node at the end of the route is out of reach. Nothing is, until there's a budget.
+pub fn Scheme.excess_with(self, route: [Int]) -> Money? {
+  pricing.excess_with(@root, route, try @budget)
 }
 
 pub table Problem | message: Str {

@@ -1,0 +1,60 @@
+// Runs the view with no terminal, for the tests of keys and screens.
+import extra/term_ui as ui
+import extra/tui { Frame }
+import ./app { App }
+import ./money { Price }
+import ./outline { Node }
+import ./scheme { Scheme }
+import ./view
+
+pub const up = "\x1b[A"
+pub const down = "\x1b[B"
+pub const right = "\x1b[C"
+pub const left = "\x1b[D"
+
+pub data Driver { app: App, session: ui.Session, frame: Frame }
+
+pub fn Driver.new(root: Node, budget: Price? = none, size: (Int, Int) = (80, 24)) -> Driver {
+  var driver = Driver {
+    app: App.new(Scheme { root, budget }),
+    session: ui.Session.new(size),
+    frame: Frame.new(size),
+  }
+
+  driver.render()
+  driver
+}
+
+pub fn Driver.render(edit self) {
+  @frame = @session.render((edit provider) => with ui.View = edit provider { view.show(edit @app) })
+}
+
+pub fn Driver.press(edit self, keys: Str) {
+  @session.send_keys(keys)
+  @render()
+}
+
+// Moves the cursor to the row with this name, by its keys.
+pub fn Driver.go_to(edit self, name: Str) {
+  position =
+    @app.visible_rows().find_where(row => row.name == name) else panic("{name} isn't showing")
+  @press("\x1b[H" + down.repeat(position))
+}
+
+pub fn Driver.shows(self, text: Str) -> Bool { @frame.text().contains(text) }
+
+// The first line that has this text, with single spaces between its words.
+pub fn Driver.line(self, text: Str) -> Text {
+  screen = @frame.text()
+  line = screen.lines().first_where(each => each.contains(text)) else panic("no {text} in {screen}")
+  line.words().list().join(" ")
+}
+
+// The names of the rows that are drawn dim.
+pub fn Driver.dimmed(self) -> Text {
+  runs = @frame.runs().flat_map(line => line.filter(run => run.style.dim))
+  @app.visible_rows()
+    .filter(row => runs.any(run => run.text.contains(row.name)))
+    .map(row => Text(row.name))
+    .join(", ")
+}

@@ -1,0 +1,153 @@
+// Draws the outline, and the money above and below it.
+import extra/term_ui as ui
+import extra/tui { Frame, Run, Style }
+import ./app { App }
+import ./money { Money, shown }
+import ./outline { Answer, Node }
+import ./pricing { cheapest_with, price_of }
+import ./rows { Role, Row, agreed_total }
+import ./scheme { Scheme }
+
+const agreed_style = Style { color: :green }
+const over_style = Style { color: :red }
+
+// The budget, the totals, and a bar that compares them.
+pub fn summary(scheme: Scheme) {
+  agreed = agreed_total(scheme.root)
+  cheapest = price_of(scheme.root, :cheapest)
+  dearest = price_of(scheme.root, :dearest)
+  ui.styled_text(
+    runs: [
+      Run { text: "█ Agreed {shown(agreed)}  ", style: agreed_style },
+      Run { text: "▒ At least {shown(cheapest)}  ", style: Style { color: :cyan } },
+      Run { text: "░ At most {shown(dearest)}  " },
+      Run {
+        text: if scheme.budget is some(budget) {
+          "┃ Budget {shown(budget)}"
+        } else {
+          "No budget yet"
+        },
+        style: Style { bold: true },
+      },
+    ],
+    wraps: false,
+  )
+  ui.canvas(
+    height: :fixed(1),
+    (edit frame) => draw_bar(edit frame, agreed, cheapest, dearest, scheme.budget),
+  )
+}
+
+fn draw_bar(edit frame: Frame, agreed: Money, cheapest: Money, dearest: Money, budget: Money?) {
+  whole = max(dearest, budget else 0)
+  if whole == 0 or frame.columns == 0 { return }
+  width = frame.columns - 1
+  frame.put(0, 0, "░".repeat(cells(dearest, whole, width)), Style {})
+  frame.put(0, 0, "▒".repeat(cells(cheapest, whole, width)), Style { color: :cyan })
+  frame.put(0, 0, "█".repeat(cells(agreed, whole, width)), agreed_style)
+  if budget is some(limit) {
+    frame.put(cells(limit, whole, width), 0, "┃", Style {
+      bold: true,
+      color: if cheapest > limit { :red } else { :usual },
+    })
+  }
+}
+
+fn cells(amount: Money, whole: Money, width: Size) -> Int {
+  width.mul_div(amount.units, whole.units, :half_even) else panic("it's no more than the width")
+}
+
+type Column = name | cheapest | dearest | note
+
+pub fn outline(edit app: App) {
+  rows = app.visible_rows()
+  selected =
+    rows.find_where(row => row.id == app.cursor) else panic("the cursor is on a visible row")
+  amount_width = max(shown(sum_of_prices(app.scheme.root)).size, "Cheapest".size)
+  columns = [
+    ui.TableColumn { title: "" },
+    ui.TableColumn { title: "Cheapest", width: :fixed(amount_width), align: :right },
+    ui.TableColumn { title: "Dearest", width: :fixed(amount_width), align: :right },
+    ui.TableColumn { title: "", width: :fixed(amount_width + "over by ".size) },
+  ]
+  moved_to = ui.table_list("outline", columns, rows.size, selected, (position, column) => {
+    cell(app, rows[position], Column.all[column])
+  })
+
+  app.cursor = rows[moved_to].id
+}
+
+// No amount in the outline can be larger than this.
+fn sum_of_prices(node: Node) -> Money {
+  if node.kind is :item(price) { price } else { node.children.sum(child => sum_of_prices(child)) }
+}
+
+fn cell(app: App, row: Row, column: Column) {
+  node = app.scheme.root.at(row.route)
+  excess = app.scheme.excess_with(row.route)
+
+  // Nothing else in the outline is dim, so that dimming has one meaning.
+  base = Style { dim: excess is not none }
+  style = Style {
+    ..base,
+    strike: row.standing == :left_out,
+    bold: row.answer == :yes and not base.dim,
+  }
+
+  match column {
+    :name => ui.styled_text(
+      runs: [
+        Run { text: "{"    ".repeat(row.route.size)}{fold_mark(app, row)} ", style: base },
+        Run { text: answer_mark(row.role, row.answer), style: base },
+        Run { text: row.name, style },
+        Run { text: kind_tag(node), style: Style { ..base, color: :cyan } },
+      ],
+      wraps: false,
+    )
+    :cheapest => ui.label(shown(price_of(node, :cheapest)), style: style, align: :right)
+    :dearest => ui.label(shown(price_of(node, :dearest)), style: style, align: :right)
+    :note => if excess is some(amount) {
+      ui.label("over by {shown(amount)}", style: Style { ..over_style, dim: true })
+    } else if row.standing == :left_out {
+      ui.label("left out")
+    } else if row.standing == :agreed and row.kind is :item(_) {
+      ui.label("agreed", style: agreed_style)
+    }
+  }
+}
+
+fn fold_mark(app: App, row: Row) -> Str {
+  if row.kind is :item(_) { " " } else if app.is_unfolded(row) { "▾" } else { "▸" }
+}
+
+table answer_mark(role: Role, answer: Answer) -> Str {
+  :part   | _     => ""
+  :option | :open => "( ) "
+  :option | :yes  => "(●) "
+  :option | :no   => "(×) "
+  :extra  | :open => "[ ] "
+  :extra  | :yes  => "[✓] "
+  :extra  | :no   => "[×] "
+}
+
+fn kind_tag(node: Node) -> Str {
+  if node.kind is not :group or node.has_pick() { return "" }
+  if node.children.is_empty() { " · no options yet" } else { " · pick one" }
+}
+
+// What the row under the cursor would do to the budget.
+pub fn detail(scheme: Scheme, row: Row) {
+  lead = if row.standing == :agreed {
+    "The cheapest finish is"
+  } else {
+    "With this, the cheapest finish is"
+  }
+
+  total = cheapest_with(scheme.root, row.route)
+  budget = scheme.budget else return ui.label("{lead} {shown(total)}.")
+  if scheme.excess_with(row.route) is some(excess) {
+    ui.label("{lead} {shown(total)}, which is {shown(excess)} over budget.", style: over_style)
+  } else {
+    ui.label("{lead} {shown(total)}, which leaves {shown(budget - total)}.")
+  }
+}
