@@ -27,6 +27,11 @@ pub fn Row.parent_route(self) -> [Int] {
   @route[..@route.size - 1]
 }
 
+// Whether this is the other row, or is inside it.
+pub fn Row.is_within(self, other: Row) -> Bool {
+  @route.first_items(other.route.size) == other.route
+}
+
 pub fn Row.agreed_price(self) -> Money {
   if @standing == :agreed and @kind is :item(price) { price } else { 0 }
 }

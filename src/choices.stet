@@ -1,0 +1,75 @@
+// Finds the client's choices that a change to the outline would undo. It compares the outline
+// before and after, so it needn't know what the change was.
+import ./rows { Row }
+
+pub type Fate =
+  | removed       // It was chosen, and would leave the outline.
+  | answer_lost   // The client's own yes or no on this row would go.
+  | not_bought    // It was chosen, and would no longer count.
+  | brought_back  // It was left out, and would be in play again.
+
+pub data Loss { row: Row, fate: Fate }
+
+// What the client has been promised about one row, given what becomes of it.
+spec fn is_honored(before: Row, after: Row?) -> Bool {
+  is_wanted = before.answer == :yes
+  is_bought = before.is_in_chosen and before.standing == :agreed
+  now = after else return not is_wanted and not is_bought
+  (before.answer == :open or now.answer == before.answer)
+    and (not is_bought or now.standing == :agreed)
+    and (not is_wanted or before.standing == :left_out or now.standing != :left_out)
+    and (before.standing != :left_out or now.standing == :left_out)
+}
+
+pub spec fn keeps_choices(before: [Row], after: [Row]) -> Bool {
+  every row in before {
+    is_honored(row, after.first_where(later => later.id == row.id))
+  }
+}
+
+pub fn losses(before: [Row], after: [Row]) -> List<Loss> {
+  claim result.is_empty() == keeps_choices(before, after)
+
+  var found = List<Loss>()
+  for row in before {
+    later = after.first_where(each => each.id == row.id)
+    if fate_of(row, later) is some(fate) { found.push(Loss { row, fate }) }
+  }
+
+  found
+}
+
+fn fate_of(before: Row, after: read Row?) -> Fate? {
+  is_bought = before.is_in_chosen and before.standing == :agreed
+  now = after else return if before.answer == :yes or is_bought { :removed } else { none }
+  if before.answer != :open and now.answer != before.answer { return :answer_lost }
+  if now.standing == before.standing { return none }
+  if before.standing == :left_out { return :brought_back }
+  if is_bought or (before.answer == :yes and now.standing == :left_out) { return :not_bought }
+  none
+}
+
+// Leaves out the rows that only share the fate of a branch that they're in. The losses are in the
+// outline's order, so the first is always kept.
+pub fn headlines(all: [Loss]) -> List<Loss> {
+  var kept = List<Loss>()
+  for loss in all {
+    is_implied = loss.row.answer == :open and kept.any(outer => loss.row.is_within(outer.row))
+    if not is_implied { kept.push(loss) }
+  }
+
+  kept
+}
+
+pub Loss is Shown {
+  fn text(self) -> Text {
+    name = "“{@row.name}”"
+    match @fate {
+      :removed => "{name} was chosen, and would be removed."
+      :answer_lost if @row.answer == :yes => "{name} would no longer be the client's choice."
+      :answer_lost => "{name} would no longer be rejected."
+      :not_bought => "{name} was chosen, and would no longer count."
+      :brought_back => "{name} was left out, and would be back in play."
+    }
+  }
+}
