@@ -39,3 +39,8 @@ pub fn Node.at(self, route: [Int]) -> read Node {
   [step, ..] = route else return self
   @children[step].at(route[1..])
 }
+
+pub fn Node.change_at(edit self, route: [Int], change: fn(edit Node)) {
+  [step, ..] = route else return change(edit self)
+  @children[step].change_at(route[1..], change)
+}

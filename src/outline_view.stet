@@ -63,7 +63,7 @@ pub fn outline(edit app: App) {
   rows = app.visible_rows()
   selected =
     rows.find_where(row => row.id == app.cursor) else panic("the cursor is on a visible row")
-  amount_width = max(shown(sum_of_prices(app.scheme.root)).size, "Cheapest".size)
+  amount_width = max(shown(sum_of_prices(app.scheme().root)).size, "Cheapest".size)
   columns = [
     ui.TableColumn { title: "" },
     ui.TableColumn { title: "Cheapest", width: :fixed(amount_width), align: :right },
@@ -83,8 +83,8 @@ fn sum_of_prices(node: Node) -> Money {
 }
 
 fn cell(app: App, row: Row, column: Column) {
-  node = app.scheme.root.at(row.route)
-  excess = app.scheme.excess_with(row.route)
+  node = app.scheme().root.at(row.route)
+  excess = app.scheme().excess_with(row.route)
 
   // Nothing else in the outline is dim, so that dimming has one meaning.
   base = Style { dim: excess is not none }

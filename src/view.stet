@@ -1,19 +1,41 @@
 // What the screen shows, and what each key does.
 import extra/term_ui as ui
+import extra/tui { Style }
 import ./app { App }
+import ./dialogs
 import ./outline_view
 
 // This runs again after every key, so the state changes only inside a handler.
 pub fn show(edit app: App) {
+  // A notice lasts until the next key.
+  ui.intercept_keys(_ => {
+    app.notice.clear()
+    false
+  })
+
   ui.column(padding: (1, 0), () => {
-    outline_view.summary(app.scheme)
+    outline_view.summary(app.scheme())
     outline_view.outline(edit app)
     ui.separator()
-    outline_view.detail(app.scheme, app.current())
+    status_line(app)
     ui.key_help()
   })
 
   if ui.is_pressed(:left) { app.fold() }
   if ui.is_pressed(:right) { app.unfold() }
+  outline_keys(edit app)
+  if app.history.held is some(change) { dialogs.warning(edit app, change.losses) }
+}
+
+fn status_line(app: App) {
+  if app.notice.is_empty() { return outline_view.detail(app.scheme(), app.current()) }
+  ui.text(app.notice, style: Style { color: :yellow })
+}
+
+fn outline_keys(edit app: App) {
+  if ui.is_pressed(:char('y'), help: "choose") or ui.is_pressed(:char(' ')) { app.answer(:yes) }
+  if ui.is_pressed(:char('n'), help: "reject") { app.answer(:no) }
+  if ui.is_pressed(:char('c')) { app.answer(:open) }
+  if ui.is_pressed(:char('u'), help: "undo") { app.undo() }
   if ui.is_pressed(:char('q'), help: "finish") { ui.quit() }
 }

@@ -1,4 +1,4 @@
-import ./driver { Driver, left, right }
+import ./driver { Driver, escape, left, right }
 import ./samples { group, living_room, room }
 
 test "each branch shows its cheapest and dearest outcome" {
@@ -44,4 +44,57 @@ test "Left goes up to a branch and then folds it, and Right unfolds it" {
 
 test "a screen of any size can be drawn" (columns: u8, rows: u8) {
   _ = Driver(living_room(), 2500, (Int(columns), Int(rows)))
+}
+
+test "options dim as choices use up the money" {
+  var screen = Driver(living_room(), 3000)
+  screen.go_to("Reading corner")
+  screen.press("y")
+  expect screen.dimmed() == "Velvet set, Velvet sofa, Footstool, Wool"
+  expect screen.line("Reading corner") == "▾ [✓] Reading corner 850.00 850.00"
+  expect screen.shows("Agreed 1,150.00")
+}
+
+test "choosing an extra picks the option that it's in" {
+  var screen = Driver(living_room())
+  screen.go_to("Footstool")
+  screen.press(" ")
+  expect screen.shows("(●) Velvet set") and screen.shows("Agreed 2,700.00")
+  expect screen.line("Linen sofa") == "( ) Linen sofa 1,000.00 1,000.00 left out"
+}
+
+test "switching a pick asks first, and a second y doesn't answer" {
+  var screen = Driver(living_room())
+  screen.go_to("Jute")
+  screen.press("y")
+  screen.go_to("Wool")
+  screen.press("yy")
+  expect screen.shows("“Jute” would no longer be the client's choice.")
+  screen.press(escape)
+  expect screen.shows("(●) Jute") and not screen.shows("would no longer")
+  screen.press("y\r")
+  expect screen.shows("( ) Jute") and screen.shows("(●) Wool")
+}
+
+test "an answer can be cleared or undone, after a warning" {
+  var screen = Driver(living_room())
+  screen.go_to("Reading corner")
+  screen.press("n" + each("c", "u"))
+  expect screen.shows("“Reading corner” would no longer be rejected.")
+  expect screen.shows("At most 3,600.00")
+  screen.press("\r")
+  expect screen.app.scheme().root == living_room()
+}
+
+test "an answer that can't be given says why, until the next key" {
+  var screen = Driver(living_room())
+  screen.go_to("Paint")
+  screen.press("n")
+  expect screen.shows("That's a required part.")
+  screen.go_to("Jute")
+  expect not screen.shows("That's a required part.")
+  screen.press("n")
+  screen.go_to("Wool")
+  screen.press("n")
+  expect screen.shows("One option has to be picked") and screen.shows("( ) Wool")
 }
