@@ -1,9 +1,12 @@
 // The state of the interface, and what the designer can do to it. It knows nothing of the screen.
 import ./answers
+import ./edits
 import ./history { History }
-import ./outline { Answer, Id, Node }
+import ./outline { Id, Node }
 import ./rows { Row, rows_of }
 import ./scheme { Scheme }
+
+pub type Command = choose | reject | reopen | remove | toggle_extra | toggle_kind
 
 pub data App {
   history: History,
@@ -30,6 +33,11 @@ pub fn App.visible_rows(self) -> List<Row> {
   visible
 }
 
+// Where the cursor is among the visible rows.
+pub fn App.position(self) -> Size {
+  @visible_rows().find_where(row => row.id == @cursor) else panic("the cursor is on a visible row")
+}
+
 pub fn App.current(self) -> Row {
   rows_of(@scheme().root).first_where(row => row.id == @cursor) else panic("the cursor is on a row")
 }
@@ -52,25 +60,55 @@ pub fn App.fold(edit self) {
 
 pub fn App.unfold(edit self) { _ = @folded.swap_remove(@cursor) }
 
-pub fn App.answer(edit self, answer: Answer) {
+// Proposes what a command makes of the row under the cursor, or says why it can't be done.
+pub fn App.run(edit self, command: Command) {
   (root, row) = (@scheme().root, @current())
-  answered = match answer {
-    :yes => answers.choose(root, row)
-    :no => answers.reject(root, row)
-    :open => answers.reopen(root, row)
-  } catch refusal {
-    return @notice.add(refusal.message)
+  changed = match command {
+    :choose => answers.choose(root, row)
+    :reject => answers.reject(root, row)
+    :reopen => answers.reopen(root, row)
+    :remove => edits.remove(root, row)
+    :toggle_extra => edits.toggle_extra(root, row)
+    :toggle_kind => edits.toggle_kind(root, row)
+  } catch e {
+    @notice = match e {
+      answers.Refusal(refusal) => refusal.message
+      edits.Refusal(refusal) => refusal.message
+    }
+
+    return
   }
 
-  @propose(answered)
+  @propose(changed)
 }
 
 pub fn App.undo(edit self) {
+  position = @position()
   if not @history.undo() { @notice = "There's nothing to undo." }
+  @settle_cursor(position)
 }
 
-pub fn App.confirm(edit self) { @history.confirm() }
+pub fn App.confirm(edit self) {
+  position = @position()
+  @history.confirm()
+  @settle_cursor(position)
+}
 
 fn App.propose(edit self, take root: Node) {
+  position = @position()
   @history.propose(Scheme { root, budget: @scheme().budget })
+  @settle_cursor(position)
+}
+
+// After a change, brings the cursor's row into view. If that's gone, the cursor keeps its position.
+fn App.settle_cursor(edit self, position: Int) {
+  rows = rows_of(@scheme().root)
+  if rows.first_where(row => row.id == @cursor) is some(current) {
+    for row in rows {
+      if row.id != current.id and current.is_within(row) { _ = @folded.swap_remove(row.id) }
+    }
+  } else {
+    visible = @visible_rows()
+    @cursor = visible[min(position, visible.size - 1)].id
+  }
 }

@@ -61,8 +61,6 @@ type Column = name | cheapest | dearest | note
 
 pub fn outline(edit app: App) {
   rows = app.visible_rows()
-  selected =
-    rows.find_where(row => row.id == app.cursor) else panic("the cursor is on a visible row")
   amount_width = max(shown(sum_of_prices(app.scheme().root)).size, "Cheapest".size)
   columns = [
     ui.TableColumn { title: "" },
@@ -70,7 +68,7 @@ pub fn outline(edit app: App) {
     ui.TableColumn { title: "Dearest", width: :fixed(amount_width), align: :right },
     ui.TableColumn { title: "", width: :fixed(amount_width + "over by ".size) },
   ]
-  moved_to = ui.table_list("outline", columns, rows.size, selected, (position, column) => {
+  moved_to = ui.table_list("outline", columns, rows.size, app.position(), (position, column) => {
     cell(app, rows[position], Column.all[column])
   })
 

@@ -27,6 +27,9 @@ pub fn Row.parent_route(self) -> [Int] {
   @route[..@route.size - 1]
 }
 
+// Its position among its parent's children.
+pub fn Row.index(self) -> Int { @route.last() else panic("the root has no parent") }
+
 // Whether this is the other row, or is inside it.
 pub fn Row.is_within(self, other: Row) -> Bool {
   @route.first_items(other.route.size) == other.route

@@ -33,9 +33,12 @@ fn status_line(app: App) {
 }
 
 fn outline_keys(edit app: App) {
-  if ui.is_pressed(:char('y'), help: "choose") or ui.is_pressed(:char(' ')) { app.answer(:yes) }
-  if ui.is_pressed(:char('n'), help: "reject") { app.answer(:no) }
-  if ui.is_pressed(:char('c')) { app.answer(:open) }
+  if ui.is_pressed(:char('y'), help: "choose") or ui.is_pressed(:char(' ')) { app.run(:choose) }
+  if ui.is_pressed(:char('n'), help: "reject") { app.run(:reject) }
+  if ui.is_pressed(:char('c')) { app.run(:reopen) }
+  if ui.is_pressed(:char('d')) or ui.is_pressed(:delete) { app.run(:remove) }
+  if ui.is_pressed(:char('o')) { app.run(:toggle_extra) }
+  if ui.is_pressed(:char('t')) { app.run(:toggle_kind) }
   if ui.is_pressed(:char('u'), help: "undo") { app.undo() }
   if ui.is_pressed(:char('q'), help: "finish") { ui.quit() }
 }
