@@ -1,6 +1,7 @@
 // The state of the interface, and what the designer can do to it. It knows nothing of the screen.
 import ./answers
-import ./edits
+import ./edits { Place }
+import ./form { Addition, Form, Mistake }
 import ./history { History }
 import ./outline { Id, Node }
 import ./rows { Row, rows_of }
@@ -13,6 +14,7 @@ pub data App {
   // The row that keys act on, which is never inside a folded branch.
   cursor: Id,
   folded: Set<Id> = Set(),
+  form: Form? = none,
   // Why the last key did nothing.
   notice: Text = "",
 }
@@ -80,6 +82,49 @@ pub fn App.run(edit self, command: Command) {
   }
 
   @propose(changed)
+}
+
+// Where a row would go: at the end of the branch under the cursor if that's unfolded, and otherwise
+// just after the cursor.
+fn App.place(self) -> Place {
+  if @is_unfolded(@current()) { :end_of(@cursor) } else { :after(@cursor) }
+}
+
+pub fn App.start_adding(edit self, addition: Addition) {
+  parent = edits.parent_at(@scheme().root, @place())
+  if addition == :extra and parent.kind is :group {
+    @notice = edits.Refusal.in_group.message
+  } else {
+    @form = Form.to_add(addition, parent.name)
+  }
+}
+
+// Carries out the form and closes it, unless it has a mistake.
+pub fn App.submit(edit self) {
+  typed = @form.take() else return
+  @carry_out(typed) catch e {
+    match e {
+      edits.Refusal(refusal) => @notice = refusal.message
+      Mistake(mistake) => @form = Form { ..typed, mistake }
+    }
+  }
+}
+
+fn App.carry_out(edit self, typed: Form) {
+  root = @scheme().root
+  match typed.purpose {
+    :add(addition) => {
+      node = typed.read_node(addition, edits.unused_id(root))
+      changed = edits.insert(root, @place(), node)
+
+      // The id may have belonged to a folded branch that has since been deleted.
+      _ = @folded.swap_remove(node.id)
+      @propose(changed)
+      @cursor = node.id
+    }
+    :revise => @propose(edits.revise(root, @current(), typed.read_name(), typed.read_amount()))
+    :budget => @history.propose(Scheme { root, budget: typed.read_amount() })
+  }
 }
 
 pub fn App.undo(edit self) {

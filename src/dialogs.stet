@@ -16,3 +16,37 @@ pub fn warning(edit app: App, losses: [Loss]) {
     ui.key_help()
   })
 }
+
+// Enter goes on from the name to the amount, and submits the form from its last field.
+pub fn form(edit app: App) {
+  edit typed = app.form else return
+  var is_submitted = false, is_canceled = false
+  ui.dialog("form", typed.title, width: dialog_width, () => {
+    if edit typed.name is some(name) and field("Name", edit name) {
+      if typed.amount is none { is_submitted = true } else { ui.focus("Amount") }
+    }
+
+    if edit typed.amount is some(amount) and field("Amount", edit amount) { is_submitted = true }
+    ui.label(typed.mistake?.message else "", style: Style { color: :red })
+    _ = ui.is_pressed(:enter, help: "next")
+    is_canceled = ui.is_pressed(:escape, help: "cancel")
+    ui.key_help()
+  })
+
+  if is_canceled { app.form = none }
+  if is_submitted {
+    app.submit()
+    if app.form?.mistake is some(:no_name | :bad_name) { ui.focus("Name") }
+  }
+}
+
+// Returns true when Enter is pressed in it.
+fn field(title: Str, edit value: Text) -> Bool {
+  var is_entered = false
+  ui.row(() => {
+    ui.label(title, style: Style { bold: true }, width: :fixed(8))
+    is_entered = ui.text_input(title, edit value)
+  })
+
+  is_entered
+}

@@ -3,6 +3,7 @@ import extra/term_ui as ui
 import extra/tui { Style }
 import ./app { App }
 import ./dialogs
+import ./form { Form }
 import ./outline_view
 
 // This runs again after every key, so the state changes only inside a handler.
@@ -24,6 +25,7 @@ pub fn show(edit app: App) {
   if ui.is_pressed(:left) { app.fold() }
   if ui.is_pressed(:right) { app.unfold() }
   outline_keys(edit app)
+  dialogs.form(edit app)
   if app.history.held is some(change) { dialogs.warning(edit app, change.losses) }
 }
 
@@ -36,6 +38,12 @@ fn outline_keys(edit app: App) {
   if ui.is_pressed(:char('y'), help: "choose") or ui.is_pressed(:char(' ')) { app.run(:choose) }
   if ui.is_pressed(:char('n'), help: "reject") { app.run(:reject) }
   if ui.is_pressed(:char('c')) { app.run(:reopen) }
+  if ui.is_pressed(:char('a'), help: "add") { app.start_adding(:item) }
+  if ui.is_pressed(:char('e')) { app.start_adding(:extra) }
+  if ui.is_pressed(:char('p')) { app.start_adding(:package) }
+  if ui.is_pressed(:char('g')) { app.start_adding(:group) }
+  if ui.is_pressed(:enter) { app.form = Form.to_revise(app.current()) }
+  if ui.is_pressed(:char('b'), help: "budget") { app.form = Form.for_budget(app.scheme().budget) }
   if ui.is_pressed(:char('d')) or ui.is_pressed(:delete) { app.run(:remove) }
   if ui.is_pressed(:char('o')) { app.run(:toggle_extra) }
   if ui.is_pressed(:char('t')) { app.run(:toggle_kind) }

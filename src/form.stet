@@ -1,0 +1,71 @@
+// What's being typed into a dialog, and how it's read.
+import unicode
+import ./money { Price, parse_price, shown }
+import ./outline { Id, Name, Node, is_name }
+import ./rows { Row }
+
+pub table Addition | noun: Str {
+  item             | "item"
+  extra            | "optional extra"
+  package          | "package"
+  group            | "pick-one group"
+}
+
+pub type Purpose = add(Addition) | revise | budget
+
+pub table Mistake | message: Str {
+  no_name         | "Type a name."
+  bad_name        | "A name can't have tabs or other control characters."
+  bad_amount      | "Type an amount from 0 up, such as 1250 or 1,250.50."
+}
+
+// A field is none if the form doesn't have it.
+pub data Form {
+  title: Text,
+  purpose: Purpose,
+  name: Text?,
+  amount: Text?,
+  mistake: Mistake? = none,
+}
+
+pub fn Form.to_add(addition: Addition, parent: Name) -> Form {
+  Form {
+    title: "New {addition.noun} in “{parent}”",
+    purpose: :add(addition),
+    name: "",
+    amount: if addition is :item | :extra { "" } else { none },
+  }
+}
+
+pub fn Form.to_revise(row: Row) -> Form {
+  amount: Text? = if row.kind is :item(price) { shown(price) } else { none }
+  Form { title: "Change “{row.name}”", purpose: :revise, name: row.name, amount }
+}
+
+pub fn Form.for_budget(budget: Price?) -> Form {
+  amount = if budget is some(limit) { shown(limit) } else { "" }
+  Form { title: "Budget (blank for none)", purpose: :budget, name: none, amount }
+}
+
+pub fn Form.read_name(self) -> Name {
+  name = unicode.trim(@name else panic("only a form with a name is asked for it"))
+  if name.is_empty() { fail Mistake.no_name }
+  if not is_name(name) { fail Mistake.bad_name }
+  name
+}
+
+// Returns none if the form has no amount, or a budget is left blank.
+pub fn Form.read_amount(self) -> Price? {
+  typed = try @amount
+  if @purpose is :budget and typed.is_blank() { return none }
+  parse_price(typed) else fail Mistake.bad_amount
+}
+
+pub fn Form.read_node(self, addition: Addition, id: Id) -> Node {
+  name = @read_name()
+  if @read_amount() is some(price) {
+    return Node { id, name, kind: :item(price), is_extra: addition == :extra }
+  }
+
+  Node { id, name, kind: if addition == :group { :group } else { :package } }
+}
