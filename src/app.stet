@@ -3,17 +3,30 @@ import ./answers
 import ./edits { Place }
 import ./form { Addition, Form, Mistake }
 import ./history { History }
+import ./moves
 import ./outline { Id, Node }
-import ./rows { Row, rows_of }
+import ./rows { Row, row_with_id, rows_of }
 import ./scheme { Scheme }
 
-pub type Command = choose | reject | reopen | remove | toggle_extra | toggle_kind
+pub type Command =
+  | choose
+  | reject
+  | reopen
+  | remove
+  | toggle_extra
+  | toggle_kind
+  | move_up
+  | move_down
+  | move_in
+  | move_out
 
 pub data App {
   history: History,
   // The row that keys act on, which is never inside a folded branch.
   cursor: Id,
   folded: Set<Id> = Set(),
+  // The row that has been picked up to be moved. Until it's put down, nothing else can change.
+  carried: Id? = none,
   form: Form? = none,
   // Why the last key did nothing.
   notice: Text = "",
@@ -40,9 +53,7 @@ pub fn App.position(self) -> Size {
   @visible_rows().find_where(row => row.id == @cursor) else panic("the cursor is on a visible row")
 }
 
-pub fn App.current(self) -> Row {
-  rows_of(@scheme().root).first_where(row => row.id == @cursor) else panic("the cursor is on a row")
-}
+pub fn App.current(self) -> Row { row_with_id(@scheme().root, @cursor) }
 
 // Whether the row is a package or a group whose contents are showing.
 pub fn App.is_unfolded(self, row: Row) -> Bool {
@@ -72,6 +83,10 @@ pub fn App.run(edit self, command: Command) {
     :remove => edits.remove(root, row)
     :toggle_extra => edits.toggle_extra(root, row)
     :toggle_kind => edits.toggle_kind(root, row)
+    :move_up => moves.up(root, row)
+    :move_down => moves.down(root, row)
+    :move_in => moves.inward(root, row)
+    :move_out => moves.outward(root, row)
   } catch e {
     @notice = match e {
       answers.Refusal(refusal) => refusal.message
@@ -86,8 +101,28 @@ pub fn App.run(edit self, command: Command) {
 
 // Where a row would go: at the end of the branch under the cursor if that's unfolded, and otherwise
 // just after the cursor.
-fn App.place(self) -> Place {
+pub fn App.place(self) -> Place {
   if @is_unfolded(@current()) { :end_of(@cursor) } else { :after(@cursor) }
+}
+
+pub fn App.pick_up(edit self) {
+  if @current().route.is_empty() {
+    @notice = edits.Refusal.whole_room.message
+  } else {
+    @carried = @cursor
+  }
+}
+
+pub fn App.put_down(edit self) {
+  id = @carried else return
+  root = @scheme().root
+  changed = moves.move(root, row_with_id(root, id), @place()) catch refusal {
+    @notice = refusal.message
+    return
+  }
+
+  (@carried, @cursor) = (none, id)
+  @propose(changed)
 }
 
 pub fn App.start_adding(edit self, addition: Addition) {

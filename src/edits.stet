@@ -2,7 +2,7 @@
 // propose. An answer is dropped when the question that it answered is gone.
 import ./money { Price }
 import ./outline { Id, Name, Node }
-import ./rows { Row, rows_of }
+import ./rows { Row, row_with_id, rows_of }
 import ./scheme { max_nesting }
 
 pub table Refusal | message: Str {
@@ -10,17 +10,23 @@ pub table Refusal | message: Str {
   too_deep        | "That would nest the outline more than 40 levels deep."
   in_group        | "An option can't be optional. Add one such as “None”, at 0, instead."
   not_a_branch    | "Only a package or a group can be turned into the other."
+  into_itself     | "It can't go after or inside itself."
+  no_further      | "It can go no further that way."
+  no_branch_above | "There's no package or group just above it to go into."
 }
 
 pub type Place = before(Id) | after(Id) | end_of(Id)
 
-// The route to the branch that a place is in, and the place's index there.
-fn locate(root: Node, place: Place) -> (List<Int>, Int) {
-  anchor = match place {
+// The row that a place is beside, or at the end of.
+pub fn Place.anchor(self, root: Node) -> Row {
+  row_with_id(root, match self {
     :before(id) | :after(id) | :end_of(id) => id
-  }
+  })
+}
 
-  row = rows_of(root).first_where(each => each.id == anchor) else panic("a place is beside a row")
+// The route to the branch that a place is in, and the place's index there.
+pub fn locate(root: Node, place: Place) -> (List<Int>, Int) {
+  row = place.anchor(root)
   match place {
     :before(_) => (copy row.parent_route(), row.index())
     :after(_) => (copy row.parent_route(), row.index() + 1)

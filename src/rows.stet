@@ -56,6 +56,11 @@ pub fn rows_of(root: Node) -> List<Row> {
   rows
 }
 
+pub fn row_with_id(root: Node, id: Id) -> Row {
+  rows_of(root).first_where(row => row.id == id)
+    else panic("the id is that of a row in the outline")
+}
+
 // What the client has committed to so far.
 pub fn agreed_total(root: Node) -> Money {
   claim result.units == agreed_cents(root)

@@ -3,8 +3,10 @@ import extra/term_ui as ui
 import extra/tui { Style }
 import ./app { App }
 import ./dialogs
+import ./edits { parent_at }
 import ./form { Form }
 import ./outline_view
+import ./rows { row_with_id }
 
 // This runs again after every key, so the state changes only inside a handler.
 pub fn show(edit app: App) {
@@ -24,14 +26,24 @@ pub fn show(edit app: App) {
 
   if ui.is_pressed(:left) { app.fold() }
   if ui.is_pressed(:right) { app.unfold() }
-  outline_keys(edit app)
+  if app.carried is none { outline_keys(edit app) } else { carrying_keys(edit app) }
   dialogs.form(edit app)
   if app.history.held is some(change) { dialogs.warning(edit app, change.losses) }
 }
 
 fn status_line(app: App) {
-  if app.notice.is_empty() { return outline_view.detail(app.scheme(), app.current()) }
-  ui.text(app.notice, style: Style { color: :yellow })
+  if not app.notice.is_empty() { return ui.text(app.notice, style: Style { color: :yellow }) }
+  id = app.carried else return outline_view.detail(app.scheme(), app.current())
+  root = app.scheme().root
+  position = if app.place() is :after(_) { ", after “{app.current().name}”" } else { "" }
+  question =
+    "Move “{row_with_id(root, id).name}” into “{parent_at(root, app.place()).name}”{position}?"
+  ui.text(question, style: Style { color: :cyan, bold: true })
+}
+
+fn carrying_keys(edit app: App) {
+  if ui.is_pressed(:enter, help: "put it there") { app.put_down() }
+  if ui.is_pressed(:escape, help: "leave it where it was") { app.carried = none }
 }
 
 fn outline_keys(edit app: App) {
@@ -47,6 +59,11 @@ fn outline_keys(edit app: App) {
   if ui.is_pressed(:char('d')) or ui.is_pressed(:delete) { app.run(:remove) }
   if ui.is_pressed(:char('o')) { app.run(:toggle_extra) }
   if ui.is_pressed(:char('t')) { app.run(:toggle_kind) }
+  if ui.is_pressed(:char('K')) or ui.is_pressed(:up, mods: :shift) { app.run(:move_up) }
+  if ui.is_pressed(:char('J')) or ui.is_pressed(:down, mods: :shift) { app.run(:move_down) }
+  if ui.is_pressed(:char('>')) or ui.is_pressed(:right, mods: :shift) { app.run(:move_in) }
+  if ui.is_pressed(:char('<')) or ui.is_pressed(:left, mods: :shift) { app.run(:move_out) }
+  if ui.is_pressed(:char('m'), help: "move") { app.pick_up() }
   if ui.is_pressed(:char('u'), help: "undo") { app.undo() }
   if ui.is_pressed(:char('q'), help: "finish") { ui.quit() }
 }

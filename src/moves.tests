@@ -1,0 +1,96 @@
+import ./driver { Driver, escape, left }
+import ./samples { chosen, extra, group, item, living_room, package, rejected, room }
+
+fn names(screen: Driver) -> Text {
+  screen.app.visible_rows().map(row => ">".repeat(row.route.size) + row.name)[1..].join(" ")
+}
+
+fn rug_and_corner() -> Node {
+  room([
+    group("Rug", [rejected(item("Jute", 300)), chosen(item("Wool", 900))]),
+    rejected(extra(package("Corner", [item("Lamp", 150)]))),
+    chosen(extra(item("Vase", 40))),
+  ])
+}
+
+test "reordering keeps every answer, and doesn't ask" {
+  var screen = Driver(rug_and_corner())
+  screen.go_to("Wool")
+  screen.press("K")
+  screen.go_to("Rug")
+  screen.press("JJJ")
+  expect names(screen) == ">Corner >>Lamp >Vase >Rug >>Wool >>Jute"
+  expect screen.shows("(●) Wool") and screen.shows("(×) Jute") and screen.shows("no further")
+}
+
+test "taking a pick out of its group says so first" {
+  var screen = Driver(rug_and_corner())
+  screen.go_to("Wool")
+  screen.press("<")
+  expect screen.shows("“Wool” would no longer be the client's choice.")
+  expect screen.shows("“Jute” would no longer be rejected.")
+  expect screen.app.scheme().root == rug_and_corner()
+  screen.press("\r")
+  expect names(screen) == ">Rug >>Jute >Wool >Corner >>Lamp >Vase"
+}
+
+test "moving into or out of a rejected package says so first" {
+  var screen = Driver(rug_and_corner())
+  screen.go_to("Vase")
+  screen.press(">")
+  expect screen.shows("“Vase” was chosen, and would no longer count.")
+  screen.press(escape)
+  screen.go_to("Lamp")
+  screen.press("<")
+  expect screen.shows("“Lamp” was left out, and would be back in play.")
+}
+
+test "a chosen extra stays chosen in another package" {
+  var screen = Driver(room([package("Shelf", []), chosen(extra(item("Vase", 40)))]))
+  screen.go_to("Shelf")
+  screen.press(left)
+  screen.go_to("Vase")
+  screen.press(">")
+  expect names(screen) == ">Shelf >>Vase" and screen.shows("[✓] Vase")
+}
+
+test "a row is carried anywhere in one move" {
+  var screen = Driver(living_room())
+  screen.go_to("Lamp")
+  screen.press("m")
+  screen.go_to("Velvet sofa")
+  expect screen.shows("Move “Lamp” into “Velvet set”, after “Velvet sofa”?")
+  screen.press("\r")
+  expect screen.app.current().name == "Lamp" and screen.app.current().route == [1, 1, 1]
+}
+
+test "a branch can't be put inside itself, and Esc gives up the move" {
+  var screen = Driver(living_room())
+  screen.go_to("Seating")
+  screen.press("m")
+  screen.go_to("Velvet set")
+  screen.press("d\r")
+  expect screen.shows("inside itself") and screen.app.carried is not none
+  screen.press(escape)
+  expect screen.app.carried is none and screen.app.scheme().root == living_room()
+}
+
+test "a row can't go into an item" {
+  var screen = Driver(living_room())
+  screen.go_to("Seating")
+  screen.press(">")
+  expect screen.shows("no package or group just above")
+}
+
+test "Shift and an arrow moves a row too" {
+  var screen = Driver(room([package("Shelf", []), item("Vase", 40)]))
+  screen.go_to("Shelf")
+  screen.press("\x1b[1;2B")
+  expect names(screen) == ">Vase >Shelf"
+  screen.press("\x1b[1;2A")
+  screen.go_to("Vase")
+  screen.press("\x1b[1;2C")
+  expect names(screen) == ">Shelf >>Vase"
+  screen.press("\x1b[1;2D")
+  expect names(screen) == ">Shelf >Vase"
+}
