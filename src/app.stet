@@ -28,6 +28,8 @@ pub data App {
   // The row that has been picked up to be moved. Until it's put down, nothing else can change.
   carried: Id? = none,
   form: Form? = none,
+  // Text that's shown in place of the outline.
+  page: Text? = none,
   // Why the last key did nothing.
   notice: Text = "",
 }

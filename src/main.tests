@@ -11,12 +11,13 @@ with Env = FakeEnv { vars: Map(), arguments: ["room.json"] },
   Stdout, Console = FakeStdout.new(),
   Terminal = FakeTerminal.new()
 
-test "q quits, and the terminal is put back" {
+test "q puts the terminal back, and prints the sheet" {
   // If the q were lost, the program would rightly keep running.
   run_as_written()
   Stdin.after(2s, "q")
   expect main() == 0 and Terminal.mode is :normal
   expect Stdout.out.contains("No budget yet")
+    and Stdout.out.ends_with("None. Everything is settled.\n")
 }
 
 test "Ctrl-C isn't a success" {
@@ -41,4 +42,13 @@ test "a file that isn't a scheme is refused" {
   run_as_written()
   Fs.files["room.json"] = copy "shopping list".bytes
   expect main() == 1 and Log.lines.any(line => line.contains("can't open the scheme"))
+}
+
+test "--sheet needs a file, but no terminal" {
+  run_as_written()
+  Terminal.attached = false
+  Env.arguments = ["room.json", "--sheet"]
+  expect main() == 1 and Stdout.out.is_empty()
+  Fs.files["room.json"] = copy `{"name":"Den","contents":[]}`.bytes
+  expect main() == 0 and Stdout.out.starts_with("SELECTION SHEET: Den")
 }

@@ -7,9 +7,27 @@ import ./edits { parent_at }
 import ./form { Form }
 import ./outline_view
 import ./rows { row_with_id }
+import ./sheet
 
 // This runs again after every key, so the state changes only inside a handler.
 pub fn show(edit app: App) {
+  if app.page is none { show_outline(edit app) } else { show_page(edit app) }
+}
+
+fn show_page(edit app: App) {
+  page = app.page else return
+  lines = page.lines()
+  ui.column(padding: (1, 0), () => {
+    ui.scroll_list("page", lines.size, position => ui.text(lines[position]))
+    ui.separator()
+    ui.key_help()
+  })
+
+  if ui.is_pressed(:escape, help: "back to the outline") { app.page = none }
+  if ui.is_pressed(:char('q'), help: "finish") { ui.quit() }
+}
+
+fn show_outline(edit app: App) {
   // A notice lasts until the next key.
   ui.intercept_keys(_ => {
     app.notice.clear()
@@ -65,5 +83,6 @@ fn outline_keys(edit app: App) {
   if ui.is_pressed(:char('<')) or ui.is_pressed(:left, mods: :shift) { app.run(:move_out) }
   if ui.is_pressed(:char('m'), help: "move") { app.pick_up() }
   if ui.is_pressed(:char('u'), help: "undo") { app.undo() }
+  if ui.is_pressed(:char('s'), help: "sheet") { app.page = sheet.written(app.scheme()) }
   if ui.is_pressed(:char('q'), help: "finish") { ui.quit() }
 }
