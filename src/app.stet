@@ -30,6 +30,7 @@ pub data App {
   form: Form? = none,
   // Text that's shown in place of the outline.
   page: Text? = none,
+  save_problem: Text? = none,
   // Why the last key did nothing.
   notice: Text = "",
 }

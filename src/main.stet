@@ -1,6 +1,7 @@
 // roomoptions FILE
 //
-// Presents the scheme in FILE on the terminal, and ends by printing the selection sheet.
+// Presents the scheme in FILE on the terminal, and ends by printing the selection sheet. Changes
+// are saved in FILE as they're made.
 import cli
 import io
 import screen_io { ScreenIo }
@@ -10,11 +11,12 @@ import ./app { App }
 import ./scheme { Scheme }
 import ./scheme_file
 import ./sheet
+import ./storage { Storage }
 import ./view
 
 // Shows a client which furnishing options are still within reach of the budget.
 data Options {
-  file: cli.File,  // the room's scheme
+  file: cli.File,  // the room's scheme, which is created at the first change
   sheet: Bool,     // just print the selection sheet and the open questions
 }
 
@@ -22,11 +24,62 @@ Options is cli.Cli { file as "FILE" }
 
 // How long the program has to finish after a signal such as SIGTERM.
 const time_to_stop = 5s
+const save_interval = 250ms
 
-// Returns none if the file doesn't exist yet.
-fn load(path: Path) -> Scheme? {
-  bytes = io.read(path) catch io.Error { reason: :missing, .. } { return none }
-  scheme_file.decode(bytes)
+type State { app: App, file: Storage }
+
+// A save that failed may have changed the file, so it's repeated even if its change was undone.
+fn State.needs_saving(self) -> Bool {
+  @app.history.current != @file.saved or @app.save_problem is not none
+}
+
+// The conversation goes on after a failure, and the save is tried again.
+fn autosave(edit state: State, path: Path) {
+  if state.needs_saving() and ui.every("save", save_interval) {
+    state.app.save_problem = none
+    state.file.save(path, state.app.history.current) catch e { state.app.save_problem = "{e}" }
+  }
+}
+
+// Takes over the terminal, runs the view until it ends, and then puts the terminal back.
+fn run_on_screen(edit state: State, path: Path) -> ui.Ending {
+  (ending, received) = terminal.full_screen(time_to_stop, screen => with ScreenIo = screen.io() {
+    ui.run(edit state, (edit draft, edit provider) => with ui.View = edit provider {
+      view.show(edit draft.app)
+      autosave(edit draft, path)
+    })
+  })
+
+  // If a signal stopped the program, it exits by that signal once main has returned.
+  if received is some(signal) { Signals.exit_with_signal(signal) }
+  ending
+}
+
+// Returns the exit code.
+fn present(take file: Storage, path: Path) -> u8 {
+  var state = State { app: App.new(file.saved.value), file }
+  ending = run_on_screen(edit state, path) catch e {
+    _ = save_or_print(edit state, path)
+    return io.report(1, "roomoptions: can't use the terminal: {e}")
+  }
+
+  if not save_or_print(edit state, path) { return 1 }
+  match ending {
+    :quit => print_sheet(state.app.scheme())
+    :interrupted => 130  // as a shell reports Ctrl-C
+  }
+}
+
+// Returns false if the scheme had to be printed, because it couldn't be saved.
+fn save_or_print(edit state: State, path: Path) -> Bool {
+  if not state.needs_saving() { return true }
+  state.file.save(path, state.app.history.current) catch e {
+    Console.print(scheme_file.encode(state.app.scheme()))
+    Log.line("roomoptions: not saved, so copy the scheme above into a new file: {e}")
+    return false
+  }
+
+  true
 }
 
 fn print_sheet(ended: Scheme) -> u8 {
@@ -37,36 +90,14 @@ fn print_sheet(ended: Scheme) -> u8 {
   0
 }
 
-// Takes over the terminal, runs the view until it ends, and then puts the terminal back.
-fn run_on_screen(edit app: App) -> ui.Ending {
-  (ending, received) = terminal.full_screen(time_to_stop, screen => with ScreenIo = screen.io() {
-    ui.run(edit app, (edit draft, edit provider) => with ui.View = edit provider {
-      view.show(edit draft)
-    })
-  })
-
-  // If a signal stopped the program, it exits by that signal once main has returned.
-  if received is some(signal) { Signals.exit_with_signal(signal) }
-  ending
-}
-
 fn main() -> u8 {
   options = cli.read<Options>("roomoptions") catch e { return cli.report(e) }
-  saved = load(options.file.path()) catch e {
+  path = options.file.path()
+  file = storage.open(path) catch e {
     return io.report(1, "roomoptions: can't open the scheme: {e}")
   }
 
-  if options.sheet {
-    return print_sheet(saved else return io.report(1, "roomoptions: there's no such file"))
-  }
-
-  var app = App.new(saved else Scheme.empty())
-  ending = run_on_screen(edit app) catch e {
-    return io.report(1, "roomoptions: can't use the terminal: {e}")
-  }
-
-  match ending {
-    :quit => print_sheet(app.scheme())
-    :interrupted => 130  // as a shell reports Ctrl-C
-  }
+  if not options.sheet { return present(file, path) }
+  if not file.did_exist { return io.report(1, "roomoptions: there's no such file") }
+  print_sheet(file.saved.value)
 }

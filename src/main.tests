@@ -42,6 +42,7 @@ test "a file that isn't a scheme is refused" {
   run_as_written()
   Fs.files["room.json"] = copy "shopping list".bytes
   expect main() == 1 and Log.lines.any(line => line.contains("can't open the scheme"))
+  expect Fs.files["room.json"] == "shopping list"
 }
 
 test "--sheet needs a file, but no terminal" {

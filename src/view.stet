@@ -38,6 +38,10 @@ fn show_outline(edit app: App) {
     outline_view.summary(app.scheme())
     outline_view.outline(edit app)
     ui.separator()
+    if app.save_problem is some(problem) {
+      ui.text("Not saved: {problem}", style: Style { color: :red, bold: true })
+    }
+
     status_line(app)
     ui.key_help()
   })

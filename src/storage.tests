@@ -1,0 +1,95 @@
+// These tests run the real main on a simulated machine, where it can be killed or run twice.
+import extra/tui
+import server/scenarios {
+  HostProcess, becomes_true, read_file, set_disk_fault, start_command, wait,
+}
+import ./main
+
+with scenarios
+
+fn screen(app: HostProcess) -> Text {
+  var pane = tui.Pane.new(80, 24, 0)
+  _ = pane.push(app.terminal_output().bytes)
+  pane.frame(0).text()
+}
+
+fn shows(app: HostProcess, text: Str) -> Bool { becomes_true(3s, () => screen(app).contains(text)) }
+
+fn start() -> HostProcess { start_command("room.json", has_terminal: true) }
+
+fn saved_names() -> Text {
+  saved = scheme_file.decode(read_file("room.json") else return "")
+  saved.root.children.map(child => Text(child.name)).join(", ")
+}
+
+test "a session that's killed carries on where it was" {
+  scenarios.run(main.main, autostart: false, () => {
+    first = start()
+    first.type_text("eLamp\r150\ry")
+    wait(1s)
+    first.signal(:kill)
+    expect shows(start(), "[✓] Lamp")
+  })
+}
+
+test "the last change is saved however the session ends" {
+  scenarios.run(main.main, autostart: false, () => {
+    app = start()
+    app.type_text("aLamp\r150\r")
+    wait(100ms)
+    match each("quit", "interrupt", "hang up", "terminate") {
+      "quit" => app.type_text("q")
+      "interrupt" => app.type_text("\x03")
+      "hang up" => app.signal(:hup)
+      else => app.signal(:term)
+    }
+
+    wait(1s)
+    expect saved_names() == "Lamp"
+  })
+}
+
+test "a full disk is reported on the screen, until a save works again" {
+  scenarios.run(main.main, autostart: false, () => {
+    app = start()
+    set_disk_fault(each(:full, :error))
+    app.type_text("aLamp\r150\r")
+    expect shows(app, "Not saved")
+    app.type_text("aVase\r40\r")
+    wait(1s)
+    set_disk_fault(:ok)
+    wait(1s)
+    expect saved_names() == "Lamp, Vase" and not screen(app).contains("Not saved")
+  })
+}
+
+test "of two sessions on one file, the second to save doesn't overwrite the first" {
+  scenarios.run(main.main, autostart: false, () => {
+    (first, second) = (start(), start())
+    expect shows(first, "Room") and shows(second, "Room")
+    first.type_text("aLamp\r150\r")
+    second.type_text("aVase\r40\r")
+    wait(2s)
+    (loser, unsaved) = if saved_names() == "Lamp" { (second, "Vase") } else { (first, "Lamp") }
+    expect shows(loser, "Not saved: another program has changed the file")
+
+    loser.type_text("q")
+    expect loser.wait_for_exit(3s) == 1
+      and loser.terminal_output().contains("\"name\": \"{unsaved}\"")
+    expect saved_names() == if unsaved == "Vase" { "Lamp" } else { "Vase" }
+  })
+}
+
+test "whatever fails during a save, the file holds the old scheme or the new one" {
+  scenarios.run(main.main, autostart: false, () => {
+    app = start()
+    app.type_text("aLamp\r150\r")
+    wait(1s)
+    simulate(() => {
+      app.type_text("aVase\r40\r")
+      wait(1s)
+    })
+
+    expect saved_names() is "Lamp" | "Lamp, Vase"
+  })
+}
