@@ -9,6 +9,29 @@ import ./outline_view
 import ./rows { row_with_id }
 import ./sheet
 
+const help = """
+  The client's answers                  Building the outline
+    y  Space  choose                      a  add an item
+    n         reject                      e  add an optional extra
+    c         clear the answer            p  add a package
+                                          g  add a pick-one group
+  Getting around                          Enter  change the name or price
+    ↑ ↓       go to a row                 o  make it optional, or required
+    ← →       fold or unfold              t  turn package into group, or back
+                                          d  delete
+  The session
+    b  set the budget                   Rearranging
+    u  undo                               K J  move up or down (or Shift ↑ ↓)
+    s  look at the selection sheet        > <  move in or out (or Shift → ←)
+    q  finish, and print the sheet        m    carry it anywhere
+
+  ( ) is an option, and exactly one in its group must be picked.
+  [ ] is an optional extra.
+  A dim row is out of reach: even the cheapest finish with it is over budget.
+  A new or carried row goes into the branch under the cursor if that's
+  unfolded, and otherwise just after the cursor.
+  """
+
 // This runs again after every key, so the state changes only inside a handler.
 pub fn show(edit app: App) {
   if app.page is none { show_outline(edit app) } else { show_page(edit app) }
@@ -55,8 +78,12 @@ fn show_outline(edit app: App) {
 
 fn status_line(app: App) {
   if not app.notice.is_empty() { return ui.text(app.notice, style: Style { color: :yellow }) }
-  id = app.carried else return outline_view.detail(app.scheme(), app.current())
   root = app.scheme().root
+  if root.children.is_empty() {
+    return ui.text("Press a to add an item, p for a package or g for a pick-one group.")
+  }
+
+  id = app.carried else return outline_view.detail(app.scheme(), app.current())
   position = if app.place() is :after(_) { ", after “{app.current().name}”" } else { "" }
   question =
     "Move “{row_with_id(root, id).name}” into “{parent_at(root, app.place()).name}”{position}?"
@@ -88,5 +115,6 @@ fn outline_keys(edit app: App) {
   if ui.is_pressed(:char('m'), help: "move") { app.pick_up() }
   if ui.is_pressed(:char('u'), help: "undo") { app.undo() }
   if ui.is_pressed(:char('s'), help: "sheet") { app.page = sheet.written(app.scheme()) }
+  if ui.is_pressed(:char('?'), help: "keys") { app.page = help }
   if ui.is_pressed(:char('q'), help: "finish") { ui.quit() }
 }

@@ -98,3 +98,10 @@ test "an answer that can't be given says why, until the next key" {
   screen.press("n")
   expect screen.shows("One option has to be picked") and screen.shows("( ) Wool")
 }
+
+test "an empty room says how to begin, and the keys fit on a small screen" {
+  var screen = Driver(room([]))
+  expect screen.shows("Press a to add an item") and screen.shows("? keys  q finish")
+  screen.press("?")
+  expect help.lines().all(line => screen.shows(line))
+}
