@@ -161,7 +161,7 @@ fn App.carry_out(edit self, typed: Form) {
       @cursor = node.id
     }
     :revise => @propose(edits.revise(root, @current(), typed.read_name(), typed.read_amount()))
-    :budget => @history.propose(Scheme { root, budget: typed.read_amount() })
+    :budget => @propose_scheme(Scheme { root, budget: typed.read_amount() })
   }
 }
 
@@ -178,8 +178,12 @@ pub fn App.confirm(edit self) {
 }
 
 fn App.propose(edit self, take root: Node) {
+  @propose_scheme(Scheme { root, budget: @scheme().budget })
+}
+
+fn App.propose_scheme(edit self, take draft: Scheme) {
   position = @position()
-  @history.propose(Scheme { root, budget: @scheme().budget })
+  @history.propose(draft)  // allow(slow-guard): checking a draft costs less than drawing it.
   @settle_cursor(position)
 }
 

@@ -9,7 +9,8 @@ const dialog_width: ui.Length = :fixed(72)
 // Enter confirms, and not y, so that pressing y twice can't undo a choice unread.
 pub fn warning(edit app: App, losses: [Loss]) {
   ui.dialog("warning", "This undoes a choice of the client's", width: dialog_width, () => {
-    for loss in headlines(losses) { ui.text("{loss}", style: Style { color: :yellow }) }
+    answers_first = headlines(losses).sorted_by(loss => loss.row.answer == :open)
+    for loss in answers_first { ui.text("{loss}", style: Style { color: :yellow }) }
     ui.label("")
     if ui.is_pressed(:enter, help: "go ahead") { app.confirm() }
     if ui.is_pressed(:escape, help: "leave it as it is") { app.history.cancel() }
@@ -28,9 +29,8 @@ pub fn form(edit app: App) {
 
     if edit typed.amount is some(amount) and field("Amount", edit amount) { is_submitted = true }
     ui.label(typed.mistake?.message else "", style: Style { color: :red })
-    _ = ui.is_pressed(:enter, help: "next")
-    is_canceled = ui.is_pressed(:escape, help: "cancel")
-    ui.key_help()
+    is_canceled = ui.is_pressed(:escape)
+    ui.label("Press Enter to go on, or Esc to cancel.", style: ui.theme().muted)
   })
 
   if is_canceled { app.form = none }

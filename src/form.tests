@@ -26,7 +26,7 @@ test "a row's name and price can be changed without touching its answer" {
   var screen = Driver(living_room())
   screen.go_to("Wool")
   screen.press("y\r kilim\r" + clear_field + "750\r")
-  expect screen.line("Wool") == "(●) Wool kilim 750.00 750.00 agreed"
+  expect screen.line("(●)") == "(●) Wool kilim 750.00 750.00 agreed"
 }
 
 test "the budget can be set and cleared" {

@@ -60,7 +60,7 @@ test "a row is carried anywhere in one move" {
   screen.press("m")
   screen.go_to("Velvet sofa")
   expect screen.shows("Move “Lamp” into “Velvet set”, after “Velvet sofa”?")
-  screen.press("\r")
+  screen.press("m")
   expect screen.app.current().name == "Lamp" and screen.app.current().route == [1, 1, 1]
 }
 
@@ -69,7 +69,7 @@ test "a branch can't be put inside itself, and Esc gives up the move" {
   screen.go_to("Seating")
   screen.press("m")
   screen.go_to("Velvet set")
-  screen.press("d\r")
+  screen.press("dm")
   expect screen.shows("inside itself") and screen.app.carried is not none
   screen.press(escape)
   expect screen.app.carried is none and screen.app.scheme().root == living_room()

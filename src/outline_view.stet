@@ -8,6 +8,8 @@ import ./pricing { cheapest_with, price_of }
 import ./rows { Role, Row, agreed_total }
 import ./scheme { Scheme }
 
+const min_width_for_notes = 70
+const min_name_width = 24
 const agreed_style = Style { color: :green }
 const over_style = Style { color: :red }
 
@@ -59,17 +61,23 @@ fn cells(amount: Money, whole: Money, width: Size) -> Int {
 
 type Column = name | cheapest | dearest | note
 
-pub fn outline(edit app: App) {
+// On a narrow screen the notes give way to the names, and so does the indentation of a deep
+// outline.
+pub fn outline(edit app: App, width: Size) {
   rows = app.visible_rows()
   amount_width = max(shown(sum_of_prices(app.scheme().root)).size, "Cheapest".size)
+  note_width = if width >= min_width_for_notes { amount_width + "over by ".size } else { 0 }
+  spare_width = width - 2 * amount_width - note_width - min_name_width
+  deepest = rows.map(row => row.route.size).max() else panic("the root is a row")
+  indent = " ".repeat((spare_width / max(deepest, 1)).clamp(1, 4))
   columns = [
     ui.TableColumn { title: "" },
     ui.TableColumn { title: "Cheapest", width: :fixed(amount_width), align: :right },
     ui.TableColumn { title: "Dearest", width: :fixed(amount_width), align: :right },
-    ui.TableColumn { title: "", width: :fixed(amount_width + "over by ".size) },
+    ui.TableColumn { title: "", width: :fixed(note_width) },
   ]
   moved_to = ui.table_list("outline", columns, rows.size, app.position(), (position, column) => {
-    cell(app, rows[position], Column.all[column])
+    cell(app, rows[position], Column.all[column], indent)
   })
 
   app.cursor = rows[moved_to].id
@@ -80,7 +88,7 @@ fn sum_of_prices(node: Node) -> Money {
   if node.kind is :item(price) { price } else { node.children.sum(child => sum_of_prices(child)) }
 }
 
-fn cell(app: App, row: Row, column: Column) {
+fn cell(app: App, row: Row, column: Column, indent: Str) {
   node = app.scheme().root.at(row.route)
   excess = app.scheme().excess_with(row.route)
 
@@ -95,7 +103,7 @@ fn cell(app: App, row: Row, column: Column) {
   match column {
     :name => ui.styled_text(
       runs: [
-        Run { text: "{"    ".repeat(row.route.size)}{fold_mark(app, row)} ", style: base },
+        Run { text: "{indent.repeat(row.route.size)}{fold_mark(app, row)} ", style: base },
         Run { text: answer_mark(row.role, row.answer), style: base },
         Run { text: row.name, style },
         Run { text: kind_tag(node), style: Style { ..base, color: :cyan } },
@@ -128,8 +136,12 @@ table answer_mark(role: Role, answer: Answer) -> Str {
   :extra  | :no   => "[×] "
 }
 
-fn kind_tag(node: Node) -> Str {
-  if node.kind is not :group or node.has_pick() { return "" }
+fn kind_tag(node: Node) -> Text {
+  if node.kind is not :group { return "" }
+  if node.children.first_where(option => option.answer == :yes) is some(pick) {
+    return " · {pick.name}"
+  }
+
   if node.children.is_empty() { " · no options yet" } else { " · pick one" }
 }
 

@@ -9,6 +9,9 @@ import ./outline_view
 import ./rows { row_with_id }
 import ./sheet
 
+// Any wider, and the eye loses its way from a name to its price.
+const max_width = 100
+
 const help = """
   The client's answers                  Building the outline
     y  Space  choose                      a  add an item
@@ -23,7 +26,7 @@ const help = """
     b  set the budget                   Rearranging
     u  undo                               K J  move up or down (or Shift ↑ ↓)
     s  look at the selection sheet        > <  move in or out (or Shift → ←)
-    q  finish, and print the sheet        m    carry it anywhere
+    q  finish, and print the sheet        m    pick it up, or put it down
 
   ( ) is an option, and exactly one in its group must be picked.
   [ ] is an optional extra.
@@ -43,6 +46,7 @@ fn show_page(edit app: App) {
   ui.column(padding: (1, 0), () => {
     ui.scroll_list("page", lines.size, position => ui.text(lines[position]))
     ui.separator()
+    save_warning(app)
     ui.key_help()
   })
 
@@ -57,16 +61,13 @@ fn show_outline(edit app: App) {
     false
   })
 
-  ui.column(padding: (1, 0), () => {
-    outline_view.summary(app.scheme())
-    outline_view.outline(edit app)
-    ui.separator()
-    if app.save_problem is some(problem) {
-      ui.text("Not saved: {problem}", style: Style { color: :red, bold: true })
-    }
-
-    status_line(app)
-    ui.key_help()
+  ui.with_size((columns, _) => {
+    width = min(columns, max_width)
+    ui.column(width: :fixed(width), height: :fill, padding: (1, 0), () => {
+      outline_view.summary(app.scheme())
+      outline_view.outline(edit app, width)
+      footer(app)
+    })
   })
 
   if ui.is_pressed(:left) { app.fold() }
@@ -74,6 +75,21 @@ fn show_outline(edit app: App) {
   if app.carried is none { outline_keys(edit app) } else { carrying_keys(edit app) }
   dialogs.form(edit app)
   if app.history.held is some(change) { dialogs.warning(edit app, change.losses) }
+}
+
+fn footer(app: App) {
+  ui.separator()
+  save_warning(app)
+  status_line(app)
+
+  // A dialog lists its own keys.
+  if app.form is none and app.history.held is none { ui.key_help() } else { ui.label("") }
+}
+
+fn save_warning(app: App) {
+  if app.save_problem is some(problem) {
+    ui.text("Not saved: {problem}", style: Style { color: :red, bold: true })
+  }
 }
 
 fn status_line(app: App) {
@@ -90,8 +106,9 @@ fn status_line(app: App) {
   ui.text(question, style: Style { color: :cyan, bold: true })
 }
 
+// Enter doesn't put the row down, since a second Enter would then confirm its warning unread.
 fn carrying_keys(edit app: App) {
-  if ui.is_pressed(:enter, help: "put it there") { app.put_down() }
+  if ui.is_pressed(:char('m'), help: "put it there") { app.put_down() }
   if ui.is_pressed(:escape, help: "leave it where it was") { app.carried = none }
 }
 

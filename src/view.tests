@@ -1,5 +1,5 @@
 import ./driver { Driver, escape, left, right }
-import ./samples { group, living_room, room }
+import ./samples { group, item, living_room, package, room }
 
 test "each branch shows its cheapest and dearest outcome" {
   screen = Driver(living_room(), 3000)
@@ -104,4 +104,19 @@ test "an empty room says how to begin, and the keys fit on a small screen" {
   expect screen.shows("Press a to add an item") and screen.shows("? keys  q finish")
   screen.press("?")
   expect help.lines().all(line => screen.shows(line))
+}
+
+test "a folded group shows its pick" {
+  var screen = Driver(living_room())
+  screen.go_to("Wool")
+  screen.press("y" + left + left)
+  expect screen.line("Rug") == "▸ Rug · Wool 900.00 900.00"
+}
+
+test "names stay readable on a narrow screen and in a deep outline" {
+  expect Driver(living_room(), 2500, (50, 24)).line("Foot") == "[ ] Footstool 400.00 400.00"
+
+  var nest = item("Cushion", 20)
+  for _ in 0..15 { nest = package("Box", [nest]) }
+  expect Driver(room([nest])).shows("Cushion")
 }
