@@ -1,30 +1,9 @@
+import ./model { completions }
 import ./samples {
   Sketch, chosen, extra, group, item, living_room, package, rejected, room, sketched,
 }
 
 fn range(node: Node) -> (Money, Money) { (price_of(node, :cheapest), price_of(node, :dearest)) }
-
-// The slow way: the total of every completion, one by one.
-fn all_totals(node: Node) -> List<Money> {
-  if node.kind is :item(price) { return [price] }
-  if node.kind is :group {
-    if node.children.is_empty() { return [0] }
-    has_pick = node.children.any(option => option.answer == :yes)
-    return node.children
-      .filter(option => option.answer == if has_pick { :yes } else { :open })
-      .flat_map(option => all_totals(option))
-  }
-
-  var totals: List<Money> = [0]
-  for part in node.children {
-    if part.answer == :no { continue }
-    var shares = all_totals(part)
-    if part.is_extra and part.answer == :open { shares.push(0) }
-    totals = totals.flat_map(total => shares.map(share => total + share))
-  }
-
-  totals
-}
 
 test "every branch has a cheapest and a dearest outcome" {
   root = living_room()
@@ -50,7 +29,7 @@ test "an empty package or group costs nothing" {
 
 test "the range is that of all the completions" (sketch: Sketch) {
   root = sketched(sketch)
-  totals = all_totals(root)
+  totals = completions(root).map(way => way.total)
   expect totals.min() == price_of(root, :cheapest) and totals.max() == price_of(root, :dearest)
 }
 

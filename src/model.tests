@@ -1,0 +1,49 @@
+// A slow model of a scheme, written from the spec's words: it lists every way to complete one. It
+// calls none of the code that it checks.
+import ./money { Money }
+import ./outline { Id, Node }
+
+pub data Completion { bought: List<Id> = [], total: Money = 0 }
+
+fn holds(node: Node, id: Id) -> Bool {
+  node.id == id or node.children.any(child => holds(child, id))
+}
+
+// The completions that agree with the client's answers. With `wanted`, they're those that include
+// that node, whatever was said against it.
+pub fn completions(node: Node, wanted: Id? = none) -> List<Completion> {
+  own = Completion { bought: [node.id], total: if node.kind is :item(price) { price } else { 0 } }
+  on_the_way = node.children.find_where(child => wanted is some(id) and holds(child, id))
+  if node.kind is :group and not node.children.is_empty() {
+    picked = on_the_way else node.children.find_where(option => option.answer == :yes)
+    options: List<Node> = if picked is some(at) {
+      [node.children[at]]
+    } else {
+      node.children.filter(option => option.answer != :no)
+    }
+
+    return combined([own], options.flat_map(option => completions(option, wanted)))
+  }
+
+  var all: List<Completion> = [own]
+  for at, part in node.children {
+    is_wanted = on_the_way == at
+    if part.answer == :no and not is_wanted { continue }
+    var ways = completions(part, wanted)
+    if part.is_extra and part.answer == :open and not is_wanted { ways.push(Completion {}) }
+    all = combined(all, ways)
+  }
+
+  all
+}
+
+fn combined(firsts: [Completion], seconds: [Completion]) -> List<Completion> {
+  firsts.flat_map(a => seconds.map(b => Completion {
+    bought: a.bought + b.bought,
+    total: a.total + b.total,
+  }))
+}
+
+pub fn all_nodes(node: Node) -> List<Node> {
+  [node] + node.children.flat_map(child => all_nodes(child))
+}
