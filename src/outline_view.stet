@@ -8,8 +8,8 @@ import ./pricing { cheapest_with, price_of }
 import ./rows { Role, Row, agreed_total }
 import ./scheme { Scheme }
 
-const min_width_for_notes = 70
 const min_name_width = 24
+const min_indent_width = 8
 const agreed_style = Style { color: :green }
 const over_style = Style { color: :red }
 
@@ -66,8 +66,10 @@ type Column = name | cheapest | dearest | note
 pub fn outline(edit app: App, width: Size) {
   rows = app.visible_rows()
   amount_width = max(shown(sum_of_prices(app.scheme().root)).size, "Cheapest".size)
-  note_width = if width >= min_width_for_notes { amount_width + "over by ".size } else { 0 }
-  spare_width = width - 2 * amount_width - note_width - min_name_width
+  full_note_width = amount_width + "over by ".size
+  leftover = width - 2 * amount_width - min_name_width
+  note_width = if leftover >= full_note_width + min_indent_width { full_note_width } else { 0 }
+  spare_width = leftover - note_width
   deepest = rows.map(row => row.route.size).max() else panic("the root is a row")
   indent = " ".repeat((spare_width / max(deepest, 1)).clamp(1, 4))
   columns = [

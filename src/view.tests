@@ -120,3 +120,8 @@ test "names stay readable on a narrow screen and in a deep outline" {
   for _ in 0..15 { nest = package("Box", [nest]) }
   expect Driver(room([nest])).shows("Cushion")
 }
+
+test "large amounts don't crowd out the names" {
+  screen = Driver(room([item("Gilded chandelier", 999_999_999_999)]), 1)
+  expect screen.shows("Gilded chandelier")
+}

@@ -1,6 +1,4 @@
 // Types into the built program, PROGRAM, on a terminal of its own, and checks what it draws.
-//
-// Keep this to starting, a key or two and quitting. Test whole screens with a ui.Session.
 import exec
 import net
 import settings
@@ -29,7 +27,12 @@ fn main() {
   terminal = Exec.stream(child, :input) else panic("it has no terminal")
   var screen = tui.Pane.new(80, 24, 0)
   wait_for(terminal, edit screen, "No budget yet")
-  terminal.add("q".bytes)
+  terminal.add("b500\rgRug\raJute\r300\raWool\r900\r".bytes)
+  wait_for(terminal, edit screen, "over by 400.00")
+  terminal.add("yd".bytes)
+  wait_for(terminal, edit screen, "“Wool” was chosen, and would be removed.")
+  terminal.add("\rq".bytes)
+  wait_for(terminal, edit screen, "1. Which one for Rug?")
 
   // Read to the end, since it can't end while the terminal's buffer is full.
   while tasks.limit_waits(10s, () => terminal.next()) is not none {}

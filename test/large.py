@@ -1,0 +1,61 @@
+#!/usr/bin/env python3
+"""Runs the built program, $PROGRAM, on an outline of 10,000 rows, all at the highest price."""
+import fcntl
+import json
+import os
+import pty
+import signal
+import struct
+import subprocess
+import termios
+import time
+
+PRICE = 999_999_999_999
+GROUPS = 2000
+
+signal.alarm(60)  # Fail, and don't hang, if a screen never appears.
+
+
+def group(number):
+    options = [{"type": "item", "name": f"Option {number}.{n}", "price": PRICE} for n in range(4)]
+    options[0]["answer"] = "yes" if number % 2 else "no"
+    return {"type": "group", "name": f"Group {number}", "contents": options}
+
+
+with open("large.json", "w") as file:
+    json.dump({"name": "Hotel", "budget": PRICE, "contents": [group(n) for n in range(GROUPS)]}, file)
+
+program = os.environ["PROGRAM"]
+started = time.monotonic()
+sheet = subprocess.run([program, "large.json", "--sheet"], capture_output=True, check=True, text=True).stdout
+print(f"--sheet: {time.monotonic() - started:.2f} s")
+assert f"{PRICE * GROUPS // 2:,}.00" in sheet and sheet.count("Which one") == GROUPS // 2
+
+keyboard, terminal = pty.openpty()
+fcntl.ioctl(terminal, termios.TIOCSWINSZ, struct.pack("4H", 40, 120, 0, 0))
+session = subprocess.Popen([program, "large.json"], stdin=terminal, stdout=terminal)
+os.close(terminal)
+
+
+def press(keys, expected):
+    started, output = time.monotonic(), b""
+    os.write(keyboard, keys)
+    while expected not in output:
+        output += os.read(keyboard, 1 << 16)
+    print(f"{keys}: {time.monotonic() - started:.2f} s")
+
+
+press(b"", b"Hotel")
+press(b"\x1b[F", b"Option 1999.3")
+press(b"y", b"This undoes a choice")
+press(b"\rq", b"OPEN QUESTIONS")
+try:
+    while os.read(keyboard, 1 << 16):
+        pass
+except OSError:
+    pass  # The program has closed the terminal.
+
+assert session.wait() == 0
+with open("large.json") as file:
+    last = json.load(file)["contents"][-1]["contents"]
+assert [option.get("answer") for option in last] == [None, None, None, "yes"], last
