@@ -1,6 +1,6 @@
 // Draws the outline, and the money above and below it.
 import extra/term_ui as ui
-import extra/tui { Frame, Run, Style }
+import extra/tui { Frame, Run, Style, row_width }
 import ./app { App }
 import ./money { Money, shown }
 import ./outline { Answer, Node }
@@ -14,26 +14,20 @@ const agreed_style = Style { color: :green }
 const over_style = Style { color: :red }
 
 // The budget, the totals, and a bar that compares them.
-pub fn summary(scheme: Scheme) {
+pub fn summary(scheme: Scheme, width: Int) {
   agreed = agreed_total(scheme.root)
   cheapest = price_of(scheme.root, :cheapest)
   dearest = price_of(scheme.root, :dearest)
-  ui.styled_text(
-    runs: [
-      Run { text: "█ Agreed {shown(agreed)}  ", style: agreed_style },
-      Run { text: "▒ At least {shown(cheapest)}  ", style: Style { color: :cyan } },
-      Run { text: "░ At most {shown(dearest)}  " },
-      Run {
-        text: if scheme.budget is some(budget) {
-          "┃ Budget {shown(budget)}"
-        } else {
-          "No budget yet"
-        },
-        style: Style { bold: true },
-      },
-    ],
-    wraps: false,
-  )
+  limit = if scheme.budget is some(budget) { "┃ Budget {shown(budget)}" } else { "No budget yet" }
+  figures = [
+    Run { text: "█ Agreed {shown(agreed)}  ", style: agreed_style },
+    Run { text: "▒ At least {shown(cheapest)}  ", style: Style { color: :cyan } },
+    Run { text: "░ At most {shown(dearest)}  " },
+    Run { text: limit, style: Style { bold: true } },
+  ]
+  per_line = if row_width(figures) <= width { 4 } else { 2 }
+  for line in figures.chunks(per_line) { ui.styled_text(copy line) }
+
   ui.canvas(
     height: :fixed(1),
     (edit frame) => draw_bar(edit frame, agreed, cheapest, dearest, scheme.budget),
@@ -156,10 +150,10 @@ pub fn detail(scheme: Scheme, row: Row) {
   }
 
   total = cheapest_with(scheme.root, row.route)
-  budget = scheme.budget else return ui.label("{lead} {shown(total)}.")
+  budget = scheme.budget else return ui.text("{lead} {shown(total)}.")
   if scheme.excess_with(row.route) is some(excess) {
-    ui.label("{lead} {shown(total)}, which is {shown(excess)} over budget.", style: over_style)
+    ui.text("{lead} {shown(total)}, which is {shown(excess)} over budget.", style: over_style)
   } else {
-    ui.label("{lead} {shown(total)}, which leaves {shown(budget - total)}.")
+    ui.text("{lead} {shown(total)}, which leaves {shown(budget - total)}.")
   }
 }

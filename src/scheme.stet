@@ -18,7 +18,7 @@ pub fn Scheme.excess_with(self, route: [Int]) -> Money? {
   pricing.excess_with(@root, route, try @budget)
 }
 
-pub table Problem | message: Str {
+pub table Problem | message: LogLine {
   too_deep        | "is nested more than 40 levels deep"
   two_picks       | "has more than one pick"
   all_ruled_out   | "has all of its options ruled out"
@@ -28,7 +28,7 @@ pub table Problem | message: Str {
 pub data Flaw { name: Name, problem: Problem }
 
 pub Flaw is Shown {
-  fn text(self) -> Text { "“{@name}” {@problem.message}" }
+  fn text(self) -> LogLine { "{@name} {@problem.message}" }
 }
 
 pub fn Scheme.flaw(self) -> Flaw? { first_flaw(@root, 0) }

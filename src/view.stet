@@ -64,7 +64,7 @@ fn show_outline(edit app: App) {
   ui.with_size((columns, _) => {
     width = min(columns, max_width)
     ui.column(width: :fixed(width), height: :fill, padding: (1, 0), () => {
-      outline_view.summary(app.scheme())
+      outline_view.summary(app.scheme(), width - 2)
       outline_view.outline(edit app, width)
       footer(app)
     })

@@ -125,3 +125,7 @@ test "large amounts don't crowd out the names" {
   screen = Driver(room([item("Gilded chandelier", 999_999_999_999)]), 1)
   expect screen.shows("Gilded chandelier")
 }
+
+test "a large budget isn't cut off" {
+  expect Driver(room([item("Piano", 120_000)]), 150_000).shows("Budget 150,000.00")
+}
