@@ -13,3 +13,19 @@
 5. A group never has two picks, and never has all of its options ruled out.
 6. The selection sheet lists what was agreed and adds up to its total, and nothing undecided is missing from the open questions.
 7. A session's work is never lost without a word, and a file that can't be understood is never overwritten.
+
+## Other rules
+- Choosing a row also chooses every option and extra that it's inside, so the price shown for it is the price that results.
+- A required part can't be rejected until it's made optional. An option can't be optional: a group that may go without needs a "None" at 0, or is itself made optional.
+- Every row dims by the same rule, so the contents of a dim package dim too, and all rows do when the budget can't be met. Spending the budget exactly is within reach. With no budget, nothing dims.
+- The figures beside a row are what it costs if it's included, even while it's left out.
+- Answers inside a rejected package are kept, and count again if it's chosen.
+- The last option of a group can't be ruled out. If it's deleted or moved away, those that were ruled out come back, after a warning. A last option is still an open question until it's picked.
+- An option loses its answer when it leaves its group, and so does anything that enters one. An extra keeps its answer from package to package. Turning a package into a group, or back, clears the answers directly in it.
+- Changing a price, adding to a chosen package, and deleting something rejected undo no choice, so they don't ask.
+- A new or carried row goes at the end of the branch under the cursor if that's unfolded, and otherwise just after the cursor.
+- Amounts have no currency, have two decimal places, and run from 0 to 999,999,999,999.99. A comma is accepted only between thousands.
+- An outline nests at most 40 levels deep, so that its file can always be read back.
+- Undo goes back to the start of the session, and isn't saved.
+- If the file can't be saved, or another program has changed it, the screen says so and the session goes on. If that's still so at the end, the scheme is printed in place of the sheet, and the exit code is 1.
+- Ctrl-C saves and exits with 130, without the sheet.
