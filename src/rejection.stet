@@ -48,7 +48,6 @@ proof fn same_completions(a: Node, b: Node, outcome: Outcome) {
   claim if differ_only_where_rejected(a, b) { completes(a, outcome) == completes(b, outcome) }
 
   if not differ_only_where_rejected(a, b) { return }
-  prove every i in 0..a.children.size { may_pick(a, i) == may_pick(b, i) }
   if a.kind is :package and outcome is :all(parts) and parts.size == a.children.size {
     prove every i in 0..parts.size {
       settles_part(a.children[i], parts[i]) == settles_part(b.children[i], parts[i])

@@ -91,7 +91,6 @@ proof fn none_is_better(node: Node, outcome: Outcome, extreme: Extreme) {
     best = node.children.map(part => best_share(part, extreme))
     prove every i in 0..parts.size { is_as_good(cost(best[i]), cost(parts[i]), extreme) } by {
       none_is_better(node.children[i], parts[i], extreme)
-      never_negative(node.children[i], parts[i])
       best_completes(node.children[i], extreme)
       never_negative(node.children[i], best_outcome(node.children[i], extreme))
     }
@@ -124,8 +123,6 @@ proof fn none_is_cheaper_with(node: Node, route: [Int], outcome: Outcome) {
       none_is_better(node.children[i], parts[i], :cheapest)
       never_negative(node.children[i], parts[i])
     }
-
-    compare_parts(best, parts, :cheapest)
   }
 
   if outcome is :one(_, picked) {
