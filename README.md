@@ -26,7 +26,7 @@ Changes are saved in the file as they're made. Name a file that doesn't exist to
 - **Dimming.** A row is found to be out of reach exactly when every way of completing the scheme with it costs more than the budget. src/outcomes.stet says what completing a scheme means.
 - **Ranges.** A branch's cheapest and dearest figures are each the cost of a real outcome, and no outcome falls outside them.
 - **Rejected packages.** Nothing inside a rejected package, or an option that was passed over, has any effect on the agreed, cheapest or dearest total.
-- **Warnings.** A proposed change is held, with the scheme untouched, exactly when it would drop a yes or a no, stop something chosen from counting, or bring back something left out. Undo never does any of those unconfirmed. This is proved from each row's id, answer and standing (agreed, undecided or left out). Listing those for an outline is only tested, apart from the agreed total that they add up to.
+- **Warnings.** A proposed change is held, with the scheme untouched, exactly when it would change the yes or no on a row that stays, remove something chosen or stop it from counting, or bring back something left out. Undo never does any of those unconfirmed. This is proved from each row's id, answer and standing (agreed, undecided or left out). Listing those for an outline is only tested, apart from the agreed total that they add up to.
 
 ## What's only tested
 - That the screen draws those results on the right rows, and shows the warning. Generated sessions are played through the real keys, and compared with a model that lists every completion.
