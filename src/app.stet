@@ -124,8 +124,10 @@ pub fn App.put_down(edit self) {
     return
   }
 
-  (@carried, @cursor) = (none, id)
+  // The row's old branch may have been folded since, so the cursor follows only after the move.
   @propose(changed)
+  (@carried, @cursor) = (none, id)
+  @unfold_to(@current())
 }
 
 pub fn App.start_adding(edit self, addition: Addition) {
@@ -189,13 +191,16 @@ fn App.propose_scheme(edit self, take draft: Scheme) {
 
 // After a change, brings the cursor's row into view. If that's gone, the cursor keeps its position.
 fn App.settle_cursor(edit self, position: Int) {
-  rows = rows_of(@scheme().root)
-  if rows.first_where(row => row.id == @cursor) is some(current) {
-    for row in rows {
-      if row.id != current.id and current.is_within(row) { _ = @folded.swap_remove(row.id) }
-    }
+  if rows_of(@scheme().root).first_where(row => row.id == @cursor) is some(current) {
+    @unfold_to(current)
   } else {
     visible = @visible_rows()
     @cursor = visible[min(position, visible.size - 1)].id
+  }
+}
+
+fn App.unfold_to(edit self, row: Row) {
+  for depth in 0..row.route.size {
+    _ = @folded.swap_remove(@scheme().root.at(row.route[..depth]).id)
   }
 }

@@ -94,3 +94,25 @@ test "Shift and an arrow moves a row too" {
   screen.press("\x1b[1;2D")
   expect names(screen) == ">Shelf >Vase"
 }
+
+test "a row can be put down after the branch that it came from has been folded" {
+  var screen = Driver(living_room())
+  screen.go_to("Lamp")
+  screen.press("m" + left + left)
+  expect not screen.shows("Armchair")
+  screen.go_to("Paint")
+  screen.press("m")
+  expect screen.app.current().name == "Lamp" and screen.app.current().route == [1]
+}
+
+test "a row that stays in its folded branch after a warning is brought back into view" {
+  var screen = Driver(rug_and_corner())
+  screen.go_to("Wool")
+  screen.press("m" + left + left)
+  screen.go_to("Vase")
+  screen.press("m")
+  expect screen.shows("“Wool” would no longer be the client's choice.")
+  screen.press(escape)
+  expect screen.app.current().name == "Wool" and screen.shows("(●) Wool")
+  expect screen.app.scheme().root == rug_and_corner()
+}
