@@ -1,10 +1,11 @@
 // Plays generated sessions through the real keys and screen, and checks the rules after each step.
-import ./driver { Driver, down, escape }
-import ./model { all_nodes, completions }
-import ./money { Money, Price }
+import ./driver { Driver, down, escape, left }
+import ./model { agreed_items, all_nodes, completions, is_settled, range_of, total_of }
+import ./money { Money, Price, shown }
 import ./samples { Sketch, SmallAmount, sketched }
 import ./scheme_file
 
+// A # stands for the step's amount, and \x15 clears a field.
 table Action   | keys: Str {
   choose       | "y"
   reject       | "n"
@@ -20,34 +21,63 @@ table Action   | keys: Str {
   undo         | "u"
   fold         | "\x1b[D"
   unfold       | "\x1b[C"
-  add_item     | "aNew\r3\r"
+  add_item     | "aNew\r#\r"
+  add_extra    | "eNew\r#\r"
   add_package  | "pNew\r"
   add_group    | "gNew\r"
+  reprice      | "\r\r\x15#\r"
+  set_budget   | "b\x15#\r"
+  clear_budget | "b\x15\r"
 }
 
-data Step { row: u8, action: Action, destination: u8, goes_ahead: Bool }
+data Step {
+  row: u8,
+  action: Action,
+  amount: SmallAmount,
+  has_cents: Bool,
+  folds_while_carrying: Bool,
+  destination: u8,
+  goes_ahead: Bool,
+}
+
 type Steps = List<Step> where it.size <= 10
 
 fn go_to_row(edit screen: Driver, row: u8) {
   screen.press("\x1b[H" + down.repeat(Int(row) % screen.app.visible_rows().size))
 }
 
+// Takes the step as far as its warning, if it has one.
+fn begin(edit screen: Driver, step: Step) {
+  go_to_row(edit screen, step.row)
+  amount = Money.units(100 * step.amount + Int(step.has_cents))
+  screen.press(step.action.keys.replace("#", amount.text()))
+  if step.action == :set_budget { expect screen.app.scheme().budget == amount }
+  if step.action == :clear_budget { expect screen.app.scheme().budget is none }
+  if step.action == :reprice and screen.app.current().kind is :item(price) {
+    expect price == amount
+  }
+
+  if screen.app.carried is not none {
+    if step.folds_while_carrying { screen.press(left + left) }
+    go_to_row(edit screen, step.destination)
+    screen.press("m")
+  }
+}
+
 // Calls `check` with the outline before each step, and whether the step's warning was accepted.
 fn play(sketch: Sketch, budget: Price?, steps: Steps, check: fn(Node, Driver, Bool)) {
   var screen = Driver(sketched(sketch), budget, (100, 30))
   for step in steps {
-    before = copy screen.app.scheme().root
-    go_to_row(edit screen, step.row)
-    screen.press(step.action.keys)
-    if screen.app.carried is not none {
-      go_to_row(edit screen, step.destination)
-      screen.press("m")
+    before = copy screen.app.scheme()
+    begin(edit screen, step)
+    is_warned = screen.shows("This undoes a choice")
+    if is_warned { expect screen.app.scheme() == before }
+    screen.press(if is_warned and step.goes_ahead { "\r" } else { escape })
+    if step.action is not :set_budget | :clear_budget | :undo {
+      expect screen.app.scheme().budget == before.budget
     }
 
-    is_warned = screen.shows("This undoes a choice")
-    if is_warned { expect screen.app.scheme().root == before }
-    screen.press(if is_warned and step.goes_ahead { "\r" } else { escape })
-    check(before, screen, is_warned and step.goes_ahead)
+    check(before.root, screen, is_warned and step.goes_ahead)
   }
 }
 
@@ -75,30 +105,78 @@ test "no choice is undone without a warning" (sketch: Sketch, steps: Steps) {
   })
 }
 
-// Whether each option on the way to this node was picked, and isn't merely the only one left.
-fn is_settled(root: Node, id: Id) -> Bool {
-  all_nodes(root).all(node => {
-    node.kind is not :group
-      or node.children.all(
-        option => option.answer == :yes or not all_nodes(option).any(inner => inner.id == id)
-      )
-  })
-}
-
 test "a row is drawn dim exactly when every completion with it is over budget" (
   sketch: Sketch,
   budget: SmallAmount,
   steps: Steps,
 ) {
-  limit = Price(Money(2 * budget))
-  play(sketch, limit, steps, (_, screen, _) => {
-    root = screen.app.scheme().root
+  play(sketch, Price(Money(2 * budget)), steps, (_, screen, _) => {
+    scheme = screen.app.scheme()
     lines = screen.frame.runs()[3..]
     for position, row in screen.app.visible_rows() {
       name =
         lines[position].first_where(run => run.text.contains(row.name)) else panic("it's drawn")
-      expect name.style.dim == completions(root, row.id).all(way => way.total > limit)
+      is_out_of_reach = scheme.budget is some(limit)
+        and completions(scheme.root, row.id).all(way => way.total > limit)
+      expect name.style.dim == is_out_of_reach
     }
+  })
+}
+
+// The figures and the note that the model gives for the end of a node's line.
+fn figures_for(scheme: Scheme, node: Node) -> Text {
+  (cheapest, dearest) = range_of(completions(node))
+  (least, _) = range_of(completions(scheme.root, node.id))
+  note = if scheme.budget is some(limit) and least > limit {
+    " over by {shown(least - limit)}"
+  } else if not completions(scheme.root).any(way => way.bought.has(node.id)) {
+    " left out"
+  } else if agreed_items(scheme.root).has(node) {
+    " agreed"
+  } else {
+    ""
+  }
+
+  " {shown(cheapest)} {shown(dearest)}{note}"
+}
+
+test "the figures beside each row are the model's" (
+  sketch: Sketch,
+  budget: SmallAmount,
+  steps: Steps,
+) {
+  play(sketch, Price(Money(2 * budget)), steps, (_, screen, _) => {
+    scheme = screen.app.scheme()
+    lines = screen.lines()[3..]
+    for position, row in screen.app.visible_rows() {
+      node = all_nodes(scheme.root).first_where(each => each.id == row.id) else panic("it's there")
+      expect lines[position].contains(node.name)
+      expect lines[position].ends_with(figures_for(scheme, node))
+    }
+  })
+}
+
+test "the totals above the outline, and the line below it, are the model's" (
+  sketch: Sketch,
+  budget: SmallAmount,
+  steps: Steps,
+) {
+  play(sketch, Price(Money(2 * budget)), steps, (_, screen, _) => {
+    Scheme { root, budget: limit } = screen.app.scheme()
+    agreed = shown(total_of(agreed_items(root)))
+    (cheapest, dearest) = range_of(completions(root))
+    mark = if limit is some(amount) { "┃ Budget {shown(amount)}" } else { "No budget yet" }
+    expect screen.lines()[0]
+      == "█ Agreed {agreed} ▒ At least {shown(cheapest)} ░ At most {shown(dearest)} {mark}"
+
+    (least, _) = range_of(completions(root, screen.app.cursor))
+    verdict = match limit {
+      none => ""
+      some(amount) if least > amount => ", which is {shown(least - amount)} over budget"
+      some(amount) => ", which leaves {shown(amount - least)}"
+    }
+
+    expect root.children.is_empty() or screen.shows("cheapest finish is {shown(least)}{verdict}.")
   })
 }
 

@@ -44,11 +44,14 @@ pub fn Driver.go_to(edit self, name: Str) {
 
 pub fn Driver.shows(self, text: Str) -> Bool { @frame.text().contains(text) }
 
-// The first line that has this text, with single spaces between its words.
+// The lines of the screen, with single spaces between their words.
+pub fn Driver.lines(self) -> List<Text> {
+  @frame.text().lines().map(line => line.words().list().join(" "))
+}
+
+// The first line that has this text.
 pub fn Driver.line(self, text: Str) -> Text {
-  screen = @frame.text()
-  line = screen.lines().first_where(each => each.contains(text)) else panic("no {text} in {screen}")
-  line.words().list().join(" ")
+  @lines().first_where(line => line.contains(text)) else panic("no {text} in {@frame.text()}")
 }
 
 // The names of the rows that are drawn dim.

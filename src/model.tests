@@ -47,3 +47,32 @@ fn combined(firsts: [Completion], seconds: [Completion]) -> List<Completion> {
 pub fn all_nodes(node: Node) -> List<Node> {
   [node] + node.children.flat_map(child => all_nodes(child))
 }
+
+// The cheapest and the dearest total.
+pub fn range_of(ways: [Completion]) -> (Money, Money) {
+  totals = ways.map(way => way.total).sorted()
+  (totals[0], totals[totals.size - 1])
+}
+
+// Whether each option on the way to this node was picked, and isn't merely the only one left.
+pub fn is_settled(root: Node, id: Id) -> Bool {
+  all_nodes(root).all(node => {
+    node.kind is not :group
+      or node.children.all(option => option.answer == :yes or not holds(option, id))
+  })
+}
+
+// The nodes that the client is bound to buy, in the outline's order.
+pub fn agreed_nodes(root: Node) -> List<Node> {
+  ways = completions(root)
+  all_nodes(root)
+    .filter(node => is_settled(root, node.id) and ways.all(way => way.bought.has(node.id)))
+}
+
+pub fn agreed_items(root: Node) -> List<Node> {
+  agreed_nodes(root).filter(node => node.kind is :item(_))
+}
+
+pub fn total_of(items: [Node]) -> Money {
+  items.sum(node => if node.kind is :item(price) { Money(price) } else { 0 })
+}
