@@ -78,6 +78,17 @@ pub spec fn completes_with(node: Node, route: [Int], outcome: Outcome) -> Bool {
   }
 }
 
+// Whether this is the least that it can cost to complete the scheme with the node at the end of the
+// route.
+pub spec fn is_least_with(root: Node, route: [Int], cents: Int) -> Bool {
+  (any outcome: Outcome {
+    completes_with(root, route, outcome) and cost(outcome) == cents
+  })
+    and every outcome: Outcome {
+      if completes_with(root, route, outcome) { cost(outcome) >= cents }
+    }
+}
+
 // The cost of the items that nothing but a change of mind can now leave out.
 pub spec fn agreed_cents(node: Node) -> Int {
   if node.kind is :item(price) { return price.units }

@@ -2,7 +2,9 @@
 part proofs/pricing
 
 import ./money { Money }
-import ./outcomes { Outcome, completes, cost, completes_with, is_route, may_leave_out, may_pick }
+import ./outcomes {
+  Outcome, completes, cost, completes_with, is_least_with, is_route, may_leave_out, may_pick,
+}
 import ./outline { Node }
 
 pub type Extreme = cheapest | dearest
@@ -70,6 +72,10 @@ fn share_of(part: Node, extreme: Extreme) -> Money {
 // The cost of the cheapest way to complete the scheme with the node at the end of the route. If
 // that node was passed over or turned down, this is what it would cost to change to it.
 pub fn cheapest_with(root: Node, route: [Int]) -> Money {
+  claim if is_route(root, route) { is_least_with(root, route, result.units) } by {
+    best_with_is_least(root, route)
+  }
+
   claim if is_route(root, route) { result.units == cost(best_with(root, route)) }
 
   [step, ..] = route else return price_of(root, :cheapest)
@@ -86,11 +92,8 @@ pub fn excess_with(root: Node, route: [Int], budget: Money) -> Money? {
     }
   }
 
-  proof best_with_completes(root, route)
-  prove every outcome: Outcome {
-    if completes_with(root, route, outcome) { cost(best_with(root, route)) <= cost(outcome) }
-  } by {
-    none_is_cheaper_with(root, route, outcome)
+  claim if is_route(root, route) and result is some(excess) {
+    is_least_with(root, route, budget.units + excess.units)
   }
 
   total = cheapest_with(root, route)

@@ -1,5 +1,6 @@
 // A room's outline together with its budget, and what makes one well formed.
 import ./money { Money, Price }
+import ./outcomes { Outcome, completes_with, cost, is_least_with, is_route }
 import ./outline { Name, Node }
 import ./pricing
 import ./rows { role_of }
@@ -15,6 +16,21 @@ pub fn Scheme.empty() -> Scheme {
 
 // How far the node at the end of the route is out of reach. Nothing is, until there's a budget.
 pub fn Scheme.excess_with(self, route: [Int]) -> Money? {
+  // It dims exactly when every way of completing the scheme with it exceeds the budget.
+  claim if is_route(@root, route) {
+    (result is not none)
+      == (@budget is some(budget) and every outcome: Outcome {
+        if completes_with(@root, route, outcome) { cost(outcome) > budget.units }
+      })
+  }
+
+  // It's over by just what the budget would have to be raised by.
+  claim if is_route(@root, route) and result is some(excess) {
+    excess > 0
+      and @budget is some(budget)
+      and is_least_with(@root, route, budget.units + excess.units)
+  }
+
   pricing.excess_with(@root, route, try @budget)
 }
 

@@ -129,3 +129,14 @@ proof fn none_is_cheaper_with(node: Node, route: [Int], outcome: Outcome) {
     none_is_cheaper_with(node.children[step], route[1..], picked)
   }
 }
+
+proof fn best_with_is_least(root: Node, route: [Int]) {
+  claim if is_route(root, route) { is_least_with(root, route, cost(best_with(root, route))) }
+
+  best_with_completes(root, route)
+  prove every outcome: Outcome {
+    if completes_with(root, route, outcome) { cost(best_with(root, route)) <= cost(outcome) }
+  } by {
+    none_is_cheaper_with(root, route, outcome)
+  }
+}
