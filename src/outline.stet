@@ -35,7 +35,14 @@ pub fn Node.is_all_ruled_out(self) -> Bool {
 }
 
 // A route leads down from a node, by the index of a child at each level.
+pub spec fn node_at(node: Node, route: [Int]) -> Node {
+  if route.size == 0 or not 0 <= route[0] < node.children.size { return node }
+  node_at(node.children[route[0]], route[1..])
+}
+
 pub fn Node.at(self, route: [Int]) -> read Node {
+  claim result == node_at(self, route)
+
   [step, ..] = route else return self
   @children[step].at(route[1..])
 }

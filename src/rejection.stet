@@ -3,13 +3,7 @@ import ./outcomes { Outcome, agreed_cents, completes, may_pick, settles_part }
 import ./outline { Node }
 import ./pricing { Extreme, price_of }
 import ./rows { agreed_total }
-
-// The client said no to it, or picked another option of its group.
-spec fn is_rejected(parent: Node, index: Int) -> Bool {
-  require 0 <= index < parent.children.size
-
-  parent.children[index].answer == :no or (parent.kind is :group and not may_pick(parent, index))
-}
+import ./standings { is_rejected }
 
 // The two outlines are the same, except for what's in the branches that were rejected.
 spec fn differ_only_where_rejected(a: Node, b: Node) -> Bool {

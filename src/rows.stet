@@ -1,7 +1,10 @@
 // The outline as a flat list, in which each node knows where it stands with the client.
+part proofs/rows
+
 import ./money { Money }
-import ./outcomes { agreed_cents, agreed_share }
-import ./outline { Answer, Id, Kind, Name, Node }
+import ./outcomes { agreed_cents, agreed_share, is_route }
+import ./outline { Answer, Id, Kind, Name, Node, node_at }
+import ./standings { is_agreed, is_in_chosen, is_left_out, is_rejected, is_row_of }
 
 // What a node is to its parent. The client is asked only about extras and options.
 pub type Role = part | extra | option
@@ -43,10 +46,12 @@ spec fn agreed_sum(rows: [Row]) -> Int { rows.sum(row => row.agreed_price().unit
 
 // Lists the root and everything in it, with each node before its children.
 pub fn rows_of(root: Node) -> List<Row> {
+  // Every row is right, and none is missing.
+  claim every row: Row { result.has(row) == is_row_of(root, row) }
   claim agreed_sum(result) == agreed_cents(root)
 
   var rows = List<Row>()
-  add_rows(edit rows, root, Row {
+  add_rows(edit rows, proof_only(root), root, Row {
     id: root.id,
     name: root.name,
     kind: root.kind,
@@ -68,8 +73,15 @@ pub fn agreed_total(root: Node) -> Money {
   rows_of(root).sum(row => row.agreed_price())
 }
 
-fn add_rows(edit rows: List<Row>, node: Node, row: Row) {
-  require row.kind == node.kind
+fn add_rows(edit rows: List<Row>, root: ProofOnly<Node>, node: Node, row: Row) {
+  proved require is_row_of(root, row) and node == node_at(root, row.route)
+
+  claim every other: Row {
+    rows.has(other)
+      == ((old rows).has(other) or (is_row_of(root, other) and row.route.is_prefix_of(other.route)))
+  } by {
+    row_inside(root, row, other)
+  }
 
   spec added = if row.standing == :agreed { agreed_cents(node) } else { 0 }
   claim agreed_sum(rows) == agreed_sum(old rows) + added
@@ -78,6 +90,13 @@ fn add_rows(edit rows: List<Row>, node: Node, row: Row) {
   if node.kind is :item(_) { return }
   has_pick = node.has_pick()
   for index, child in node.children {
+    invariant every other: Row {
+      rows.has(other)
+        == ((old rows).has(other)
+          or other == row
+          or (is_row_of(root, other) and is_under(row.route, index, other.route)))
+    }
+
     invariant agreed_sum(rows)
       == agreed_sum(old rows)
         + if row.standing == :agreed {
@@ -86,8 +105,10 @@ fn add_rows(edit rows: List<Row>, node: Node, row: Row) {
           0
         }
 
+    proof one_step_further(root, row.route, index)
+    proof under_next_child(row.route, index)
     role = role_of(child, node.kind)
-    add_rows(edit rows, child, Row {
+    add_rows(edit rows, root, child, Row {
       id: child.id,
       name: child.name,
       kind: child.kind,

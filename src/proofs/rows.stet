@@ -1,0 +1,68 @@
+// The proof that the rows are right follows a route one step further at a time.
+part of rows
+
+proof fn one_step_further(root: Node, route: [Int], index: Int) {
+  require is_route(root, route)
+
+  spec parent = node_at(root, route)
+  spec further = route + [index]
+  claim is_route(root, further)
+    == (parent.kind is not :item(_) and 0 <= index < parent.children.size)
+  claim if 0 <= index < parent.children.size {
+    child = parent.children[index]
+    node_at(root, further) == child
+      and is_left_out(root, further) == (is_left_out(root, route) or is_rejected(parent, index))
+      and is_agreed(root, further) == (is_agreed(root, route) and is_agreed(parent, [index]))
+      and is_in_chosen(root, further) == (is_in_chosen(root, route) or child.answer == :yes)
+  }
+
+  if route.size > 0 {
+    prove further[1..] == route[1..] + [index]
+    one_step_further(root.children[route[0]], route[1..], index)
+  }
+}
+
+// A route that leads somewhere also leads to each node on the way.
+proof fn part_of_route(root: Node, route: [Int], size: Int) {
+  claim if is_route(root, route) and 0 <= size <= route.size { is_route(root, route[..size]) }
+
+  if is_route(root, route) and 0 < size <= route.size {
+    part_of_route(root.children[route[0]], route[1..], size - 1)
+  }
+}
+
+// A row inside another is that one, or is inside one of its children.
+proof fn row_inside(root: Node, outer: Row, inner: Row) {
+  require is_row_of(root, outer)
+
+  claim if is_row_of(root, inner) and outer.route.is_prefix_of(inner.route) and inner != outer {
+    inner.route.size > outer.route.size
+      and outer.kind is not :item(_)
+      and 0 <= inner.route[outer.route.size] < node_at(root, outer.route).children.size
+  }
+
+  depth = outer.route.size
+  if is_row_of(root, inner) and outer.route.is_prefix_of(inner.route) {
+    if inner.route.size == depth {
+      prove inner.route == outer.route
+    } else {
+      part_of_route(root, inner.route, depth + 1)
+      prove inner.route[..depth + 1] == outer.route + [inner.route[depth]]
+      one_step_further(root, outer.route, inner.route[depth])
+    }
+  }
+}
+
+// The inner route goes on from the outer one, into one of the first `count` children there.
+spec fn is_under(outer: [Int], count: Int, inner: [Int]) -> Bool {
+  outer.is_prefix_of(inner) and inner.size > outer.size and 0 <= inner[outer.size] < count
+}
+
+proof fn under_next_child(outer: [Int], index: Int) {
+  require index >= 0
+
+  claim every inner: Row {
+    is_under(outer, index + 1, inner.route)
+      == (is_under(outer, index, inner.route) or (outer + [index]).is_prefix_of(inner.route))
+  }
+}
