@@ -4,6 +4,7 @@ import ./outcomes { Outcome, completes_with, cost, is_least_with, is_route }
 import ./outline { Name, Node }
 import ./pricing
 import ./rows { role_of }
+import ./well_formed { is_consistent, is_well_formed, nests_within }
 
 // The JSON reader stops at 100 levels, and each level of the outline takes two.
 pub const max_nesting = 40
@@ -11,6 +12,8 @@ pub const max_nesting = 40
 pub data Scheme { root: Node, budget: Price? = none }
 
 pub fn Scheme.empty() -> Scheme {
+  claim is_well_formed(result.root)
+
   Scheme { root: Node { id: 0, name: "Room", kind: :package } }
 }
 
@@ -39,6 +42,7 @@ pub table Problem | message: LogLine {
   two_picks       | "has more than one pick"
   all_ruled_out   | "has all of its options ruled out"
   answered_part   | "has an answer, but is neither an option nor an extra"
+  filled_item     | "is an item, but has contents"
 }
 
 pub data Flaw { name: Name, problem: Problem }
@@ -47,10 +51,20 @@ pub Flaw is Shown {
   fn text(self) -> LogLine { "{@name} {@problem.message}" }
 }
 
-pub fn Scheme.flaw(self) -> Flaw? { first_flaw(@root, 0) }
+pub fn Scheme.flaw(self) -> Flaw? {
+  claim (result is none) == (is_consistent(@root) and nests_within(@root, 40))
+
+  first_flaw(@root, 0)
+}
 
 fn first_flaw(node: Node, depth: Int) -> Flaw? {
+  claim (result is none) == (is_consistent(node) and nests_within(node, max_nesting - depth))
+
   if depth > max_nesting { return Flaw { name: node.name, problem: :too_deep } }
+  if node.kind is :item(_) and not node.children.is_empty() {
+    return Flaw { name: node.name, problem: :filled_item }
+  }
+
   if node.kind is :group and node.children.count(option => option.answer == :yes) > 1 {
     return Flaw { name: node.name, problem: :two_picks }
   }

@@ -3,6 +3,7 @@ import json { Json }
 import ./money { Price }
 import ./outline { Answer, Id, Name, Node }
 import ./scheme { Scheme }
+import ./well_formed { id_count, is_well_formed }
 
 data SavedScheme { name: Name, budget: Price? = none, contents: List<SavedNode> }
 type SavedNode = item(SavedItem) | package(SavedBranch) | group(SavedBranch)
@@ -35,9 +36,11 @@ pub fn encode(scheme: Scheme) -> Text {
 }
 
 pub fn decode(bytes: [u8]) -> Scheme {
+  claim if succeeds { is_well_formed(result.root) }
+
   saved = json.decode_saved<SavedScheme>(bytes)
   var last_id: Id = 0
-  children = saved.contents.map(child => from_saved(child, edit last_id))
+  children = all_from_saved(saved.contents, edit last_id)
   scheme = Scheme {
     root: Node { id: 0, name: saved.name, kind: :package, children },
     budget: saved.budget,
@@ -64,7 +67,36 @@ fn to_saved(node: Node) -> SavedNode {
   if node.kind is :group { :group(branch) } else { :package(branch) }
 }
 
+// Numbering gives out each id after `first`, as far as `last`, just once.
+spec fn times_given(id: Id, first: Id, last: Id) -> Int {
+  if first < id <= last { 1 } else { 0 }
+}
+
+fn all_from_saved(contents: [SavedNode], edit last_id: Id) -> List<Node> {
+  claim last_id >= old last_id
+  claim every id: Id {
+    result.sum(node => id_count(node, id)) == times_given(id, old last_id, last_id)
+  }
+
+  var nodes = List<Node>()
+  for saved in contents {
+    invariant last_id >= old last_id
+    invariant every id: Id {
+      nodes.sum(node => id_count(node, id)) == times_given(id, old last_id, last_id)
+    }
+
+    nodes.push(from_saved(saved, edit last_id))
+  }
+
+  nodes
+}
+
 fn from_saved(saved: SavedNode, edit last_id: Id) -> Node {
+  claim last_id > old last_id
+  claim every id: Id {
+    id_count(result, id) == times_given(id, old last_id, last_id)
+  }
+
   last_id += 1
   id = last_id
   match saved {
@@ -81,7 +113,7 @@ fn from_saved(saved: SavedNode, edit last_id: Id) -> Node {
       kind: if saved is :group(_) { :group } else { :package },
       is_extra: branch.extra == true,
       answer: answer_from(branch.answer),
-      children: branch.contents.map(child => from_saved(child, edit last_id)),
+      children: all_from_saved(branch.contents, edit last_id),
     }
   }
 }

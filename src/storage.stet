@@ -2,6 +2,7 @@
 import io
 import ./scheme { Scheme }
 import ./scheme_file
+import ./well_formed { is_well_formed }
 
 pub data ChangedElsewhere {}
 
@@ -18,6 +19,8 @@ pub type Storage {
 }
 
 pub fn open(path: Path) -> Storage {
+  claim if succeeds { is_well_formed(result.saved.root) }
+
   bytes = io.read(path) catch io.Error { reason: :missing, .. } {
     return Storage { saved: Frozen.of(Scheme.empty()), did_exist: false, expected: [] }
   }
