@@ -47,7 +47,26 @@ pub fn Node.at(self, route: [Int]) -> read Node {
   @children[step].at(route[1..])
 }
 
+pub spec fn replaced(node: Node, route: [Int], other: Node) -> Node {
+  if route.size == 0 or not 0 <= route[0] < node.children.size { return other }
+  child = replaced(node.children[route[0]], route[1..], other)
+  Node { ..node, children: node.children.with_item_at(route[0], child) }
+}
+
+pub fn Node.replace_at(edit self, route: [Int], take other: Node) {
+  claim self == replaced(old self, route, other)
+
+  [step, ..] = route else {
+    self = other
+    return
+  }
+
+  @children[step].replace_at(route[1..], other)
+}
+
+// This doesn't recurse, since a proof can't follow a closure that a function passes to itself.
 pub fn Node.change_at(edit self, route: [Int], change: fn(edit Node)) {
-  [step, ..] = route else return change(edit self)
-  @children[step].change_at(route[1..], change)
+  var node = copy @at(route)
+  change(edit node)
+  @replace_at(route, node)
 }

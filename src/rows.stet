@@ -62,6 +62,8 @@ pub fn rows_of(root: Node) -> List<Row> {
 }
 
 pub fn row_with_id(root: Node, id: Id) -> Row {
+  claim is_row_of(root, result) and result.id == id
+
   rows_of(root).first_where(row => row.id == id)
     else panic("the id is that of a row in the outline")
 }

@@ -66,3 +66,41 @@ proof fn under_next_child(outer: [Int], index: Int) {
       == (is_under(outer, index, inner.route) or (outer + [index]).is_prefix_of(inner.route))
   }
 }
+
+// What a row says about its place in its parent.
+pub proof fn row_in_parent(root: Node, row: Row) {
+  require is_row_of(root, row)
+
+  claim is_route(root, row.route)
+  claim if row.route.size == 0 {
+    row.role == :part
+  } else {
+    (route, index) = (row.route[..row.route.size - 1], row.route[row.route.size - 1])
+    parent = node_at(root, route)
+    is_route(root, route)
+      and parent.kind is not :item(_)
+      and 0 <= index < parent.children.size
+      and parent.children[index] == node_at(root, row.route)
+      and row.role == role_of(parent.children[index], parent.kind)
+  }
+
+  if row.route.size == 0 { return }
+  last = row.route.size - 1
+  part_of_route(root, row.route, last)
+  prove row.route == row.route[..last] + [row.route[last]]
+  one_step_further(root, row.route[..last], row.route[last])
+}
+
+pub proof fn child_at(root: Node, route: [Int]) {
+  claim if route.size > 0 {
+    (above, index) = (route[..route.size - 1], route[route.size - 1])
+    if is_route(root, above) and 0 <= index < node_at(root, above).children.size {
+      node_at(root, route) == node_at(root, above).children[index]
+    }
+  }
+
+  if route.size == 0 { return }
+  last = route.size - 1
+  prove route == route[..last] + [route[last]]
+  if is_route(root, route[..last]) { one_step_further(root, route[..last], route[last]) }
+}
