@@ -1,5 +1,10 @@
 import ./driver { Driver, escape, left }
-import ./samples { chosen, extra, group, item, living_room, package, rejected, room }
+import ./model { all_nodes }
+import ./outline { Id }
+import ./rows { row_with_id, rows_of }
+import ./samples {
+  Sketch, chosen, extra, group, item, living_room, package, rejected, room, sketched,
+}
 
 fn names(screen: Driver) -> Text {
   screen.app.visible_rows().map(row => ">".repeat(row.route.size) + row.name)[1..].join(" ")
@@ -115,4 +120,39 @@ test "a row that stays in its folded branch after a warning is brought back into
   screen.press(escape)
   expect screen.app.current().name == "Wool" and screen.shows("(●) Wool")
   expect screen.app.scheme().root == rug_and_corner()
+}
+
+fn ids_of(node: Node) -> List<Id> { all_nodes(node).map(inner => inner.id) }
+
+test "any row can go to any place outside itself, and the others keep their order" (
+  sketch: Sketch,
+) {
+  before = sketched(sketch)
+  for row in rows_of(before)[1..] {
+    moved = ids_of(before.at(row.route))
+    for anchor in rows_of(before).filter(other => not moved.has(other.id)) {
+      var places = List<Place>()
+      if not anchor.route.is_empty() { places.append([:before(anchor.id), :after(anchor.id)]) }
+      if anchor.kind is not :item(_) { places.push(:end_of(anchor.id)) }
+      for place in places {
+        after = move(before, row, place)
+        landed = row_with_id(after, row.id)
+        parent = after.at(landed.parent_route())
+        expect match place {
+          :before(id) => parent.children[landed.index() + 1].id == id
+          :after(id) => parent.children[landed.index() - 1].id == id
+          :end_of(id) => parent.id == id and landed.index() == parent.children.size - 1
+        }
+
+        expect after.at(landed.route).children == before.at(row.route).children
+        expect ids_of(after).filter(id => not moved.has(id))
+          == ids_of(before).filter(id => not moved.has(id))
+      }
+    }
+  }
+}
+
+test "a place inside an item is refused" {
+  root = room([item("Paint", 300), item("Vase", 40)])
+  expect move(root, row_with_id(root, 2), :end_of(1)) fails :into_item
 }
