@@ -7,6 +7,7 @@ import ./moves
 import ./outline { Id, Node }
 import ./rows { Row, row_with_id, rows_of }
 import ./scheme { Scheme }
+import ./well_formed { is_well_formed }
 
 pub type Command =
   | choose
@@ -35,7 +36,11 @@ pub data App {
   notice: Text = "",
 }
 
-pub fn App.new(take start: Scheme) -> App { App { cursor: start.root.id, history: History(start) } }
+pub fn App.new(take start: Scheme) -> App {
+  proved require is_well_formed(start.root)
+
+  App { cursor: start.root.id, history: History(start) }
+}
 
 pub fn App.scheme(self) -> read Scheme { @history.current.value }
 
@@ -180,10 +185,14 @@ pub fn App.confirm(edit self) {
 }
 
 fn App.propose(edit self, take root: Node) {
+  proved require is_well_formed(root)
+
   @propose_scheme(Scheme { root, budget: @scheme().budget })
 }
 
 fn App.propose_scheme(edit self, take draft: Scheme) {
+  proved require is_well_formed(draft.root)
+
   position = @position()
   @history.propose(draft)  // allow(slow-guard): checking a draft costs less than drawing it.
   @settle_cursor(position)

@@ -3,6 +3,7 @@
 import ./choices { Loss, keeps_choices, losses }
 import ./rows { rows_of }
 import ./scheme { Scheme }
+import ./well_formed { is_well_formed }
 
 pub type HeldChange { draft: Frozen<Scheme>, is_undo: Bool, pub readonly losses: List<Loss> }
 
@@ -11,10 +12,20 @@ pub type History {
   pub readonly held: HeldChange? = none,
   earlier: List<Frozen<Scheme>> = [],
 }
+  claim is_well_formed(@current.root)
+  claim every version in @earlier { is_well_formed(version.root) }
+  claim if @held is some(change) { is_well_formed(change.draft.root) }
 
-pub fn History.new(take start: Scheme) -> History { History { current: Frozen.of(start) } }
+pub fn History.new(take start: Scheme) -> History {
+  proved require is_well_formed(start.root)
+
+  History { current: Frozen.of(start) }
+}
 
 pub fn History.propose(edit self, take draft: Scheme) {
+  proved require is_well_formed(draft.root)
+
+  // This can't fail in a proved build. It's how the tests notice a bad edit before then.
   require draft.flaw() is none
 
   claim if keeps_choices(rows_of(old @current.root), rows_of(draft.root)) {
@@ -37,6 +48,8 @@ pub fn History.undo(edit self) -> Bool {
 }
 
 fn History.offer(edit self, take draft: Frozen<Scheme>, is_undo: Bool) {
+  proved require is_well_formed(draft.root)
+
   lost = losses(rows_of(@current.root), rows_of(draft.root))
   is_harmless = lost.is_empty()
   @held = HeldChange { draft, is_undo, losses: lost }

@@ -13,6 +13,7 @@ import ./scheme_file
 import ./sheet
 import ./storage { Storage }
 import ./view
+import ./well_formed { is_well_formed }
 
 // Shows a client which furnishing options are still within reach of the budget.
 data Options {
@@ -57,6 +58,8 @@ fn run_on_screen(edit state: State, path: Path) -> ui.Ending {
 
 // Returns the exit code.
 fn present(take file: Storage, path: Path) -> u8 {
+  proved require is_well_formed(file.saved.root)
+
   var state = State { app: App.new(file.saved.value), file }
   ending = run_on_screen(edit state, path) catch e {
     _ = save_or_print(edit state, path)
