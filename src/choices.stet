@@ -1,6 +1,9 @@
 // Finds the client's choices that a change to the outline would undo. It compares the outline
 // before and after, so it needn't know what the change was.
-import ./rows { Row }
+import ./outline { Node }
+import ./rows { Row, one_row_per_id, rows_of }
+import ./standings { is_row_of }
+import ./well_formed { has_unique_ids }
 
 pub type Fate =
   | removed       // It was chosen, and would leave the outline.
@@ -21,18 +24,44 @@ spec fn is_honored(before: Row, after: Row?) -> Bool {
     and (before.standing != :left_out or now.standing == :left_out)
 }
 
-pub spec fn keeps_choices(before: [Row], after: [Row]) -> Bool {
-  every row in before {
-    is_honored(row, after.first_where(later => later.id == row.id))
+// Whether this outline breaks what the client was promised about a row of an earlier one.
+spec fn is_undone(row: Row, after: Node) -> Bool {
+  if any later: Row { is_row_of(after, later) and later.id == row.id } {
+    any later: Row {
+      is_row_of(after, later) and later.id == row.id and not is_honored(row, later)
+    }
+  } else {
+    not is_honored(row, none)
   }
 }
 
-pub fn losses(before: [Row], after: [Row]) -> List<Loss> {
+pub spec fn keeps_choices(before: Node, after: Node) -> Bool {
+  every row: Row { not (is_row_of(before, row) and is_undone(row, after)) }
+}
+
+// The list names every choice that the change undoes, and nothing else.
+pub spec fn are_losses(listed: [Loss], before: Node, after: Node) -> Bool {
+  every row: Row {
+    listed.any(loss => loss.row == row) == (is_row_of(before, row) and is_undone(row, after))
+  }
+}
+
+pub fn losses(before: Node, after: Node) -> List<Loss> {
+  proved require has_unique_ids(after)
+
+  claim are_losses(result, before, after)
   claim result.is_empty() == keeps_choices(before, after)
 
+  (rows, later_rows) = (rows_of(before), rows_of(after))
   var found = List<Loss>()
-  for row in before {
-    later = after.first_where(each => each.id == row.id)
+  for at, row in rows {
+    invariant every loss in found { is_row_of(before, loss.row) and is_undone(loss.row, after) }
+    invariant every done in rows[..at] {
+      if is_undone(done, after) { found.any(loss => loss.row == done) }
+    }
+
+    later = later_rows.first_where(each => each.id == row.id)
+    prove is_undone(row, after) == not is_honored(row, later) by { one_row_per_id(after) }
     if fate_of(row, later) is some(fate) { found.push(Loss { row, fate }) }
   }
 
@@ -40,6 +69,8 @@ pub fn losses(before: [Row], after: [Row]) -> List<Loss> {
 }
 
 fn fate_of(before: Row, after: read Row?) -> Fate? {
+  claim (result is none) == is_honored(before, after)
+
   is_bought = before.is_in_chosen and before.standing == :agreed
   now = after else return if before.answer == :yes or is_bought { :removed } else { none }
   if before.answer != :open and now.answer != before.answer { return :answer_lost }
@@ -52,6 +83,15 @@ fn fate_of(before: Row, after: read Row?) -> Fate? {
 // Leaves out the rows that only share the fate of a branch that they're in. The losses are in the
 // outline's order, so the first is always kept.
 pub fn headlines(all: [Loss]) -> List<Loss> {
+  claim result.is_empty() == all.is_empty()
+  claim every loss in result { all.has(loss) }
+
+  // Each of the client's own answers is named, and so is any other loss or a branch that it's in.
+  claim every loss in all {
+    result.has(loss)
+      or (loss.row.answer == :open and result.any(outer => loss.row.is_within(outer.row)))
+  }
+
   var kept = List<Loss>()
   for loss in all {
     is_implied = loss.row.answer == :open and kept.any(outer => loss.row.is_within(outer.row))

@@ -1,7 +1,6 @@
 // The scheme as it stands, and its earlier versions. Other modules can change it only by proposing
 // a new version, and one that undoes a client's choice is held until it's confirmed.
-import ./choices { Loss, keeps_choices, losses }
-import ./rows { rows_of }
+import ./choices { Loss, are_losses, keeps_choices, losses }
 import ./scheme { Scheme }
 import ./well_formed { is_well_formed }
 
@@ -16,6 +15,43 @@ pub type History {
   claim every version in @earlier { is_well_formed(version.root) }
   claim if @held is some(change) { is_well_formed(change.draft.root) }
 
+  // A change is held only if it undoes something, and then its losses say what.
+  claim if @held is some(change) {
+    not change.losses.is_empty() and are_losses(change.losses, @current.root, change.draft.root)
+  }
+
+  claim if @held is some(change) and change.is_undo { @earlier.last() == change.draft }
+
+  // Nothing else can undo a choice, including a method that's added later.
+  claim every method except [confirm, apply] {
+    @current == old @current or keeps_choices(old @current.root, @current.root)
+  }
+
+// The earlier versions, once the draft has taken the current one's place.
+spec fn earlier_after(before: History, draft: Frozen<Scheme>, is_undo: Bool) -> [Frozen<Scheme>] {
+  if is_undo { return before.earlier[..max(before.earlier.size - 1, 0)] }
+  if draft == before.current { before.earlier } else { before.earlier + [before.current] }
+}
+
+spec fn is_applied(before: History, after: History, draft: Frozen<Scheme>, is_undo: Bool) -> Bool {
+  after.current == draft
+    and after.earlier == earlier_after(before, draft, is_undo)
+    and after.held is none
+}
+
+// The draft takes effect at once if it keeps the client's choices, and otherwise it's only held.
+spec fn is_offered(before: History, after: History, draft: Frozen<Scheme>, is_undo: Bool) -> Bool {
+  if keeps_choices(before.current.root, draft.root) {
+    return is_applied(before, after, draft, is_undo)
+  }
+
+  after.current == before.current
+    and after.earlier == before.earlier
+    and after.held is some(change)
+    and change.draft == draft
+    and change.is_undo == is_undo
+}
+
 pub fn History.new(take start: Scheme) -> History {
   proved require is_well_formed(start.root)
 
@@ -28,19 +64,17 @@ pub fn History.propose(edit self, take draft: Scheme) {
   // This can't fail in a proved build. It's how the tests notice a bad edit before then.
   require draft.flaw() is none
 
-  claim if keeps_choices(rows_of(old @current.root), rows_of(draft.root)) {
-    @current.value == draft and @held is none
-  } else {
-    @current == old @current and @held is some(change) and not change.losses.is_empty()
-  }
+  claim is_offered(old self, self, Frozen.of(draft), is_undo: false)
 
   @offer(Frozen.of(draft), is_undo: false)
 }
 
 // Returns false if there's nothing to undo.
 pub fn History.undo(edit self) -> Bool {
-  claim @current == old @current
-    or keeps_choices(rows_of(old @current.root), rows_of(@current.root))
+  claim match (old @earlier).last() {
+    some(previous) => result and is_offered(old self, self, previous, is_undo: true)
+    none => not result and self == old self
+  }
 
   previous = @earlier.last() else return false
   @offer(previous, is_undo: true)
@@ -48,29 +82,36 @@ pub fn History.undo(edit self) -> Bool {
 }
 
 fn History.offer(edit self, take draft: Frozen<Scheme>, is_undo: Bool) {
-  proved require is_well_formed(draft.root)
+  proved require is_well_formed(draft.root) and (not is_undo or @earlier.last() == draft)
 
-  lost = losses(rows_of(@current.root), rows_of(draft.root))
-  is_harmless = lost.is_empty()
-  @held = HeldChange { draft, is_undo, losses: lost }
-  if is_harmless { @confirm() }
+  lost = losses(@current.root, draft.root)
+  if lost.is_empty() {
+    @apply(draft, is_undo)
+  } else {
+    @held = HeldChange { draft, is_undo, losses: lost }
+  }
 }
 
 pub fn History.confirm(edit self) {
-  claim @current == if old @held is some(change) { change.draft } else { old @current }
-
-  change = @held.take() else return
-  if change.is_undo {
-    _ = @earlier.pop()
-  } else if change.draft != @current {
-    @earlier.push(@current)
+  claim match old @held {
+    some(change) => is_applied(old self, self, change.draft, change.is_undo)
+    none => self == old self
   }
 
-  @current = change.draft
+  change = @held.take() else return
+  @apply(change.draft, change.is_undo)
+}
+
+fn History.apply(edit self, take draft: Frozen<Scheme>, is_undo: Bool) {
+  proved require is_well_formed(draft.root)
+
+  if is_undo { _ = @earlier.pop() } else if draft != @current { @earlier.push(@current) }
+
+  (@current, @held) = (draft, none)
 }
 
 pub fn History.cancel(edit self) {
-  claim @current == old @current
+  claim self == History { ..old self, held: none }
 
   @held = none
 }

@@ -5,6 +5,7 @@ import ./money { Money }
 import ./outcomes { agreed_cents, agreed_share, is_route }
 import ./outline { Answer, Id, Kind, Name, Node, node_at }
 import ./standings { is_agreed, is_in_chosen, is_left_out, is_rejected, is_row_of }
+import ./well_formed { has_unique_ids, id_count }
 
 // What a node is to its parent. The client is asked only about extras and options.
 pub type Role = part | extra | option
@@ -35,6 +36,8 @@ pub fn Row.index(self) -> Int { @route.last() else panic("the root has no parent
 
 // Whether this is the other row, or is inside it.
 pub fn Row.is_within(self, other: Row) -> Bool {
+  claim result == other.route.is_prefix_of(@route)
+
   @route.first_items(other.route.size) == other.route
 }
 

@@ -104,3 +104,34 @@ pub proof fn child_at(root: Node, route: [Int]) {
   prove route == route[..last] + [route[last]]
   if is_route(root, route[..last]) { one_step_further(root, route[..last], route[last]) }
 }
+
+pub proof fn one_row_per_id(root: Node) {
+  require has_unique_ids(root)
+
+  claim every a: Row, b: Row {
+    if is_row_of(root, a) and is_row_of(root, b) and a.id == b.id { a == b }
+  } by {
+    counted_twice(root, a.route, b.route, a.id)
+  }
+}
+
+spec fn leads_to(root: Node, route: [Int], id: Id) -> Bool {
+  is_route(root, route) and node_at(root, route).id == id
+}
+
+proof fn counted(root: Node, route: [Int], id: Id) {
+  claim if leads_to(root, route, id) { id_count(root, id) >= 1 }
+
+  if route.size > 0 and is_route(root, route) { counted(root.children[route[0]], route[1..], id) }
+}
+
+proof fn counted_twice(root: Node, a: [Int], b: [Int], id: Id) {
+  claim if leads_to(root, a, id) and leads_to(root, b, id) and a != b { id_count(root, id) >= 2 }
+
+  if not (leads_to(root, a, id) and leads_to(root, b, id) and a != b) { return }
+  if a.size > 0 { counted(root.children[a[0]], a[1..], id) }
+  if b.size > 0 { counted(root.children[b[0]], b[1..], id) }
+  if a.size > 0 and b.size > 0 and a[0] == b[0] {
+    counted_twice(root.children[a[0]], a[1..], b[1..], id)
+  }
+}
