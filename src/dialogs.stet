@@ -8,6 +8,8 @@ const dialog_width: ui.Length = :fixed(72)
 
 // Enter confirms, and not y, so that pressing y twice can't undo a choice unread.
 pub fn warning(edit app: App, losses: [Loss]) {
+  claim before App.confirm(_) { last ui.is_pressed(key) returned true and key == :enter }
+
   ui.dialog("warning", "This undoes a choice of the client's", width: dialog_width, () => {
     answers_first = headlines(losses).sorted_by(loss => loss.row.answer == :open)
     for loss in answers_first { ui.text("{loss}", style: Style { color: :yellow }) }

@@ -15,6 +15,10 @@ import ./storage { Storage }
 import ./view
 import ./well_formed { is_well_formed }
 
+// Only a Storage writes, and the only way to get one is to open a file that is understood or
+// missing.
+claim never uses files except [files.read, Storage.save]
+
 // Shows a client which furnishing options are still within reach of the budget.
 data Options {
   file: cli.File,  // the room's scheme, which is created at the first change

@@ -33,6 +33,11 @@ pub fn open(path: Path) -> Storage {
 }
 
 pub fn Storage.save(edit self, path: Path, current: Frozen<Scheme>) {
+  claim never uses files except [io.update]
+
+  // A scheme counts as saved only once it has been written.
+  claim if succeeds { @saved == current and io.update returned _ } else { @saved == old @saved }
+
   bytes = Frozen.of(scheme_file.encode(current.value).into_bytes())
   io.update(path, wait: 1s, found => {
     if found is some(contents) {

@@ -1,7 +1,7 @@
 // These tests run the real main on a simulated machine, where it can be killed or run twice.
 import extra/tui
 import server/scenarios {
-  HostProcess, becomes_true, read_file, set_disk_fault, start_command, wait,
+  HostProcess, becomes_true, read_file, set_disk_fault, start_command, wait, write_file,
 }
 import ./main
 
@@ -77,6 +77,22 @@ test "of two sessions on one file, the second to save doesn't overwrite the firs
     expect loser.wait_for_exit(3s) == 1
       and loser.terminal_output().contains("\"name\": \"{unsaved}\"")
     expect saved_names() == if unsaved == "Vase" { "Lamp" } else { "Vase" }
+  })
+}
+
+test "a file that turns into something else during the session is left as it is" {
+  scenarios.run(main.main, autostart: false, () => {
+    if each(true, false) { write_file("room.json", `{"name":"Room","contents":[]}`) }
+    app = start()
+    expect shows(app, "Room")
+    other = each("shopping list", "")
+    write_file("room.json", other)
+    app.type_text("aLamp\r150\r")
+    expect shows(app, "Not saved: another program has changed the file")
+
+    app.type_text(each("q", "\x03"))
+    expect app.wait_for_exit(3s) == 1 and app.terminal_output().contains(`"name": "Lamp"`)
+    expect read_file("room.json") == other
   })
 }
 

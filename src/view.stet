@@ -5,6 +5,7 @@ import ./app { App }
 import ./dialogs
 import ./edits { parent_at }
 import ./form { Form }
+import ./history { History }
 import ./outline_view
 import ./rows { row_with_id }
 import ./sheet
@@ -37,6 +38,10 @@ const help = """
 
 // This runs again after every key, so the state changes only inside a handler.
 pub fn show(edit app: App) {
+  // Only the warning can let a held change through, and no key swaps the history for a new one.
+  claim never uses History.confirm except [dialogs.warning]
+  claim never uses History.new
+
   if app.page is none { show_outline(edit app) } else { show_page(edit app) }
 }
 
