@@ -24,6 +24,7 @@
 - An option loses its answer when it leaves its group, and so does anything that enters one. An extra keeps its answer from package to package. Turning a package into a group, or back, clears the answers directly in it.
 - Changing a price, adding to a chosen package, and deleting something rejected undo no choice, so they don't ask.
 - A new or carried row goes at the end of the branch under the cursor if that's unfolded, and otherwise just after the cursor.
+- The sheet lists each agreed item with its price, and each chosen package or group that counts, even if nothing in it is settled yet.
 - Amounts have no currency, have two decimal places, and run from 0 to 999,999,999,999.99. A comma is accepted only between thousands.
 - An outline nests at most 40 levels deep, so that its file can always be read back.
 - Undo goes back to the start of the session, and isn't saved.

@@ -22,23 +22,25 @@ pub fn written(scheme: Scheme) -> Text {
   )
 }
 
-// The agreed items, under the names of the branches that they're in.
+// The agreed items and choices, under the names of the branches that they're in.
 fn selection(root: Node) -> List<Line> {
-  var lines = List<Line>()
-  for row in rows_of(root)[1..] {
-    if row.standing != :agreed
-        or not rows_of(root.at(row.route)).any(inner => is_agreed_item(inner)) {
-      continue
-    }
-
-    amount = if row.kind is :item(price) { shown(price) } else { "" }
-    lines.push(Line { label: "{"  ".repeat(row.route.size)}{row.name}", amount })
-  }
-
+  lines = rows_of(root).filter(row => is_listed(root, row)).map(row => selection_line(row))
   if lines.is_empty() { [Line { label: "  Nothing is agreed yet." }] } else { lines }
 }
 
-fn is_agreed_item(row: Row) -> Bool { row.standing == :agreed and row.kind is :item(_) }
+fn is_listed(root: Node, row: Row) -> Bool {
+  if row.route.is_empty() or row.standing != :agreed { return false }
+  is_decision(row) or rows_of(root.at(row.route)).any(inner => is_decision(inner))
+}
+
+fn is_decision(row: Row) -> Bool {
+  row.standing == :agreed and (row.kind is :item(_) or row.answer == :yes)
+}
+
+fn selection_line(row: Row) -> Line {
+  amount = if row.kind is :item(price) { shown(price) } else { "" }
+  Line { label: "{"  ".repeat(row.route.size)}{row.name}", amount }
+}
 
 fn totals(scheme: Scheme) -> List<Line> {
   cheapest = price_of(scheme.root, :cheapest)

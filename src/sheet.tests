@@ -1,8 +1,9 @@
 import ./answers { choose }
 import ./driver { Driver, escape }
-import ./money { Money, parse_price }
+import ./model { agreed_items, agreed_nodes, all_nodes, completions, range_of, total_of }
+import ./money { Money, Price, parse_price }
 import ./samples {
-  Sketch, chosen, extra, group, item, living_room, package, rejected, room, sketched,
+  Sketch, SmallAmount, chosen, extra, group, item, living_room, package, rejected, room, sketched,
 }
 
 test "the sheet lists what's agreed, and then what's still open" {
@@ -60,6 +61,88 @@ test "a group with no options, or with one left, is still a question" {
 test "the sheet says when the budget can't be met" {
   expect written(Scheme { root: living_room(), budget: 1500 })
     .contains("exceeded by at least 100.00")
+}
+
+test "a choice is listed even if nothing in it has a settled price yet" {
+  sofa = package("Sofa", [group("Fabric", [item("Linen", 1000), item("Velvet", 2000)])])
+  page = written(Scheme { root: room([group("Seating", [item("Bench", 500), chosen(sofa)])]) })
+  expect page.starts_with("SELECTION SHEET: Room\n\n  Seating\n    Sofa\n\n  Total agreed")
+}
+
+// The page's paragraphs, as lists of lines with single spaces between their words.
+fn paragraphs(scheme: Scheme) -> List<List<Text>> {
+  written(scheme)
+    .split_text("\n\n")
+    .map(part => { part.lines().map(line => line.words().list().join(" ")) })
+}
+
+fn name_and_price(node: Node) -> Text {
+  if node.kind is :item(price) { "{node.name} {shown(price)}" } else { node.name }
+}
+
+test "the printed selection and totals are the model's" (sketch: Sketch, budget: SmallAmount) {
+  (root, limit) = (sketched(sketch), Price(Money(budget)))
+  [_, listed, sums, _, questions] =
+    paragraphs(Scheme { root, budget: limit }) else panic("five parts")
+  agreed = agreed_nodes(root)[1..]
+  decided = agreed.filter(node => node.kind is :item(_) or node.answer == :yes)
+  expected = agreed
+    .filter(node => all_nodes(node).any(inner => decided.has(inner)))
+    .map(node => name_and_price(node))
+  expect listed == if expected.is_empty() { ["Nothing is agreed yet."] } else { expected }
+
+  (cheapest, dearest) = range_of(completions(root))
+  var figures: List<Text> = ["Total agreed {shown(total_of(agreed_items(root)))}"]
+  if questions != ["None. Everything is settled."] {
+    figures.append(["Cheapest finish {shown(cheapest)}", "Dearest finish {shown(dearest)}"])
+  }
+
+  excess = if cheapest > limit { " exceeded by at least {shown(cheapest - limit)}" } else { "" }
+  expect sums == figures + ["Budget {shown(limit)}{excess}"]
+}
+
+fn model_figures(root: Node, node: Node, limit: Money) -> Text {
+  (cheapest, dearest) = range_of(completions(node))
+  (least, _) = range_of(completions(root, node.id))
+  upper = if dearest > cheapest { " to {shown(dearest)}" } else { "" }
+  excess = if least > limit { " (over budget by {shown(least - limit)})" } else { "" }
+  "{shown(cheapest)}{upper}{excess}"
+}
+
+test "the printed questions are the model's" (sketch: Sketch, budget: SmallAmount) {
+  (root, limit) = (sketched(sketch), Price(Money(budget)))
+  in_play = all_nodes(root).filter(node => completions(root).any(way => way.bought.has(node.id)))
+  extras = in_play
+    .filter(node => node.kind is :package)
+    .flat_map(node => node.children.filter(part => part.is_extra and part.answer == :open))
+  options = in_play
+    .filter(node => node.kind is :group)
+    .flat_map(node => node.children.filter(option => option.answer == :open))
+  var expected = List<Text>(), number = 0
+  for node in in_play {
+    around = in_play.filter(outer => {
+      (extras.has(outer) or options.has(outer)) and all_nodes(outer).has(node)
+    })
+
+    if extras.has(node) {
+      number += 1
+      condition = if around.size > 1 { " (with {around[around.size - 2].name})" } else { "" }
+      expected.push("{number}. Include {node.name}{condition}? {model_figures(root, node, limit)}")
+    }
+
+    if node.kind is :group and node.children.all(option => option.answer != :yes) {
+      number += 1
+      condition = if around.last() is some(outer) { " (with {outer.name})" } else { "" }
+      expected.push("{number}. Which one for {node.name}{condition}?")
+      if node.children.is_empty() { expected.push("It has no options yet, so it isn't priced.") }
+      for option in node.children.filter(each => in_play.has(each)) {
+        expected.push("{option.name} {model_figures(root, option, limit)}")
+      }
+    }
+  }
+
+  if expected.is_empty() { expected.push("None. Everything is settled.") }
+  expect paragraphs(Scheme { root, budget: limit }).last() == expected
 }
 
 test "the listed items add up to the total" (sketch: Sketch) {
