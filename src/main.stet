@@ -90,6 +90,8 @@ fn save_or_print(edit state: State, path: Path) -> Bool {
 }
 
 fn print_sheet(ended: Scheme) -> u8 {
+  proved require is_well_formed(ended.root)
+
   io.write_stdout(sheet.written(ended)) catch e {
     return io.report(1, "roomoptions: can't print the sheet: {e}")
   }

@@ -1,17 +1,24 @@
 // What the session ends with: the selection sheet and the open questions, as plain text.
+part proofs/sheet
+
 import extra/tui { display_width }
-import ./money { shown }
-import ./outline { Node }
+import ./money { Money, shown }
+import ./outcomes { Outcome, agreed_cents, agreed_share, completes, cost }
+import ./outline { Node, node_at }
 import ./pricing { price_of }
-import ./rows { Row, agreed_total, role_of, rows_of }
+import ./rows { Row, agreed_total, one_step_further, role_of, rows_of }
 import ./scheme { Scheme }
+import ./standings { every_node_has_a_row, is_rejected, is_row_of, row_at }
+import ./well_formed { children_fit, editing, is_well_formed, nests_within }
 
 // The amounts of all the lines are set in one column.
-data Line { label: Text = "", amount: Text = "", note: Text = "" }
+data Line { label: Text = "", amount: Money? = none, note: Text = "" }
 
 type Question = whether(Row) | which(Row)
 
 pub fn written(scheme: Scheme) -> Text {
+  proved require is_well_formed(scheme.root)
+
   laid_out(
     [Line { label: "SELECTION SHEET: {scheme.root.name}" }, Line {}]
       + selection(scheme.root)
@@ -22,10 +29,35 @@ pub fn written(scheme: Scheme) -> Text {
   )
 }
 
+spec fn cents_on(line: Line) -> Int {
+  if line.amount is some(amount) { amount.units } else { 0 }
+}
+
 // The agreed items and choices, under the names of the branches that they're in.
 fn selection(root: Node) -> List<Line> {
-  lines = rows_of(root).filter(row => is_listed(root, row)).map(row => selection_line(row))
+  proved require is_well_formed(root)
+
+  claim result.sum(line => cents_on(line)) == agreed_cents(root)
+
+  lines = listed_rows(root).map(row => selection_line(row))
   if lines.is_empty() { [Line { label: "  Nothing is agreed yet." }] } else { lines }
+}
+
+fn listed_rows(root: Node) -> List<Row> {
+  proved require is_well_formed(root)
+
+  claim every row in result { is_row_of(root, row) and row.standing == :agreed }
+  claim every row: Row {
+    if is_row_of(root, row)
+        and row.standing == :agreed
+        and (row.kind is :item(_) or row.answer == :yes) {
+      result.has(row)
+    }
+  }
+
+  claim result.sum(row => row.agreed_price().units) == agreed_cents(root)
+
+  rows_of(root).filter(row => is_listed(root, row))
 }
 
 fn is_listed(root: Node, row: Row) -> Bool {
@@ -38,33 +70,66 @@ fn is_decision(row: Row) -> Bool {
 }
 
 fn selection_line(row: Row) -> Line {
-  amount = if row.kind is :item(price) { shown(price) } else { "" }
+  amount: Money? = if row.kind is :item(price) { price } else { none }
   Line { label: "{"  ".repeat(row.route.size)}{row.name}", amount }
 }
 
 fn totals(scheme: Scheme) -> List<Line> {
+  proved require is_well_formed(scheme.root)
+
+  claim result.first() is some(total) and cents_on(total) == agreed_cents(scheme.root)
+
   cheapest = price_of(scheme.root, :cheapest)
   dearest = price_of(scheme.root, :dearest)
-  var lines: List<Line> = [
-    Line { label: "  Total agreed", amount: shown(agreed_total(scheme.root)) },
-  ]
+  var lines: List<Line> = [Line { label: "  Total agreed", amount: agreed_total(scheme.root) }]
   if not open_questions(scheme.root).is_empty() {
-    lines.push(Line { label: "  Cheapest finish", amount: shown(cheapest) })
-    lines.push(Line { label: "  Dearest finish", amount: shown(dearest) })
+    lines.push(Line { label: "  Cheapest finish", amount: cheapest })
+    lines.push(Line { label: "  Dearest finish", amount: dearest })
   }
 
   if scheme.budget is some(budget) {
     note = if cheapest > budget { "exceeded by at least {shown(cheapest - budget)}" } else { "" }
-    lines.push(Line { label: "  Budget", amount: shown(budget), note })
+    lines.push(Line { label: "  Budget", amount: budget, note })
   }
 
   lines
 }
 
 // Nothing is asked about what has been left out.
+spec fn is_open(root: Node, question: Question) -> Bool {
+  match question {
+    :whether(row) => is_row_of(root, row)
+      and row.standing != :left_out
+      and row.role == :extra
+      and row.answer == :open
+    :which(row) => is_row_of(root, row)
+      and row.standing != :left_out
+      and row.kind is :group
+      and every option in node_at(root, row.route).children { option.answer != :yes }
+  }
+}
+
 fn open_questions(root: Node) -> List<Question> {
+  claim every question: Question { result.has(question) == is_open(root, question) }
+
+  // If nothing is asked, the client can't end up paying anything but the agreed total.
+  claim every outcome: Outcome {
+    if is_well_formed(root) and result.is_empty() and completes(root, outcome) {
+      cost(outcome) == agreed_cents(root)
+    }
+  } by {
+    settled_costs_what_is_agreed(root, outcome)
+  }
+
   var questions = List<Question>()
-  for row in rows_of(root) {
+  rows = rows_of(root)
+  for at, row in rows {
+    invariant every question in questions { is_open(root, question) }
+    invariant every done in rows[..at] {
+      (not is_open(root, :whether(done)) or questions.has(:whether(done)))
+        and (not is_open(root, :which(done)) or questions.has(:which(done)))
+    }
+
     if row.standing == :left_out { continue }
     if row.role == :extra and row.answer == :open { questions.push(:whether(row)) }
     if row.kind is :group and not root.at(row.route).has_pick() { questions.push(:which(row)) }
@@ -127,20 +192,21 @@ fn priced(take label: Text, scheme: Scheme, route: [Int]) -> Line {
   var notes = List<Text>()
   if dearest != cheapest { notes.push("to {shown(dearest)}") }
   if scheme.excess_with(route) is some(excess) { notes.push("(over budget by {shown(excess)})") }
-  Line { label, amount: shown(cheapest), note: notes.join(" ") }
+  Line { label, amount: cheapest, note: notes.join(" ") }
 }
 
 fn laid_out(lines: [Line]) -> Text {
   width = lines
-      .filter(line => not line.amount.is_empty())
-      .map(line => display_width(line.label) + 3 + line.amount.size)
+      .filter_map(
+        line => line.amount.map(amount => display_width(line.label) + 3 + shown(amount).size)
+      )
       .max()
     else panic("there's always a total")
   var page = ""
   for line in lines {
     page.add(line.label)
-    if not line.amount.is_empty() {
-      page.add(line.amount.pad_start(width - display_width(line.label)))
+    if line.amount is some(amount) {
+      page.add(shown(amount).pad_start(width - display_width(line.label)))
     }
 
     if not line.note.is_empty() { page.add(" {line.note}") }

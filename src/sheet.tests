@@ -1,7 +1,7 @@
 import ./answers { choose }
 import ./driver { Driver, escape }
 import ./model { agreed_items, agreed_nodes, all_nodes, completions, range_of, total_of }
-import ./money { Money, Price, parse_price }
+import ./money { Money, Price }
 import ./samples {
   Sketch, SmallAmount, chosen, extra, group, item, living_room, package, rejected, room, sketched,
 }
@@ -147,8 +147,8 @@ test "the printed questions are the model's" (sketch: Sketch, budget: SmallAmoun
 
 test "the listed items add up to the total" (sketch: Sketch) {
   root = sketched(sketch)
-  amounts = selection(root).filter_map(line => parse_price(line.amount))
-  expect amounts.sum(amount => Money(amount)) == agreed_total(root)
+  amounts = selection(root).filter_map(line => line.amount)
+  expect amounts.sum(amount => amount) == agreed_total(root)
 }
 
 test "answering just the open questions settles everything" (sketch: Sketch) {

@@ -53,6 +53,37 @@ pub spec fn is_row_of(root: Node, row: Row) -> Bool {
     and row.is_in_chosen == is_in_chosen(root, row.route)
 }
 
+pub spec fn row_at(root: Node, route: List<Int>) -> Row {
+  node = node_at(root, route)
+  Row {
+    id: node.id,
+    name: node.name,
+    kind: node.kind,
+    answer: node.answer,
+    route,
+    role: role_at(root, route),
+    standing: if is_left_out(root, route) {
+      :left_out
+    } else if is_agreed(root, route) {
+      :agreed
+    } else {
+      :undecided
+    },
+    is_in_chosen: is_in_chosen(root, route),
+  }
+}
+
+// So a claim about every row of an outline leaves none of its nodes out.
+pub proof fn every_node_has_a_row(root: Node, route: List<Int>) {
+  claim if is_route(root, route) { is_row_of(root, row_at(root, route)) }
+
+  agreed_is_not_left_out(root, route)
+}
+
+proof fn agreed_is_not_left_out(node: Node, route: [Int]) {
+  claim not (is_agreed(node, route) and is_left_out(node, route))
+}
+
 // The outcome buys the node at the end of the route.
 pub spec fn includes(outcome: Outcome, route: [Int]) -> Bool {
   if route.size == 0 { return outcome is not :left_out }

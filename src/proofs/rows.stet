@@ -1,7 +1,7 @@
 // The proof that the rows are right follows a route one step further at a time.
 part of rows
 
-proof fn one_step_further(root: Node, route: [Int], index: Int) {
+pub proof fn one_step_further(root: Node, route: [Int], index: Int) {
   require is_route(root, route)
 
   spec parent = node_at(root, route)
