@@ -1,4 +1,5 @@
 // Plays generated sessions through the real keys and screen, and checks the rules after each step.
+import ./choices { headlines }
 import ./driver { Driver, down, escape, left }
 import ./model { agreed_items, all_nodes, completions, is_settled, range_of, total_of }
 import ./money { Money, Price, shown }
@@ -71,8 +72,15 @@ fn play(sketch: Sketch, budget: Price?, steps: Steps, check: fn(Node, Driver, Bo
     before = copy screen.app.scheme()
     begin(edit screen, step)
     is_warned = screen.shows("This undoes a choice")
-    if is_warned { expect screen.app.scheme() == before }
+    expect is_warned == (screen.app.history.held is not none)
+    if screen.app.history.held is some(change) {
+      expect screen.app.scheme() == before
+      expect headlines(change.losses).all(loss => screen.shows("{loss}"))
+    }
+
     screen.press(if is_warned and step.goes_ahead { "\r" } else { escape })
+    expect screen.app.history.held is none
+    if is_warned { expect (screen.app.scheme() != before) == step.goes_ahead }
     if step.action is not :set_budget | :clear_budget | :undo {
       expect screen.app.scheme().budget == before.budget
     }
