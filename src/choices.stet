@@ -54,11 +54,8 @@ pub fn losses(before: Node, after: Node) -> List<Loss> {
 
   (rows, later_rows) = (rows_of(before), rows_of(after))
   var found = List<Loss>()
-  for at, row in rows {
+  for row in rows {
     invariant every loss in found { is_row_of(before, loss.row) and is_undone(loss.row, after) }
-    invariant every done in rows[..at] {
-      if is_undone(done, after) { found.any(loss => loss.row == done) }
-    }
 
     later = later_rows.first_where(each => each.id == row.id)
     prove is_undone(row, after) == not is_honored(row, later) by { one_row_per_id(after) }

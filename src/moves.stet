@@ -1,7 +1,7 @@
 // Rearranges the outline. Each function returns a new outline, for the caller to propose.
 import ./edits { Place, Refusal, insert, locate, parent_at, remove }
 import ./outline { Node }
-import ./rows { Row, row_in_parent }
+import ./rows { Row }
 import ./standings { is_row_of }
 import ./well_formed { editing, has_same_ids, is_consistent, is_well_formed, nests_within }
 
@@ -12,7 +12,6 @@ pub fn move(take root: Node, row: Row, place: Place) -> Node {
 
   if row.route.is_empty() { fail Refusal.whole_room }
   if place.anchor(root).is_within(row) { fail Refusal.into_itself }
-  proof row_in_parent(root, row)
   (destination, index) = locate(root, place)
   if destination == row.parent_route() {
     proof editing(root, destination)

@@ -111,7 +111,6 @@ fn add_rows(edit rows: List<Row>, root: ProofOnly<Node>, node: Node, row: Row) {
         }
 
     proof one_step_further(root, row.route, index)
-    proof under_next_child(row.route, index)
     role = role_of(child, node.kind)
     add_rows(edit rows, root, child, Row {
       id: child.id,

@@ -79,14 +79,7 @@ fn all_from_saved(contents: [SavedNode], edit last_id: Id) -> List<Node> {
   }
 
   var nodes = List<Node>()
-  for saved in contents {
-    invariant last_id >= old last_id
-    invariant every id: Id {
-      nodes.sum(node => id_count(node, id)) == times_given(id, old last_id, last_id)
-    }
-
-    nodes.push(from_saved(saved, edit last_id))
-  }
+  for saved in contents { nodes.push(from_saved(saved, edit last_id)) }
 
   nodes
 }

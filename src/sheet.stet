@@ -8,8 +8,8 @@ import ./outline { Node, node_at }
 import ./pricing { price_of }
 import ./rows { Row, agreed_total, one_step_further, role_of, rows_of }
 import ./scheme { Scheme }
-import ./standings { every_node_has_a_row, is_rejected, is_row_of, row_at }
-import ./well_formed { children_fit, editing, is_well_formed, nests_within }
+import ./standings { is_rejected, is_row_of, row_at }
+import ./well_formed { children_fit, editing, is_well_formed }
 
 // The amounts of all the lines are set in one column.
 data Line { label: Text = "", amount: Money? = none, note: Text = "" }
@@ -124,7 +124,6 @@ fn open_questions(root: Node) -> List<Question> {
   var questions = List<Question>()
   rows = rows_of(root)
   for at, row in rows {
-    invariant every question in questions { is_open(root, question) }
     invariant every done in rows[..at] {
       (not is_open(root, :whether(done)) or questions.has(:whether(done)))
         and (not is_open(root, :which(done)) or questions.has(:which(done)))

@@ -76,12 +76,6 @@ pub spec fn row_at(root: Node, route: List<Int>) -> Row {
 // So a claim about every row of an outline leaves none of its nodes out.
 pub proof fn every_node_has_a_row(root: Node, route: List<Int>) {
   claim if is_route(root, route) { is_row_of(root, row_at(root, route)) }
-
-  agreed_is_not_left_out(root, route)
-}
-
-proof fn agreed_is_not_left_out(node: Node, route: [Int]) {
-  claim not (is_agreed(node, route) and is_left_out(node, route))
 }
 
 // The outcome buys the node at the end of the route.

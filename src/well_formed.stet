@@ -63,8 +63,6 @@ pub proof fn editing(root: Node, route: [Int]) {
   claim every other: Node, id: Id {
     id_count(replaced(root, route, other), id)
       == id_count(root, id) - id_count(branch, id) + id_count(other, id)
-  } by {
-    replacing(root, route, other, 40)
   }
 
   claim every other: Node {
@@ -76,8 +74,6 @@ pub proof fn editing(root: Node, route: [Int]) {
       after = replaced(root, route, other)
       is_room(after) and is_consistent(after) and nests_within(after, 40)
     }
-  } by {
-    replacing(root, route, other, 40)
   }
 
   branch_is_well_formed(root, route, 40)

@@ -16,10 +16,7 @@ pub proof fn one_step_further(root: Node, route: [Int], index: Int) {
       and is_in_chosen(root, further) == (is_in_chosen(root, route) or child.answer == :yes)
   }
 
-  if route.size > 0 {
-    prove further[1..] == route[1..] + [index]
-    one_step_further(root.children[route[0]], route[1..], index)
-  }
+  if route.size > 0 { one_step_further(root.children[route[0]], route[1..], index) }
 }
 
 // A route that leads somewhere also leads to each node on the way.
@@ -42,29 +39,15 @@ proof fn row_inside(root: Node, outer: Row, inner: Row) {
   }
 
   depth = outer.route.size
-  if is_row_of(root, inner) and outer.route.is_prefix_of(inner.route) {
-    if inner.route.size == depth {
-      prove inner.route == outer.route
-    } else {
-      part_of_route(root, inner.route, depth + 1)
-      prove inner.route[..depth + 1] == outer.route + [inner.route[depth]]
-      one_step_further(root, outer.route, inner.route[depth])
-    }
+  if is_row_of(root, inner) and outer.route.is_prefix_of(inner.route) and inner.route.size > depth {
+    part_of_route(root, inner.route, depth + 1)
+    one_step_further(root, outer.route, inner.route[depth])
   }
 }
 
 // The inner route goes on from the outer one, into one of the first `count` children there.
 spec fn is_under(outer: [Int], count: Int, inner: [Int]) -> Bool {
   outer.is_prefix_of(inner) and inner.size > outer.size and 0 <= inner[outer.size] < count
-}
-
-proof fn under_next_child(outer: [Int], index: Int) {
-  require index >= 0
-
-  claim every inner: Row {
-    is_under(outer, index + 1, inner.route)
-      == (is_under(outer, index, inner.route) or (outer + [index]).is_prefix_of(inner.route))
-  }
 }
 
 // What a row says about its place in its parent.
@@ -87,10 +70,10 @@ pub proof fn row_in_parent(root: Node, row: Row) {
   if row.route.size == 0 { return }
   last = row.route.size - 1
   part_of_route(root, row.route, last)
-  prove row.route == row.route[..last] + [row.route[last]]
   one_step_further(root, row.route[..last], row.route[last])
 }
 
+// A route's last step leads from the node's parent.
 pub proof fn child_at(root: Node, route: [Int]) {
   claim if route.size > 0 {
     (above, index) = (route[..route.size - 1], route[route.size - 1])
@@ -98,11 +81,6 @@ pub proof fn child_at(root: Node, route: [Int]) {
       node_at(root, route) == node_at(root, above).children[index]
     }
   }
-
-  if route.size == 0 { return }
-  last = route.size - 1
-  prove route == route[..last] + [route[last]]
-  if is_route(root, route[..last]) { one_step_further(root, route[..last], route[last]) }
 }
 
 pub proof fn one_row_per_id(root: Node) {

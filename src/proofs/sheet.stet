@@ -10,7 +10,6 @@ proof fn settled_costs_what_is_agreed(root: Node, outcome: Outcome) {
     cost(outcome) == agreed_cents(root)
   }
 
-  every_node_has_a_row(root, [])
   if is_well_formed(root) and is_settled(root) and completes(root, outcome) {
     settled_branch(root, row_at(root, []), outcome)
   }
@@ -61,9 +60,7 @@ proof fn settled_part(root: Node, row: Row, index: Int) {
     and node.children[index].answer == :open)
 
   editing(root, row.route)
-  prove nests_within(node.children[index], 39 - row.route.size)
   one_step_further(root, row.route, index)
-  every_node_has_a_row(root, row.route + [index])
   prove not is_open(root, :whether(child))
 }
 
@@ -72,8 +69,4 @@ proof fn only_the_pick_counts(group: Node, index: Int) {
   require 0 <= index < group.children.size and group.children[index].answer == :yes
 
   claim agreed_cents(group) == agreed_cents(group.children[index])
-
-  prove every i in 0..group.children.size { i == index or group.children[i].answer != :yes }
-
-  sum_without(group.children, index, option => agreed_share(group.kind, option))
 }
