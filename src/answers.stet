@@ -3,7 +3,9 @@ import ./outcomes { is_route }
 import ./outline { Node, node_at }
 import ./rows { Row, role_of, row_in_parent, child_at }
 import ./standings { is_agreed, is_row_of }
-import ./well_formed { editing, has_same_ids, is_consistent, is_well_formed, nests_within }
+import ./well_formed {
+  answering, editing, has_same_ids, is_consistent, is_well_formed, nests_within,
+}
 
 pub table Refusal   | message: Str {
   nothing_to_choose | "That's always included. Choose an option or an extra."
@@ -56,7 +58,11 @@ pub fn reject(take root: Node, row: Row) -> Node {
   if row.role == :part { fail Refusal.required }
   proof row_in_parent(root, row)
   proof editing(root, row.parent_route())
-  root.change_at(row.parent_route(), parent => parent.children[row.index()].answer = :no)
+  root.change_at(row.parent_route(), parent => {
+    proof answering(parent, row.index(), parent.children[row.index()].is_extra, :no)
+    parent.children[row.index()].answer = :no
+  })
+
   if root.at(row.parent_route()).is_all_ruled_out() { fail Refusal.last_option }
   proof child_at(root, row.route)
   root
@@ -81,7 +87,11 @@ pub fn reopen(take root: Node, row: Row) -> Node {
   if row.answer == :open { fail Refusal.unanswered }
   proof row_in_parent(root, row)
   proof editing(root, row.parent_route())
-  root.change_at(row.parent_route(), parent => parent.children[row.index()].answer = :open)
+  root.change_at(row.parent_route(), parent => {
+    proof answering(parent, row.index(), parent.children[row.index()].is_extra, :open)
+    parent.children[row.index()].answer = :open
+  })
+
   proof child_at(root, row.route)
   root
 }

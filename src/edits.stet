@@ -7,7 +7,7 @@ import ./rows { Row, row_in_parent, row_with_id }
 import ./scheme { max_nesting }
 import ./standings { is_row_of }
 import ./well_formed {
-  editing, has_same_ids, id_count, is_consistent, is_well_formed, nests_within,
+  answering, editing, has_same_ids, id_count, is_consistent, is_well_formed, nests_within,
 }
 
 pub table Refusal | message: Str {
@@ -188,6 +188,7 @@ pub fn toggle_extra(take root: Node, row: Row) -> Node {
   proof row_in_parent(root, row)
   proof editing(root, row.parent_route())
   root.change_at(row.parent_route(), parent => {
+    proof answering(parent, row.index(), row.role == :part, :open)
     edit node = parent.children[row.index()]
     node.is_extra = not node.is_extra
     node.answer = :open

@@ -3,7 +3,7 @@
 part proofs/well_formed
 
 import ./outcomes { is_route }
-import ./outline { Id, Node, node_at, replaced }
+import ./outline { Answer, Id, Node, node_at, replaced }
 
 pub spec fn is_well_formed(root: Node) -> Bool {
   is_room(root) and is_consistent(root) and nests_within(root, 40) and has_unique_ids(root)
@@ -77,4 +77,14 @@ pub proof fn editing(root: Node, route: [Int]) {
   }
 
   branch_is_well_formed(root, route, 40)
+}
+
+// Changing what a child is asked, or its answer, leaves the rest of its parent as it was.
+pub proof fn answering(parent: Node, index: Int, is_extra: Bool, answer: Answer) {
+  require is_consistent(parent) and 0 <= index < parent.children.size
+
+  spec child = Node { ..parent.children[index], is_extra, answer }
+  spec after = Node { ..parent, children: parent.children.with_item_at(index, child) }
+  claim is_consistent(after) == children_fit(after) and has_same_ids(after, parent)
+  claim every levels: Int { nests_within(after, levels) == nests_within(parent, levels) }
 }
