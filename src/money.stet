@@ -29,3 +29,7 @@ test "what isn't clearly an amount is refused" {
 test "an amount that's shown can be typed back in" (price: Price) {
   expect parse_price(shown(price)) == price
 }
+
+test "a dot isn't taken for the decimal point where it may separate thousands, nor the reverse" {
+  expect parse_price(each("2.500", "1.000", "0,250")) is none
+}
