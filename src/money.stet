@@ -33,3 +33,20 @@ test "an amount that's shown can be typed back in" (price: Price) {
 test "a dot isn't taken for the decimal point where it may separate thousands, nor the reverse" {
   expect parse_price(each("2.500", "1.000", "0,250")) is none
 }
+
+test "an amount is accepted only as it would be shown, give or take its commas and spare zeros" {
+  pieces: List<Text> = ["", "0", "5", "250", "000", ".", ",", "e", "+", "-"]
+  var spellings = pieces
+  for _ in 1..5 {
+    spellings = spellings.flat_map(start => pieces.map(piece => start + piece))
+  }
+
+  for typed in spellings {
+    price = parse_price(typed) else continue
+    if typed.contains(",") {
+      expect shown(price).starts_with(typed)
+    } else {
+      expect price.text().trim_prefix("0").starts_with(typed[typed.skip(0, "0")..])
+    }
+  }
+}
