@@ -25,7 +25,7 @@
 - Changing a price, adding to a chosen package, and deleting something rejected undo no choice, so they don't ask.
 - A new or carried row goes at the end of the branch under the cursor if that's unfolded, and otherwise just after the cursor.
 - The sheet lists each agreed item with its price, and each chosen package or group that counts, even if nothing in it is settled yet.
-- Amounts have no currency, have two decimal places, and run from 0 to 999,999,999,999.99. A comma is accepted only between thousands.
+- Amounts have no currency, have two decimal places, and run from 0 to 999,999,999,999.99. They're typed as digits, with a comma only between thousands and at most two digits after the dot, so 12,50 and 2.500 are both refused.
 - An outline nests at most 40 levels deep, so that its file can always be read back.
 - Undo goes back to the start of the session, and isn't saved.
 - If the file can't be saved, or another program has changed it, the screen says so and the session goes on. If that's still so at the end, the scheme is printed in place of the sheet, and the exit code is 1.

@@ -11,7 +11,11 @@ pub fn parse_price(typed: Str) -> Price? {
   digits = text.replace(",", "")
 
   // "12,50" may be meant as 12.50, so a comma counts only where it separates thousands.
-  if text != digits and text != digits.with_commas() { return none }
+  if text != digits and (text != digits.with_commas() or text.starts_with("0")) { return none }
+
+  // "2.500" may be meant as 2,500. Money.read would allow it, and a sign or an exponent too.
+  if digits.cut('.').1 is some(cents) and cents.size > 2 { return none }
+  if not digits.bytes.all(byte => byte.is_digit() or byte == '.') { return none }
   Price.of(try Money.read(digits))
 }
 
@@ -19,7 +23,7 @@ pub fn shown(amount: Money) -> Text { amount.text().with_commas() }
 
 test "an amount is read with or without its commas and cents" {
   expect parse_price(" 1250 ") == 1250 and parse_price("1,250.5") == 1250.50
-  expect parse_price("0") == 0
+  expect parse_price("0") == 0 and parse_price(".5") == 0.50 and parse_price("012.") == 12
 }
 
 test "what isn't clearly an amount is refused" {
