@@ -1,7 +1,8 @@
 // These tests run the real main on a simulated machine, where it can be killed or run twice.
 import extra/tui
 import server/scenarios {
-  HostProcess, becomes_true, read_file, set_disk_fault, start_command, wait, write_file,
+  HostProcess, becomes_true, read_file, remove_file, set_disk_fault, start_command, wait,
+  write_file,
 }
 import ./main
 
@@ -93,6 +94,24 @@ test "a file that turns into something else during the session is left as it is"
     app.type_text(each("q", "\x03"))
     expect app.wait_for_exit(3s) == 1 and app.terminal_output().contains(`"name": "Lamp"`)
     expect read_file("room.json") == other
+  })
+}
+
+test "work that was saved isn't lost if the file is overwritten or removed before the end" {
+  scenarios.run(main.main, autostart: false, () => {
+    app = start()
+    app.type_text("aLamp\r150\r")
+    wait(1s)
+    if each(true, false) {
+      write_file("room.json", "shopping list")
+      app.type_text("q")
+      expect app.wait_for_exit(3s) == 1 and app.terminal_output().contains(`"name": "Lamp"`)
+      expect read_file("room.json") == "shopping list"
+    } else {
+      remove_file("room.json")
+      app.type_text("q")
+      expect app.wait_for_exit(3s) == 0 and saved_names() == "Lamp"
+    }
   })
 }
 
