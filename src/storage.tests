@@ -115,6 +115,62 @@ test "work that was saved isn't lost if the file is overwritten or removed befor
   })
 }
 
+type Happening = change | pause | overwrite | removal | disk_full | disk_freed
+type Happenings = List<Happening> where it.size <= 6
+type Stop = quit | interrupt | terminate
+
+fn stop(app: HostProcess, how: Stop) {
+  match how {
+    :quit => app.type_text("q")
+    :interrupt => app.type_text("\x03")
+    :terminate => app.signal(:term)
+  }
+
+  expect app.wait_for_exit(5s) is not none
+}
+
+test "whatever happens to the file, the work ends up in it or is handed back" (
+  happenings: Happenings,
+  how: Stop,
+) {
+  scenarios.run(main.main, autostart: false, () => {
+    app = start()
+    expect shows(app, "Room")
+    var added = List<Text>(), is_theirs = false
+    theirs = `{"name":"Their room","contents":[]}`
+    for happening in happenings {
+      match happening {
+        :change => {
+          added.push("Lamp {added.size}")
+          app.type_text("aLamp {added.size - 1}\r150\r")
+          wait(100ms)
+        }
+        :pause => wait(1s)
+        :overwrite => {
+          write_file("room.json", theirs)
+          is_theirs = true
+        }
+        :removal => {
+          remove_file("room.json")
+          is_theirs = false
+        }
+        :disk_full => set_disk_fault(:full, optional: true)
+        :disk_freed => set_disk_fault(:ok)
+      }
+    }
+
+    stop(app, how)
+    output = app.terminal_output()
+    if is_theirs { expect read_file("room.json") == theirs }
+    if saved_names() == added.join(", ") {
+      expect not output.contains("roomoptions: not saved")
+    } else {
+      expect added.all(name => output.contains("\"name\": \"{name}\""))
+      expect output.contains("roomoptions: not saved") and app.exit_code() != 0
+    }
+  })
+}
+
 test "whatever fails during a save, the file holds the old scheme or the new one" {
   scenarios.run(main.main, autostart: false, () => {
     app = start()
