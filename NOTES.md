@@ -28,5 +28,6 @@
 - Amounts have no currency, have two decimal places, and run from 0 to 999,999,999,999.99. They're typed as digits, with a comma only between thousands and at most two digits after the dot, so 12,50 and 2.500 are both refused.
 - An outline nests at most 40 levels deep, so that its file can always be read back.
 - Undo goes back to the start of the session, and isn't saved.
-- If the file can't be saved, or another program has changed it, the screen says so and the session goes on. If that's still so at the end, the scheme is printed in place of the sheet, and the exit code is 1.
+- If a change can't be saved, or finds that another program has changed the file, the screen says so and the session goes on. A file that has been removed is written again.
+- A session that has changed the scheme checks the file once more at the end. If its work isn't there and can't be saved, the scheme is printed in place of the sheet, and the exit code is 1.
 - Ctrl-C saves and exits with 130, without the sheet.

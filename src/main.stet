@@ -31,7 +31,7 @@ Options is cli.Cli { file as "FILE" }
 const time_to_stop = 5s
 const save_interval = 250ms
 
-type State { app: App, file: Storage }
+type State { app: App, opened: Frozen<Scheme>, file: Storage }
 
 // A save that failed may have changed the file, so it's repeated even if its change was undone.
 fn State.needs_saving(self) -> Bool {
@@ -64,7 +64,7 @@ fn run_on_screen(edit state: State, path: Path) -> ui.Ending {
 fn present(take file: Storage, path: Path) -> u8 {
   proved require is_well_formed(file.saved.root)
 
-  var state = State { app: App.new(file.saved.value), file }
+  var state = State { app: App.new(file.saved.value), opened: file.saved, file }
   ending = run_on_screen(edit state, path) catch e {
     _ = save_or_print(edit state, path)
     return io.report(1, "roomoptions: can't use the terminal: {e}")
@@ -79,7 +79,9 @@ fn present(take file: Storage, path: Path) -> u8 {
 
 // Returns false if the scheme had to be printed, because it couldn't be saved.
 fn save_or_print(edit state: State, path: Path) -> Bool {
-  if not state.needs_saving() { return true }
+  // Another program may have overwritten or removed the session's work since it was saved.
+  is_work_missing = state.file.saved != state.opened and not state.file.is_intact(path)
+  if not state.needs_saving() and not is_work_missing { return true }
   state.file.save(path, state.app.history.current) catch e {
     Console.print(scheme_file.encode(state.app.scheme()))
     Log.line("roomoptions: not saved, so copy the scheme above into a new file: {e}")

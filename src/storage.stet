@@ -32,6 +32,12 @@ pub fn open(path: Path) -> Storage {
   }
 }
 
+// Whether the file is known to be as it was last read or saved. One that can't be read isn't.
+pub fn Storage.is_intact(self, path: Path) -> Bool {
+  found = io.read(path) catch _ { return false }
+  @expected == [Frozen.of(found)]
+}
+
 pub fn Storage.save(edit self, path: Path, current: Frozen<Scheme>) {
   claim never uses files except [io.update]
 

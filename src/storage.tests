@@ -115,6 +115,29 @@ test "work that was saved isn't lost if the file is overwritten or removed befor
   })
 }
 
+test "a session with no work to lose ends as usual, whatever has become of the file" {
+  scenarios.run(main.main, autostart: false, () => {
+    write_file("room.json", `{"name":"Room","contents":[]}`)
+    app = start()
+    expect shows(app, "Room")
+    is_removed = each(true, false)
+    if is_removed { remove_file("room.json") } else { write_file("room.json", "shopping list") }
+    app.type_text("q")
+    expect app.wait_for_exit(3s) == 0 and (read_file("room.json") is none) == is_removed
+  })
+}
+
+test "a disk that fills up after the last save isn't an error" {
+  scenarios.run(main.main, autostart: false, () => {
+    app = start()
+    app.type_text("aLamp\r150\r")
+    wait(1s)
+    set_disk_fault(:full, optional: true)
+    app.type_text("q")
+    expect app.wait_for_exit(3s) == 0 and saved_names() == "Lamp"
+  })
+}
+
 type Happening = change | pause | overwrite | removal | disk_full | disk_freed
 type Happenings = List<Happening> where it.size <= 6
 type Stop = quit | interrupt | terminate
