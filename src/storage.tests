@@ -207,3 +207,16 @@ test "whatever fails during a save, the file holds the old scheme or the new one
     expect saved_names() is "Lamp" | "Lamp, Vase"
   })
 }
+
+test "stopping in the middle of a slow save loses nothing" {
+  scenarios.run(main.main, autostart: false, () => {
+    app = start()
+    app.type_text("aLamp\r150\r")
+    wait(1s)
+    set_disk_fault(:slow(100ms))
+    app.type_text("aVase\r40\r")
+    wait(250ms + 100ms * each(0..10))
+    stop(app, each(Stop.all))
+    expect saved_names() == "Lamp, Vase" and not app.terminal_output().contains("not saved")
+  })
+}
