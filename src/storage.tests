@@ -127,6 +127,15 @@ test "a session with no work to lose ends as usual, whatever has become of the f
   })
 }
 
+test "the client gets the sheet even if the scheme can't be saved" {
+  scenarios.run(main.main, autostart: false, () => {
+    app = start()
+    set_disk_fault(:full)
+    app.type_text("eLamp\r150\rq")
+    expect app.wait_for_exit(3s) == 1 and app.terminal_output().contains("1. Include Lamp?")
+  })
+}
+
 test "a disk that fills up after the last save isn't an error" {
   scenarios.run(main.main, autostart: false, () => {
     app = start()
