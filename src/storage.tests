@@ -193,6 +193,7 @@ test "whatever happens to the file, the work ends up in it or is handed back" (
 
     stop(app, how)
     output = app.terminal_output()
+    expect output.contains("OPEN QUESTIONS") == (how == :quit)
     if is_theirs { expect read_file("room.json") == theirs }
     if saved_names() == added.join(", ") {
       expect not output.contains("roomoptions: not saved")
