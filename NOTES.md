@@ -29,5 +29,5 @@
 - An outline nests at most 40 levels deep, so that its file can always be read back.
 - Undo goes back to the start of the session, and isn't saved.
 - If a change can't be saved, or finds that another program has changed the file, the screen says so and the session goes on. A file that has been removed is written again.
-- A session that has changed the scheme checks the file once more at the end. If its work isn't there and can't be saved, the scheme is printed in place of the sheet, and the exit code is 1.
+- A session that has changed the scheme checks the file once more at the end. If its work isn't there and can't be saved, the scheme is printed after the sheet, and the exit code is 1.
 - Ctrl-C saves and exits with 130, without the sheet.

@@ -5,6 +5,7 @@
 import cli
 import io
 import screen_io { ScreenIo }
+import system
 import terminal
 import extra/term_ui as ui
 import ./app { App }
@@ -38,12 +39,14 @@ fn State.needs_saving(self) -> Bool {
   @app.history.current != @file.saved or @app.save_problem is not none
 }
 
+fn State.try_saving(edit self, path: Path) {
+  @app.save_problem = none
+  @file.save(path, @app.history.current) catch e { @app.save_problem = "{e}" }
+}
+
 // The conversation goes on after a failure, and the save is tried again.
 fn autosave(edit state: State, path: Path) {
-  if state.needs_saving() and ui.every("save", save_interval) {
-    state.app.save_problem = none
-    state.file.save(path, state.app.history.current) catch e { state.app.save_problem = "{e}" }
-  }
+  if state.needs_saving() and ui.every("save", save_interval) { state.try_saving(path) }
 }
 
 // Takes over the terminal, runs the view until it ends, and then puts the terminal back.
@@ -66,29 +69,33 @@ fn present(take file: Storage, path: Path) -> u8 {
 
   var state = State { app: App.new(file.saved.value), opened: file.saved, file }
   ending = run_on_screen(edit state, path) catch e {
-    _ = save_or_print(edit state, path)
+    save_at_end(edit state, path)
+    print_if_unsaved(state.app)
     return io.report(1, "roomoptions: can't use the terminal: {e}")
   }
 
-  if not save_or_print(edit state, path) { return 1 }
-  match ending {
+  save_at_end(edit state, path)
+  exit_code: u8 = match ending {
     :quit => print_sheet(state.app.scheme())
     :interrupted => 130  // as a shell reports Ctrl-C
   }
+
+  // This comes last, so that a long sheet can't push it out of sight.
+  print_if_unsaved(state.app)
+  if state.app.save_problem is none { exit_code } else { 1 }
 }
 
-// Returns false if the scheme had to be printed, because it couldn't be saved.
-fn save_or_print(edit state: State, path: Path) -> Bool {
+fn save_at_end(edit state: State, path: Path) {
   // Another program may have overwritten or removed the session's work since it was saved.
   is_work_missing = state.file.saved != state.opened and not state.file.is_intact(path)
-  if not state.needs_saving() and not is_work_missing { return true }
-  state.file.save(path, state.app.history.current) catch e {
-    Console.print(scheme_file.encode(state.app.scheme()))
-    Log.line("roomoptions: not saved, so copy the scheme above into a new file: {e}")
-    return false
-  }
+  if state.needs_saving() or is_work_missing { state.try_saving(path) }
+}
 
-  true
+fn print_if_unsaved(app: App) {
+  problem = app.save_problem else return
+  Console.print(scheme_file.encode(app.scheme()))
+  reason = system.unquoted_line(problem)
+  Log.line("roomoptions: not saved, so copy the scheme above into a new file: {reason}")
 }
 
 fn print_sheet(ended: Scheme) -> u8 {
