@@ -1,4 +1,4 @@
-import ./driver { Driver }
+import ./driver { Driver, down }
 import ./outline { Node }
 import ./samples { chosen, group, item, rejected, room }
 
@@ -18,4 +18,29 @@ test "a long warning still names the pick that would go, and says how to answer"
   screen.press("t")
   expect screen.shows("“Velvet” would no longer be the client's choice.")
   expect screen.shows("enter go ahead") and screen.shows("escape leave it as it is")
+}
+
+type Count = Int where 0 <= it <= 40
+type Columns = Int where 60 <= it <= 120
+type Rows = Int where 10 <= it <= 40
+
+test "a warning of any length opens on the pick, keeps its keys in view, and can all be read" (
+  ruled_out: Count,
+  passed_over: Count,
+  columns: Columns,
+  rows: Rows,
+) {
+  var screen = Driver(fabrics(ruled_out, passed_over), none, (columns, rows))
+  screen.go_to("Fabric")
+  screen.press("t")
+  expect screen.shows("“Velvet” would no longer be the client's choice.")
+
+  var seen = ""
+  for _ in 0..=ruled_out + passed_over {
+    expect screen.shows("enter go ahead") and screen.shows("escape leave it as it is")
+    seen.add(screen.frame.text())
+    screen.press(down)
+  }
+
+  for number in 0..ruled_out + passed_over { expect seen.contains("“Swatch {number}”") }
 }
