@@ -11,8 +11,13 @@ pub fn warning(edit app: App, losses: [Loss]) {
   claim before App.confirm(_) { last ui.is_pressed(key) returned true and key == :enter }
 
   ui.dialog("warning", "This undoes a choice of the client's", width: dialog_width, () => {
-    answers_first = headlines(losses).sorted_by(loss => loss.row.answer == :open)
-    for loss in answers_first { ui.text("{loss}", style: Style { color: :yellow }) }
+    // A long list scrolls above the keys, so what the client said yes to comes first.
+    listed =
+      headlines(losses).sorted_by(loss => (loss.row.answer != :yes, loss.row.answer == :open))
+    ui.scroll_list("losses", listed.size, height: :fit, position => {
+      ui.text("{listed[position]}", style: Style { color: :yellow })
+    })
+
     ui.label("")
     if ui.is_pressed(:enter, help: "go ahead") { app.confirm() }
     if ui.is_pressed(:escape, help: "leave it as it is") { app.history.cancel() }
