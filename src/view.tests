@@ -1,5 +1,7 @@
 import ./driver { Driver, escape, left, right }
+import ./outline { Node }
 import ./samples { group, item, living_room, package, room }
+import ./scheme { max_nesting }
 
 test "each branch shows its cheapest and dearest outcome" {
   screen = Driver(living_room(), 3000)
@@ -128,4 +130,16 @@ test "large amounts don't crowd out the names" {
 
 test "a large budget isn't cut off" {
   expect Driver(room([item("Piano", 120_000)]), 150_000).shows("Budget 150,000.00")
+}
+
+fn nested(depth: Int, innermost: Node) -> Node {
+  var nest = innermost
+  for _ in 1..depth { nest = package("Box", [nest]) }
+  room([nest])
+}
+
+test "the deepest row that's allowed has a name on the screen" {
+  var screen = Driver(nested(max_nesting, item("Cushion", 12_000)), 5)
+  screen.go_to("Cushion")
+  expect screen.shows("Cushion")
 }
