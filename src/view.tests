@@ -1,6 +1,7 @@
 import ./driver { Driver, escape, left, right }
+import ./money { Price }
 import ./outline { Node }
-import ./samples { group, item, living_room, package, room }
+import ./samples { extra, group, item, living_room, package, room }
 import ./scheme { max_nesting }
 
 test "each branch shows its cheapest and dearest outcome" {
@@ -142,4 +143,12 @@ test "the deepest row that's allowed has a name on the screen" {
   var screen = Driver(nested(max_nesting, item("Cushion", 12_000)), 5)
   screen.go_to("Cushion")
   expect screen.shows("Cushion")
+}
+
+test "on 80 columns a name and its answer show at any depth, beside any price" (price: Price) {
+  for depth in 1..=max_nesting {
+    var screen = Driver(nested(depth, extra(item("Cushion", price))), 5)
+    screen.press("\x1b[F")
+    expect screen.shows("[ ] Cushion")
+  }
 }
