@@ -62,10 +62,12 @@ pub fn outline(edit app: App, width: Size) {
   amount_width = max(shown(sum_of_prices(app.scheme().root)).size, "Cheapest".size)
   full_note_width = amount_width + "over by ".size
   leftover = width - 2 * amount_width - min_name_width
-  note_width = if leftover >= full_note_width + min_indent_width { full_note_width } else { 0 }
-  spare_width = leftover - note_width
   deepest = rows.map(row => row.route.size).max() else panic("the root is a row")
-  indent = " ".repeat((spare_width / max(deepest, 1)).clamp(1, 4))
+  has_notes = leftover >= full_note_width + max(deepest, min_indent_width)
+  note_width = if has_notes { full_note_width } else { 0 }
+  spare_width = leftover - note_width
+  step = (spare_width / max(deepest, 1)).clamp(1, 4)
+  max_indent = max(spare_width, min_indent_width)
   columns = [
     ui.TableColumn { title: "" },
     ui.TableColumn { title: "Cheapest", width: :fixed(amount_width), align: :right },
@@ -73,7 +75,8 @@ pub fn outline(edit app: App, width: Size) {
     ui.TableColumn { title: "", width: :fixed(note_width) },
   ]
   moved_to = ui.table_list("outline", columns, rows.size, app.position(), (position, column) => {
-    cell(app, rows[position], Column.all[column], indent)
+    row = rows[position]
+    cell(app, row, Column.all[column], indent: min(step * row.route.size, max_indent))
   })
 
   app.cursor = rows[moved_to].id
@@ -84,7 +87,7 @@ fn sum_of_prices(node: Node) -> Money {
   if node.kind is :item(price) { price } else { node.children.sum(child => sum_of_prices(child)) }
 }
 
-fn cell(app: App, row: Row, column: Column, indent: Str) {
+fn cell(app: App, row: Row, column: Column, indent: Int) {
   node = app.scheme().root.at(row.route)
   excess = app.scheme().excess_with(row.route)
 
@@ -99,7 +102,7 @@ fn cell(app: App, row: Row, column: Column, indent: Str) {
   match column {
     :name => ui.styled_text(
       runs: [
-        Run { text: "{indent.repeat(row.route.size)}{fold_mark(app, row)} ", style: base },
+        Run { text: "{" ".repeat(indent)}{fold_mark(app, row)} ", style: base },
         Run { text: answer_mark(row.role, row.answer), style: base },
         Run { text: row.name, style },
         Run { text: kind_tag(node), style: Style { ..base, color: :cyan } },

@@ -118,10 +118,7 @@ test "a folded group shows its pick" {
 
 test "names stay readable on a narrow screen and in a deep outline" {
   expect Driver(living_room(), 2500, (50, 24)).line("Foot") == "[ ] Footstool 400.00 400.00"
-
-  var nest = item("Cushion", 20)
-  for _ in 0..15 { nest = package("Box", [nest]) }
-  expect Driver(room([nest])).shows("Cushion")
+  expect Driver(nested(16, item("Cushion", 20))).shows("Cushion")
 }
 
 test "large amounts don't crowd out the names" {
