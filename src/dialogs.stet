@@ -3,12 +3,13 @@ import extra/term_ui as ui
 import extra/tui { Style }
 import ./app { App }
 import ./choices { Loss, headlines }
+import ./history { History }
 
 const dialog_width: ui.Length = :fixed(72)
 
 // Enter confirms, and not y, so that pressing y twice can't undo a choice unread.
 pub fn warning(edit app: App, losses: [Loss]) {
-  claim before App.confirm(_) { last ui.is_pressed(key) returned true and key == :enter }
+  claim before History.confirm(_) { last ui.is_pressed(key) returned true and key == :enter }
 
   ui.dialog("warning", "This undoes a choice of the client's", width: dialog_width, () => {
     // A long list scrolls above the keys, so what the client said yes to comes first.

@@ -9,6 +9,8 @@ import system
 import terminal
 import extra/term_ui as ui
 import ./app { App }
+import ./dialogs
+import ./history { History }
 import ./scheme { Scheme }
 import ./scheme_file
 import ./sheet
@@ -19,6 +21,9 @@ import ./well_formed { is_well_formed }
 // Only a Storage writes, and the only way to get one is to open a file that is understood or
 // missing.
 claim never uses files except [files.read, Storage.save]
+
+// Only the warning can let a held change through, so ending the session never does.
+claim never uses History.confirm except [dialogs.warning]
 
 // Shows a client which furnishing options are still within reach of the budget.
 data Options {

@@ -38,8 +38,7 @@ const help = """
 
 // This runs again after every key, so the state changes only inside a handler.
 pub fn show(edit app: App) {
-  // Only the warning can let a held change through, and no key swaps the history for a new one.
-  claim never uses History.confirm except [dialogs.warning]
+  // No key swaps the history for a new one.
   claim never uses History.new
 
   if app.page is none { show_outline(edit app) } else { show_page(edit app) }
