@@ -46,6 +46,18 @@ pub spec fn are_losses(listed: [Loss], before: Node, after: Node) -> Bool {
   }
 }
 
+// Whether what the warning says of this fate is true of the row.
+spec fn is_true_of(fate: Fate, before: Row, after: Row?) -> Bool {
+  was_chosen = before.answer == :yes or before.is_in_chosen
+  now = after else return fate == :removed and was_chosen
+  match fate {
+    :removed => false
+    :answer_lost => before.answer != :open and now.answer != before.answer
+    :not_bought => was_chosen and before.standing != :left_out and now.standing != :agreed
+    :brought_back => before.standing == :left_out and now.standing != :left_out
+  }
+}
+
 pub fn losses(before: Node, after: Node) -> List<Loss> {
   proved require has_unique_ids(after)
 
@@ -67,6 +79,7 @@ pub fn losses(before: Node, after: Node) -> List<Loss> {
 
 fn fate_of(before: Row, after: read Row?) -> Fate? {
   claim (result is none) == is_honored(before, after)
+  claim if result is some(fate) { is_true_of(fate, before, after) }
 
   is_bought = before.is_in_chosen and before.standing == :agreed
   now = after else return if before.answer == :yes or is_bought { :removed } else { none }
