@@ -1,7 +1,9 @@
 // Plays generated sessions through the real keys and screen, and checks the rules after each step.
 import ./choices { headlines }
 import ./driver { Driver, down, escape, left }
-import ./model { agreed_items, all_nodes, completions, is_settled, range_of, total_of }
+import ./model {
+  agreed_items, all_nodes, completions, is_settled, node_with_id, parent_of, range_of, total_of,
+}
 import ./money { Money, Price, shown }
 import ./samples { Sketch, SmallAmount, sketched }
 import ./scheme_file
@@ -95,7 +97,7 @@ test "no choice is undone without a warning" (sketch: Sketch, steps: Steps) {
     after = screen.app.scheme().root
     (ways_before, ways_after) = (completions(before), completions(after))
     for node in all_nodes(before) {
-      now = all_nodes(after).first_where(later => later.id == node.id)
+      now = node_with_id(after, node.id)
       if node.answer == :yes { expect now?.answer == :yes }
       if node.answer == :no { expect now is none or now?.answer == :no }
       if not ways_before.any(way => way.bought.has(node.id)) {
@@ -131,6 +133,35 @@ test "a row is drawn dim exactly when every completion with it is over budget" (
   })
 }
 
+// The mark that the model gives for the start of a node's name.
+fn mark_for(root: Node, node: Node) -> Text {
+  if parent_of(root, node.id)?.kind is some(:group) {
+    return if node.answer == :yes { "(●) " } else if node.answer == :no { "(×) " } else { "( ) " }
+  }
+
+  if not node.is_extra { return "" }
+  if node.answer == :yes { "[✓] " } else if node.answer == :no { "[×] " } else { "[ ] " }
+}
+
+test "a row shows the client's answer, and is struck exactly when no completion buys it" (
+  sketch: Sketch,
+  budget: SmallAmount,
+  steps: Steps,
+) {
+  play(sketch, Price(Money(2 * budget)), steps, (_, screen, _) => {
+    root = screen.app.scheme().root
+    (lines, runs, ways) = (screen.lines()[3..], screen.frame.runs()[3..], completions(root))
+    for position, row in screen.app.visible_rows() {
+      node = node_with_id(root, row.id) else panic("it's there")
+      line = lines[position].trim_prefix("▾ ").trim_prefix("▸ ")
+      expect line.starts_with("{mark_for(root, node)}{node.name} ")
+      name =
+        runs[position].first_where(run => run.text.contains(node.name)) else panic("it's drawn")
+      expect name.style.strike == not ways.any(way => way.bought.has(node.id))
+    }
+  })
+}
+
 // The figures and the note that the model gives for the end of a node's line.
 fn figures_for(scheme: Scheme, node: Node) -> Text {
   (cheapest, dearest) = range_of(completions(node))
@@ -157,7 +188,7 @@ test "the figures beside each row are the model's" (
     scheme = screen.app.scheme()
     lines = screen.lines()[3..]
     for position, row in screen.app.visible_rows() {
-      node = all_nodes(scheme.root).first_where(each => each.id == row.id) else panic("it's there")
+      node = node_with_id(scheme.root, row.id) else panic("it's there")
       expect lines[position].contains(node.name)
       expect lines[position].ends_with(figures_for(scheme, node))
     }

@@ -48,6 +48,14 @@ pub fn all_nodes(node: Node) -> List<Node> {
   [node] + node.children.flat_map(child => all_nodes(child))
 }
 
+pub fn node_with_id(root: Node, id: Id) -> Node? {
+  all_nodes(root).first_where(node => node.id == id)
+}
+
+pub fn parent_of(root: Node, id: Id) -> Node? {
+  all_nodes(root).first_where(node => node.children.any(child => child.id == id))
+}
+
 // The cheapest and the dearest total.
 pub fn range_of(ways: [Completion]) -> (Money, Money) {
   totals = ways.map(way => way.total).sorted()
