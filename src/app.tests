@@ -5,32 +5,35 @@ import ./model {
   agreed_items, all_nodes, completions, is_settled, node_with_id, parent_of, range_of, total_of,
 }
 import ./money { Money, Price, shown }
-import ./samples { Sketch, SmallAmount, sketched }
+import ./outline { Answer }
+import ./samples { Sketch, SmallAmount, extra, group, item, package, sketched }
 import ./scheme_file
 
-// A # stands for the step's amount, and \x15 clears a field.
-table Action   | keys: Str {
-  choose       | "y"
-  reject       | "n"
-  reopen       | "c"
-  remove       | "d"
-  toggle_extra | "o"
-  toggle_kind  | "t"
-  move_up      | "K"
-  move_down    | "J"
-  move_in      | ">"
-  move_out     | "<"
-  carry        | "m"
-  undo         | "u"
-  fold         | "\x1b[D"
-  unfold       | "\x1b[C"
-  add_item     | "aNew\r#\r"
-  add_extra    | "eNew\r#\r"
-  add_package  | "pNew\r"
-  add_group    | "gNew\r"
-  reprice      | "\r\r\x15#\r"
-  set_budget   | "b\x15#\r"
-  clear_budget | "b\x15\r"
+// `fields` is what's typed into the form, if the key opens one. A # stands for the step's amount,
+// and \x15 clears a field.
+table Action   | key: Str | fields: Str {
+  choose       | "y"      | ""
+  reject       | "n"      | ""
+  reopen       | "c"      | ""
+  remove       | "d"      | ""
+  toggle_extra | "o"      | ""
+  toggle_kind  | "t"      | ""
+  move_up      | "K"      | ""
+  move_down    | "J"      | ""
+  move_in      | ">"      | ""
+  move_out     | "<"      | ""
+  carry        | "m"      | ""
+  undo         | "u"      | ""
+  fold         | "\x1b[D" | ""
+  unfold       | "\x1b[C" | ""
+  add_item     | "a"      | "New;#"
+  add_extra    | "e"      | "New;#"
+  add_package  | "p"      | "New"
+  add_group    | "g"      | "New"
+  rename       | "\r"     | "\x15Renamed;"
+  reprice      | "\r"     | ";\x15#"
+  set_budget   | "b"      | "\x15#"
+  clear_budget | "b"      | "\x15"
 }
 
 data Step {
@@ -45,6 +48,8 @@ data Step {
 
 type Steps = List<Step> where it.size <= 10
 
+fn Step.price(self) -> Price { Price(Money.units(100 * @amount + Int(@has_cents))) }
+
 fn go_to_row(edit screen: Driver, row: u8) {
   screen.press("\x1b[H" + down.repeat(Int(row) % screen.app.visible_rows().size))
 }
@@ -52,8 +57,13 @@ fn go_to_row(edit screen: Driver, row: u8) {
 // Takes the step as far as its warning, if it has one.
 fn begin(edit screen: Driver, step: Step) {
   go_to_row(edit screen, step.row)
-  amount = Money.units(100 * step.amount + Int(step.has_cents))
-  screen.press(step.action.keys.replace("#", amount.text()))
+  amount = step.price()
+  screen.press(step.action.key)
+  for field in step.action.fields.replace("#", amount.text()).split(';') {
+    if screen.app.form is not none { screen.press("{field}\r") }
+  }
+
+  expect screen.app.form is none
   if step.action == :set_budget { expect screen.app.scheme().budget == amount }
   if step.action == :clear_budget { expect screen.app.scheme().budget is none }
   if step.action == :reprice and screen.app.current().kind is :item(price) {
@@ -88,6 +98,101 @@ fn play(sketch: Sketch, budget: Price?, steps: Steps, check: fn(Node, Driver, Bo
     }
 
     check(before.root, screen, is_warned and step.goes_ahead)
+  }
+}
+
+// The answer that NOTES.md leaves on a node, once an action on the target has gone through.
+fn answer_after(action: Action, target: Id, node: Node, before: Node, after: Node) -> Answer {
+  parent = parent_of(before, node.id) else return :open
+  is_option = parent.kind is :group
+  new_parent = parent_of(after, node.id) else panic("only the room has no parent")
+  if new_parent.id != parent.id {
+    return if is_option or new_parent.kind is :group { :open } else { node.answer }
+  }
+
+  holds_target = node_with_id(node, target) is not none
+  is_rival = is_option and target != parent.id and node_with_id(parent, target) is not none
+  others = parent.children.filter(other => other.id != target)
+  is_last_left = is_option and others.all(other => other.answer == :no)
+  has_lost_option = new_parent.children.size < parent.children.size
+  match action {
+    :choose if holds_target and (is_option or node.is_extra) => :yes
+    :choose if is_rival and node.answer == :yes => :open
+    :reject if node.id == target and (is_option or node.is_extra) and not is_last_left => :no
+    :reopen if node.id == target => :open
+    :toggle_extra if node.id == target and not is_option => :open
+    :toggle_kind if parent.id == target and target != before.id => :open
+    else => if has_lost_option and is_last_left { :open } else { node.answer }
+  }
+}
+
+// What a step makes of the name, kind and optionality of the row that it's taken on.
+fn edited(step: Step, target: Node, parent: Node?) -> Node {
+  match (step.action, target.kind) {
+    (:rename, _) => Node { ..target, name: "Renamed" }
+    (:reprice, :item(_)) => Node { ..target, kind: :item(step.price()) }
+    (:toggle_kind, :group) => Node { ..target, kind: :package }
+    (:toggle_kind, :package) if parent is not none => Node { ..target, kind: :group }
+    (:toggle_extra, _) if parent?.kind is some(:package) => Node {
+      ..target,
+      is_extra: not target.is_extra,
+    }
+    else => target
+  }
+}
+
+fn expect_only_what_was_asked(step: Step, target: Node, before: Node, after: Node) {
+  is_removal = step.action == :remove and target.id != before.id
+  for node in all_nodes(before) {
+    found = node_with_id(after, node.id)
+    expect (found is none) == (is_removal and node_with_id(target, node.id) is not none)
+    now = found else continue
+    parent = parent_of(before, node.id)
+    expected = if node.id == target.id { edited(step, node, parent) } else { node }
+    answer = answer_after(step.action, target.id, node, before, after)
+    expect now == Node { ..expected, answer, children: now.children }
+    if node.id != target.id or step.action is not :move_in | :move_out | :carry {
+      expect parent_of(after, node.id)?.id == parent?.id
+    }
+  }
+}
+
+fn expect_addition(step: Step, target: Node, before: Node, after: Node) {
+  added = all_nodes(after).filter(node => node_with_id(before, node.id) is none)
+  home = if target.kind is :item(_) { parent_of(before, target.id) else before } else { target }
+  new = match step.action {
+    :add_item => item("New", step.price())
+    :add_extra if home.kind is :package => extra(item("New", step.price()))
+    :add_package => package("New", [])
+    :add_group => group("New", [])
+    else => {
+      expect added.is_empty()
+      return
+    }
+  }
+
+  [node] = added else panic("one row is added")
+  expect node == Node { ..new, id: node.id } and parent_of(after, node.id)?.id == home.id
+}
+
+// The outline after a step on one of its rows, with any warning accepted.
+fn after_step(before: Node, step: Step) -> Node {
+  var screen = Driver(before)
+  begin(edit screen, step)
+  if screen.app.history.held is not none { screen.press("\r") }
+  screen.app.scheme().root
+}
+
+test "a step does what was asked, and changes nothing else" (sketch: Sketch, drawn: Step) {
+  set_time_limit(120s)
+  before = sketched(sketch)
+  for row, target in all_nodes(before) {
+    for action in Action.all {
+      step = Step { ..drawn, row: u8(row), action }
+      after = after_step(before, step)
+      expect_only_what_was_asked(step, target, before, after)
+      expect_addition(step, target, before, after)
+    }
   }
 }
 
