@@ -6,7 +6,7 @@ import ./model {
 }
 import ./money { Money, Price, shown }
 import ./outline { Answer }
-import ./samples { Sketch, SmallAmount, extra, group, item, package, sketched }
+import ./samples { Sketch, SmallAmount, extra, group, item, living_room, package, sketched }
 import ./scheme_file
 
 // `fields` is what's typed into the form, if the key opens one. A # stands for the step's amount,
@@ -151,18 +151,17 @@ fn expect_only_what_was_asked(step: Step, target: Node, before: Node, after: Nod
     expected = if node.id == target.id { edited(step, node, parent) } else { node }
     answer = answer_after(step.action, target.id, node, before, after)
     expect now == Node { ..expected, answer, children: now.children }
-    if node.id != target.id or step.action is not :move_in | :move_out | :carry {
-      expect parent_of(after, node.id)?.id == parent?.id
-    }
+    if node.id != target.id { expect parent_of(after, node.id)?.id == parent?.id }
   }
 }
 
 fn expect_addition(step: Step, target: Node, before: Node, after: Node) {
   added = all_nodes(after).filter(node => node_with_id(before, node.id) is none)
-  home = if target.kind is :item(_) { parent_of(before, target.id) else before } else { target }
+  (home, index) = place_at(target, before)
   new = match step.action {
     :add_item => item("New", step.price())
-    :add_extra if home.kind is :package => extra(item("New", step.price()))
+    :add_extra if node_with_id(before, home)?.kind is some(:package) =>
+      extra(item("New", step.price()))
     :add_package => package("New", [])
     :add_group => group("New", [])
     else => {
@@ -172,7 +171,45 @@ fn expect_addition(step: Step, target: Node, before: Node, after: Node) {
   }
 
   [node] = added else panic("one row is added")
-  expect node == Node { ..new, id: node.id } and parent_of(after, node.id)?.id == home.id
+  expect node == Node { ..new, id: node.id }
+  expect node_with_id(after, home) is some(parent) and parent.children.get(index) == node
+}
+
+// A node's parent, and its position there.
+fn place_of(root: Node, id: Id) -> (Node, Int)? {
+  parent = try parent_of(root, id)
+  (parent, try parent.children.find_where(child => child.id == id))
+}
+
+// The branch that a new or carried row goes into, and its position there, when nothing is folded.
+fn place_at(cursor: Node, root: Node) -> (Id, Int) {
+  if cursor.kind is not :item(_) { return (cursor.id, cursor.children.size) }
+  (parent, index) = place_of(root, cursor.id) else panic("an item has a parent")
+  (parent.id, index + 1)
+}
+
+fn expect_placement(step: Step, target: Node, before: Node, after: Node) {
+  (parent, index) = place_of(before, target.id) else return
+  (new_parent, new_index) = place_of(after, target.id) else return
+
+  // Folding changes which row the destination is. moves.tests has those cases.
+  if step.action == :carry and step.folds_while_carrying { return }
+  nodes = all_nodes(before)
+  cursor = nodes[step.destination % nodes.size]
+  expected: (Id, Int) = match step.action {
+    :move_up if index > 0 => (parent.id, index - 1)
+    :move_down if index + 1 < parent.children.size => (parent.id, index + 1)
+    :move_in if parent.children.get(index - 1) is some(above) and above.kind is not :item(_) =>
+      place_at(above, before)
+    :move_out if place_of(before, parent.id) is some((outer, at)) => (outer.id, at + 1)
+    :carry if node_with_id(target, cursor.id) is none => {
+      (home, at) = place_at(cursor, before)
+      (home, if home == parent.id and at > index { at - 1 } else { at })
+    }
+    else => (parent.id, index)
+  }
+
+  expect (new_parent.id, new_index) == expected
 }
 
 // The outline after a step on one of its rows, with any warning accepted.
@@ -183,17 +220,34 @@ fn after_step(before: Node, step: Step) -> Node {
   screen.app.scheme().root
 }
 
-test "a step does what was asked, and changes nothing else" (sketch: Sketch, drawn: Step) {
-  set_time_limit(120s)
-  before = sketched(sketch)
+fn try_every_action_on_every_row(before: Node, drawn: Step) {
   for row, target in all_nodes(before) {
     for action in Action.all {
       step = Step { ..drawn, row: u8(row), action }
       after = after_step(before, step)
       expect_only_what_was_asked(step, target, before, after)
       expect_addition(step, target, before, after)
+      expect_placement(step, target, before, after)
     }
   }
+}
+
+test "a step does what was asked, and changes nothing else" (sketch: Sketch, drawn: Step) {
+  set_time_limit(120s)
+  try_every_action_on_every_row(sketched(sketch), drawn)
+}
+
+// Few generated outlines are this deep.
+test "a step does what was asked in the living room" {
+  try_every_action_on_every_row(living_room(), Step {
+    row: 0,
+    action: :choose,
+    amount: 5,
+    has_cents: true,
+    folds_while_carrying: false,
+    destination: 5,
+    goes_ahead: true,
+  })
 }
 
 test "no choice is undone without a warning" (sketch: Sketch, steps: Steps) {
