@@ -175,3 +175,10 @@ test "the sheet can be looked at during the session" {
   expect screen.shows("Dearest") and not screen.shows("SELECTION SHEET")
   expect screen.app.scheme().root == living_room()
 }
+
+test "one long name doesn't part the other rows from their prices" {
+  sofa = item("Three-seater Howard sofa in Belgian linen, with feather cushions and oak legs", 3000)
+  var screen = Driver(room([item("Paint", 30), sofa]))
+  screen.press("s")
+  expect screen.line("Paint") == "Paint 30.00" and screen.line("Total") == "Total agreed 3,030.00"
+}
