@@ -182,3 +182,18 @@ test "one long name doesn't part the other rows from their prices" {
   screen.press("s")
   expect screen.line("Paint") == "Paint 30.00" and screen.line("Total") == "Total agreed 3,030.00"
 }
+
+test "beside a name of any length, short lines keep their amounts in one column on the screen" (
+  price: Price,
+) {
+  for length in 1..=100 {
+    long = item("x".repeat(length), price)
+    var screen = Driver(room([item("Paint", 30), long, extra(long), extra(item("Lamp", 5))]))
+    screen.press("s")
+    lines = screen.frame.text().lines()
+    paint = lines.first_where(line => line.contains("Paint")) else panic("it's listed")
+    lamp = lines.first_where(line => line.contains("Lamp")) else panic("it's asked about")
+    expect paint.find_bytes("30.00") is some(column) and lamp.find_bytes(" 5.00") == column
+    expect paragraphs(screen.app.scheme())[1].has("{long.name} {shown(price)}")
+  }
+}
