@@ -11,7 +11,10 @@ import ./scheme { Scheme }
 import ./standings { is_rejected, is_row_of, row_at }
 import ./well_formed { children_fit, editing, is_well_formed }
 
-// The amounts of all the lines are set in one column.
+// The column of amounts has to fit on a screen of 80.
+const max_width = 76
+
+// The amounts are set in one column, except on a line that's too long for it.
 data Line { label: Text = "", amount: Money? = none, note: Text = "" }
 
 type Question = whether(Row) | which(Row)
@@ -194,17 +197,17 @@ fn priced(take label: Text, scheme: Scheme, route: [Int]) -> Line {
   Line { label, amount: cheapest, note: notes.join(" ") }
 }
 
+// The least width that holds a label and its amount.
+fn width_of(label: Str, amount: Money) -> Int { display_width(label) + 3 + shown(amount).size }
+
 fn laid_out(lines: [Line]) -> Text {
-  width = lines
-      .filter_map(
-        line => line.amount.map(amount => display_width(line.label) + 3 + shown(amount).size)
-      )
-      .max()
-    else panic("there's always a total")
+  widths = lines.filter_map(line => line.amount.map(amount => width_of(line.label, amount)))
+  column = widths.filter(width => width <= max_width).max() else panic("the total always fits")
   var page = ""
   for line in lines {
     page.add(line.label)
     if line.amount is some(amount) {
+      width = max(column, width_of(line.label, amount))
       page.add(shown(amount).pad_start(width - display_width(line.label)))
     }
 
