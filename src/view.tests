@@ -1,7 +1,7 @@
 import ./driver { Driver, escape, left, right }
-import ./money { Price }
+import ./money { Money, Price }
 import ./outline { Node }
-import ./samples { extra, group, item, living_room, package, room }
+import ./samples { SmallAmount, extra, group, item, living_room, package, room }
 import ./scheme { max_nesting }
 
 test "each branch shows its cheapest and dearest outcome" {
@@ -148,4 +148,21 @@ test "on 80 columns a name and its answer show at any depth, beside any price" (
     screen.press("\x1b[F")
     expect screen.shows("[ ] Cushion")
   }
+}
+
+// The bar has 77 cells, and the dearest finish is 77, so each cell stands for 1.
+test "the bar shows the agreed, cheapest and dearest totals, and the budget, to scale" (
+  agreed: SmallAmount,
+  undecided: SmallAmount,
+  budget: SmallAmount,
+) {
+  optional = 77 - agreed - undecided
+  root = room([
+    item("Paint", Price(Money(agreed))),
+    group("Rug", [item("Jute", Price(Money(undecided)))]),
+    extra(item("Lamp", Price(Money(optional)))),
+  ])
+  var cells = ("█".repeat(agreed) + "▒".repeat(undecided) + "░".repeat(optional)).char_list()
+  cells[budget] = '┃'
+  expect Driver(root, Price(Money(budget))).lines()[1].char_list() == cells
 }
