@@ -58,11 +58,22 @@ spec fn is_true_of(fate: Fate, before: Row, after: Row?) -> Bool {
   }
 }
 
+spec fn has_true_fate(loss: Loss, after: Node) -> Bool {
+  if any later: Row { is_row_of(after, later) and later.id == loss.row.id } {
+    any later: Row {
+      is_row_of(after, later) and later.id == loss.row.id and is_true_of(loss.fate, loss.row, later)
+    }
+  } else {
+    is_true_of(loss.fate, loss.row, none)
+  }
+}
+
 pub fn losses(before: Node, after: Node) -> List<Loss> {
   proved require has_unique_ids(after)
 
   claim are_losses(result, before, after)
   claim result.is_empty() == keeps_choices(before, after)
+  claim every loss in result { has_true_fate(loss, after) }
 
   (rows, later_rows) = (rows_of(before), rows_of(after))
   var found = List<Loss>()
