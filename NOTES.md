@@ -4,6 +4,8 @@
 - **What does "with it" mean for an option that the client has already passed over or turned down?** Here it means changing to it. The answers that stand in its way are set aside, and all the others hold. So a passed-over sofa stays bright for as long as the client could afford to switch.
 - **Is a "move" only a rearrangement?** Here it's any key that changes the scheme, so switching a pick, deleting a row and undo ask first too.
 - **What does a group with no options cost?** Exactly one can't be picked from it, but every new group starts that way. Here it costs nothing, says so, and is listed as an open question.
+- **Does taking a part out of a chosen package undo the choice?** Here it does only if the part was agreed and would no longer be. Moving it out to the room doesn't ask, since it's still bought, and it's then an ordinary required part, which can be deleted with no warning. The alternative is to ask whenever a chosen package loses a part.
+- **May everything fade behind a dialog?** While a form or a warning is open, the widget library dims the whole screen behind it, including options that are within reach, and only "over by" tells them apart. The alternative is to ask below the outline.
 
 ## Rules that must always hold
 1. An option dims exactly when even the cheapest way of completing the scheme with it exceeds the budget.
@@ -22,9 +24,12 @@
 - Answers inside a rejected package are kept, and count again if it's chosen.
 - The last option of a group can't be ruled out. If it's deleted or moved away, those that were ruled out come back, after a warning. A last option is still an open question until it's picked.
 - An option loses its answer when it leaves its group, and so does anything that enters one. An extra keeps its answer from package to package. Turning a package into a group, or back, clears the answers directly in it.
+- An extra that becomes an option is an extra again once it's back in a package.
 - Changing a price, adding to a chosen package, and deleting something rejected undo no choice, so they don't ask.
+- A warning lists what the client said yes to first, and scrolls if it's long.
 - A new or carried row goes at the end of the branch under the cursor if that's unfolded, and otherwise just after the cursor.
 - The sheet lists each agreed item with its price, and each chosen package or group that counts, even if nothing in it is settled yet.
+- The outline cuts a long name short. Warnings and the sheet give it whole, and a line that's too long for the sheet's column of amounts has its amount just after it.
 - Amounts have no currency, have two decimal places, and run from 0 to 999,999,999,999.99. They're typed as digits, with a comma only between thousands and at most two digits after the dot, so 12,50 and 2.500 are both refused.
 - An outline nests at most 40 levels deep, so that its file can always be read back.
 - Undo goes back to the start of the session, and isn't saved.

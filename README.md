@@ -25,20 +25,20 @@ Changes are saved in the file as they're made. Name a file that doesn't exist to
 ## What's proved
 A proof covers the calls that return, so none of these rules out a panic.
 
-- **Dimming.** A row is found to be out of reach exactly when there's a budget, and every way of completing the scheme with it costs more. Its "over by" amount is just what the cheapest of those ways exceeds the budget by. The screen and the sheet both ask the function that this is proved of. src/outcomes.stet says what completing a scheme means.
+- **Dimming.** A row is found to be out of reach exactly when there's a budget, and every way of completing the scheme with it costs more. Its "over by" amount is just what the cheapest of those ways exceeds the budget by. src/outcomes.stet says what completing a scheme means.
 - **Ranges.** A branch's cheapest and dearest figures are each the cost of a real outcome, and no outcome falls outside them.
 - **Rejected packages.** Nothing inside a rejected package, or an option that was passed over, has any effect on the agreed, cheapest or dearest total.
 - **Rows.** Every node of the outline has a row, with the right answer and standing (agreed, undecided or left out). No way of completing the scheme buys a row that's left out. src/standings.stet defines these.
-- **Warnings.** A change or an undo is held, with the scheme untouched, exactly when it would change the yes or no on a row that stays, remove something chosen or stop it from counting, or bring back something left out. Otherwise it takes effect at once. A held change lists just the rows that it would do that to, and the headlines picked for its warning include each of them, or a branch that it's in. It goes through only once Enter is pressed in the warning. Undo goes back to the version before the last change that hasn't been undone.
+- **Warnings.** A change or an undo is held, with the scheme untouched, exactly when it would change the yes or no on a row that stays, remove something chosen or stop it from counting, or bring back something left out. Otherwise it takes effect at once. "Something chosen" is a row that the client said yes to, or an agreed part of one. The reason that's found for each row is true. A held change lists just the rows that it would do that to, and the headlines picked for its warning include each of them, or a branch that it's in. It goes through only once Enter is pressed in the warning. Undo goes back to the version before the last change that hasn't been undone.
 - **A well-formed outline.** In a file that opens, and after any answer, edit, move or undo, no group has two picks or all of its options ruled out, no required part has an answer, no two rows share an id, and nothing nests more than 40 deep. A move neither loses nor repeats a row. src/well_formed.stet has the rules.
 - **The sheet.** The selection has every agreed item and every choice that counts, has nothing that isn't agreed, and adds up to the total. The open questions are exactly the unanswered extras and the groups with no pick, apart from those that are left out. If there are none, every way of completing the scheme costs the agreed total.
 - **Saving.** Only one function writes files, and a scheme counts as saved only once that write has succeeded.
 
 ## What's only tested
-- That the screen draws those results on the right rows, and shows the warning in the right words. Generated sessions are played through the real keys, changing prices and the budget as well as the outline. The dimming, the figures beside each row, the totals above them and the line below are compared with a model that lists every completion.
-- That an edit does what was asked, such as putting a row in the right place, and that a fair move or addition is accepted.
+- That the screen draws those results on the right rows, and shows the warning in the right words. Generated sessions are played through the real keys, changing prices and the budget as well as the outline. The dimming, the marks and strikes, the figures beside each row, the totals above them and the line below are compared with a model that lists every completion.
+- That an edit does what was asked, such as putting a row in the right place, that it changes nothing else, and that a fair move or addition is accepted. Each answer, edit and move is tried on every row of generated outlines.
 - Turning the sheet's lines and questions into text, with their order, numbers and figures. The printed page is compared with the same model.
-- That a scheme reads back as it was saved, and that a file which can't be understood, or which another program has changed, is never overwritten. Saving is tried through kills, power cuts, a full disk and two sessions on one file.
+- That a scheme reads back as it was saved, and that a file which can't be understood, or which another program has changed, is never overwritten. That a session's work ends up in the file or is printed, and that `q` prints the sheet either way. Saving is tried through kills, power cuts, a full disk and two sessions on one file.
 - That no key makes the program panic.
 - Speed: a script runs the built program on 10,000 rows.
 
