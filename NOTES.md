@@ -6,6 +6,7 @@
 - **What does a group with no options cost?** Exactly one can't be picked from it, but every new group starts that way. Here it costs nothing, says so, and is listed as an open question.
 - **Does taking a part out of a chosen package undo the choice?** Here it does only if the part was agreed and would no longer be. Moving it out to the room doesn't ask, since it's still bought, and it's then an ordinary required part, which can be deleted with no warning. The alternative is to ask whenever a chosen package loses a part.
 - **May everything fade behind a dialog?** While a form or a warning is open, the widget library dims the whole screen behind it, including options that are within reach, and only "over by" tells them apart. The alternative is to ask below the outline.
+- **Are discounts needed?** Here no price can be negative, so a discount has to be taken off an item's price.
 
 ## Rules that must always hold
 1. An option dims exactly when even the cheapest way of completing the scheme with it exceeds the budget.
