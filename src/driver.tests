@@ -44,6 +44,12 @@ pub fn Driver.go_to(edit self, name: Str) {
 
 pub fn Driver.shows(self, text: Str) -> Bool { @frame.text().contains(text) }
 
+// Whether the open dialog has this text, however its lines are broken.
+pub fn Driver.says(self, text: Str) -> Bool {
+  inside = @frame.text().lines().filter_map(line => line.split_text("│").get(1))
+  inside.join(" ").words().list().join(" ").contains(text)
+}
+
 // The lines of the screen, with single spaces between their words.
 pub fn Driver.lines(self) -> List<Text> {
   @frame.text().lines().map(line => line.words().list().join(" "))

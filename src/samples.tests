@@ -1,6 +1,12 @@
 // Outlines for the other tests to use.
 import ./money { Money, Price }
 import ./outline { Answer, Id, Kind, Name, Node }
+import ./scheme_file
+
+pub const example_file: [u8] = embed "../examples/living-room.json"
+
+// The living room that README.md starts from.
+pub fn example_room() -> Node { scheme_file.decode(example_file).root }
 
 fn node(name: Str, kind: Kind, children: [Node]) -> Node {
   Node { id: 0, name: Name(name), kind, children: copy children }

@@ -1,0 +1,93 @@
+// Which moves ask first, through the real keys, in the example living room.
+import ./driver { Driver, escape }
+import ./samples { example_room }
+
+const still_bought = "would still be bought, but no longer be part of the client's choice."
+
+fn having_chosen(names: [Str]) -> Driver {
+  var screen = Driver(example_room(), 6500)
+  for name in names {
+    screen.go_to(name)
+    screen.press("y")
+  }
+
+  screen
+}
+
+fn Driver.carry(edit self, name: Str, destination: Str) {
+  @go_to(name)
+  @press("m")
+  @go_to(destination)
+  @press("m")
+}
+
+fn Driver.is_asking(self) -> Bool { @shows("This undoes a choice") }
+
+fn Driver.parent_name(self) -> Text { @app.scheme().root.at(@app.current().parent_route()).name }
+
+test "carrying a part out of a chosen package asks, and deleting it afterward doesn't" {
+  var screen = having_chosen(["Velvet set"])
+  before = copy screen.app.scheme()
+  screen.carry("Velvet sofa", "Living room")
+  expect screen.says("“Velvet sofa” {still_bought}")
+  screen.press(escape)
+  expect screen.app.scheme() == before and screen.parent_name() == "Velvet set"
+
+  screen.carry("Velvet sofa", "Living room")
+  screen.press("\r")
+  expect screen.app.scheme().root.children.last()?.name == "Velvet sofa"
+  expect screen.shows("Agreed 3,650.00")
+  screen.press("d")
+  expect not screen.is_asking() and screen.shows("Agreed 850.00")
+}
+
+test "moving a part out of a package asks only if that was chosen" {
+  var screen = having_chosen(["Reading corner"])
+  screen.go_to("Armchair")
+  screen.press("<")
+  expect screen.says("“Armchair” {still_bought}")
+  screen.press("\r")
+  expect screen.parent_name() == "Living room" and screen.shows("Agreed 1,820.00")
+
+  screen = having_chosen([])
+  screen.go_to("Armchair")
+  screen.press("<")
+  expect not screen.is_asking() and screen.shows("Agreed 1,610.00")
+}
+
+test "a part that goes from one chosen package to another is still chosen" {
+  var screen = having_chosen(["Velvet set", "Reading corner"])
+  screen.carry("Velvet sofa", "Reading corner")
+  expect not screen.is_asking() and screen.shows("Agreed 4,620.00")
+  expect screen.parent_name() == "Reading corner"
+  screen.press("d")
+  expect screen.says("“Velvet sofa” was chosen, and would be removed.")
+}
+
+test "an extra takes its own yes out of a chosen package, and a group has none to take" {
+  var screen = having_chosen(["Footstool"])
+  screen.carry("Footstool", "Living room")
+  expect not screen.is_asking() and screen.parent_name() == "Living room"
+  expect screen.shows("[✓] Footstool") and screen.shows("Agreed 4,070.00")
+  screen.carry("Legs", "Living room")
+  expect screen.says("“Legs” {still_bought}")
+}
+
+test "undoing a move into a chosen package asks" {
+  var screen = having_chosen(["Reading corner"])
+  screen.carry("Paint and labour", "Reading corner")
+  expect not screen.is_asking() and screen.parent_name() == "Reading corner"
+  screen.press("u")
+  expect screen.says("“Paint and labour” {still_bought}")
+  screen.press("\r")
+  expect screen.app.scheme().root.children[0].name == "Paint and labour"
+  expect screen.shows("Agreed 1,820.00")
+}
+
+test "a choice that becomes a required part is said to be still bought" {
+  var screen = having_chosen(["Reading corner"])
+  screen.press("o")
+  expect screen.says(
+    "“Reading corner” would no longer be the client's choice. It would still be bought."
+  )
+}
