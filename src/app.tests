@@ -2,11 +2,14 @@
 import ./choices { headlines }
 import ./driver { Driver, down, escape, left }
 import ./model {
-  agreed_items, all_nodes, completions, is_settled, node_with_id, parent_of, range_of, total_of,
+  agreed_items, all_nodes, chosen_items, completions, is_settled, node_with_id, parent_of, range_of,
+  total_of,
 }
 import ./money { Money, Price, shown }
 import ./outline { Answer }
-import ./samples { Sketch, SmallAmount, extra, group, item, living_room, package, sketched }
+import ./samples {
+  Sketch, SmallAmount, chosen, extra, group, item, living_room, package, room, sketched,
+}
 import ./scheme_file
 
 // `fields` is what's typed into the form, if the key opens one. A # stands for the step's amount,
@@ -272,6 +275,59 @@ test "no choice is undone without a warning" (sketch: Sketch, steps: Steps) {
       }
     }
   })
+}
+
+// Takes the step and accepts its warning, which has to name each item that stops being chosen, or a
+// branch that it's in. Any later step could take such an item off the sheet without asking.
+fn expect_chosen_or_named(edit screen: Driver, step: Step) {
+  before = copy screen.app.scheme().root
+  begin(edit screen, step)
+  named = all_nodes(before).filter(node => screen.says("“{node.name}”"))
+  if screen.app.history.held is not none { screen.press("\r") }
+  still_chosen = chosen_items(screen.app.scheme().root).map(node => node.id)
+  for node in chosen_items(before) {
+    expect still_chosen.has(node.id)
+      or named.any(branch => node_with_id(branch, node.id) is not none)
+  }
+}
+
+fn follow_chosen_items(root: Node, destination: u8) {
+  for row in 0..all_nodes(root).size {
+    for action in Action.all {
+      step = Step {
+        row: u8(row),
+        action,
+        amount: 5,
+        has_cents: false,
+        folds_while_carrying: false,
+        destination,
+        goes_ahead: true,
+      }
+
+      var screen = Driver(root, none, (80, 40))
+      expect_chosen_or_named(edit screen, step)
+      expect_chosen_or_named(edit screen, Step { ..step, action: :undo })
+    }
+  }
+}
+
+test "no step, and no undoing of it, ends an item's being chosen unless the warning names it" (
+  sketch: Sketch,
+  destination: u8,
+) {
+  set_time_limit(120s)
+  follow_chosen_items(sketched(sketch), destination)
+}
+
+// Few generated outlines have this much inside what's chosen.
+test "chosen items stay chosen, or are named, in nested packages" {
+  cushions = package("Cushions", [item("Bolster", 3), chosen(extra(item("Throw", 4)))])
+  root = room([
+    item("Paint", 1),
+    group("Seating", [item("Bench", 2), chosen(package("Set", [item("Sofa", 9), cushions]))]),
+    chosen(extra(package("Corner", [item("Lamp", 5)]))),
+  ])
+  follow_chosen_items(root, u8(each(0, 4, 9)))
 }
 
 test "a row is drawn dim exactly when every completion with it is over budget" (

@@ -1,6 +1,6 @@
 // Finds the client's choices that a change to the outline would undo. It compares the outline
 // before and after, so it needn't know what the change was.
-import ./outline { Node }
+import ./outline { Id, Node }
 import ./rows { Row, one_row_per_id, rows_of }
 import ./standings { is_row_of }
 import ./well_formed { has_unique_ids }
@@ -44,6 +44,27 @@ pub spec fn are_losses(listed: [Loss], before: Node, after: Node) -> Bool {
   every row: Row {
     listed.any(loss => loss.row == row) == (is_row_of(before, row) and is_undone(row, after))
   }
+}
+
+// The row is agreed, and the client said yes to it or to something that it's inside.
+pub spec fn is_chosen(root: Node, id: Id) -> Bool {
+  any row: Row {
+    is_row_of(root, row) and row.id == id and row.standing == :agreed and row.is_in_chosen
+  }
+}
+
+// However many changes are made, a chosen row is still chosen, and so still agreed, unless it was
+// among the losses of one of them.
+pub proof fn chosen_until_warned(versions: [Node], warnings: [List<Loss>], id: Id) {
+  require versions.size == warnings.size + 1 and is_chosen(versions[0], id)
+  require every at, listed in warnings { are_losses(listed, versions[at], versions[at + 1]) }
+
+  claim is_chosen(versions[warnings.size], id)
+    or any listed in warnings { listed.any(loss => loss.row.id == id) }
+
+  if warnings.size == 0 { return }
+  last = warnings.size - 1
+  chosen_until_warned(versions[..last + 1], warnings[..last], id)
 }
 
 // Whether what the warning says of this fate is true of the row.

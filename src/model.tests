@@ -81,6 +81,12 @@ pub fn agreed_items(root: Node) -> List<Node> {
   agreed_nodes(root).filter(node => node.kind is :item(_))
 }
 
+// The agreed items that the client said yes to, or that are inside something they said yes to.
+pub fn chosen_items(root: Node) -> List<Node> {
+  wanted = all_nodes(root).filter(node => node.answer == :yes)
+  agreed_items(root).filter(item => wanted.any(node => holds(node, item.id)))
+}
+
 pub fn total_of(items: [Node]) -> Money {
   items.sum(node => if node.kind is :item(price) { Money(price) } else { 0 })
 }
