@@ -4,7 +4,6 @@
 - **What does "with it" mean for an option that the client has already passed over or turned down?** Here it means changing to it. The answers that stand in its way are set aside, and all the others hold. So a passed-over sofa stays bright for as long as the client could afford to switch.
 - **Is a "move" only a rearrangement?** Here it's any key that changes the scheme, so switching a pick, deleting a row and undo ask first too.
 - **What does a group with no options cost?** Exactly one can't be picked from it, but every new group starts that way. Here it costs nothing, says so, and is listed as an open question.
-- **Does taking a part out of a chosen package undo the choice?** Here it does only if the part was agreed and would no longer be. Moving it out to the room doesn't ask, since it's still bought, and it's then an ordinary required part, which can be deleted with no warning. The alternative is to ask whenever a chosen package loses a part.
 - **May everything fade behind a dialog?** While a form or a warning is open, the widget library dims the whole screen behind it, including options that are within reach, and only "over by" tells them apart. The alternative is to ask below the outline.
 - **Are discounts needed?** Here no price can be negative, so a discount has to be taken off an item's price.
 
@@ -16,6 +15,8 @@
 5. A group never has two picks, and never has all of its options ruled out.
 6. The selection sheet lists what was agreed and adds up to its total, and nothing undecided is missing from the open questions.
 7. A session's work is never lost without a word, and a file that can't be understood is never overwritten.
+8. A row is *chosen* if it's agreed, and the client said yes to it or to something that it's inside. However many changes it takes, a chosen item never leaves the selection sheet unless a warning has named it, or a branch that it's in, and that was confirmed.
+9. A warning that's canceled changes nothing.
 
 ## Other rules
 - Choosing a row also chooses every option and extra that it's inside, so the price shown for it is the price that results.
@@ -26,6 +27,7 @@
 - The last option of a group can't be ruled out. If it's deleted or moved away, those that were ruled out come back, after a warning. A last option is still an open question until it's picked.
 - An option loses its answer when it leaves its group, and so does anything that enters one. An extra keeps its answer from package to package. Turning a package into a group, or back, clears the answers directly in it.
 - An extra that becomes an option is an extra again once it's back in a package.
+- A change or an undo that would leave a chosen row agreed but no longer chosen asks first, and says that the row would still be bought. Once that's confirmed, it's an ordinary required part, which can be deleted without asking. A row that's still chosen after a move isn't asked about for this reason.
 - Changing a price, adding to a chosen package, and deleting something rejected undo no choice, so they don't ask.
 - A warning lists what the client said yes to first, and scrolls if it's long.
 - A new or carried row goes at the end of the branch under the cursor if that's unfolded, and otherwise just after the cursor.

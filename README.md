@@ -29,7 +29,8 @@ A proof covers the calls that return, so none of these rules out a panic.
 - **Ranges.** A branch's cheapest and dearest figures are each the cost of a real outcome, and no outcome falls outside them.
 - **Rejected packages.** Nothing inside a rejected package, or an option that was passed over, has any effect on the agreed, cheapest or dearest total.
 - **Rows.** Every node of the outline has a row, with the right answer and standing (agreed, undecided or left out). No way of completing the scheme buys a row that's left out. src/standings.stet defines these.
-- **Warnings.** A change or an undo is held, with the scheme untouched, exactly when it would change the yes or no on a row that stays, remove something chosen or stop it from counting, or bring back something left out. Otherwise it takes effect at once. "Something chosen" is a row that the client said yes to, or an agreed part of one. The reason that's found for each row is true. A held change lists just the rows that it would do that to, and the headlines picked for its warning include each of them, or a branch that it's in. It goes through only once Enter is pressed in the warning. Undo goes back to the version before the last change that hasn't been undone.
+- **Warnings.** A change or an undo is held, with the scheme untouched, exactly when it would change the yes or no on a row that stays, remove something chosen or stop it from counting, leave it agreed but no longer chosen, or bring back something left out. Otherwise it takes effect at once. "Something chosen" is a row that the client said yes to, or an agreed part of one. The reason that's found for each row is true, and a row that would be agreed but no longer chosen is given that reason. A held change lists just the rows that it would do that to, and the headlines picked for its warning include each of them, or a branch that it's in. It goes through only once Enter is pressed in the warning. Undo goes back to the version before the last change that hasn't been undone.
+- **What's chosen stays chosen.** Over any number of changes and undos, an agreed row that the client said yes to, or an agreed part of one, stays that way unless a held change listed it and was confirmed. So a chosen item stays in the selection until then. Canceling a held change leaves the scheme and its undo history as they were.
 - **A well-formed outline.** In a file that opens, and after any answer, edit, move or undo, no group has two picks or all of its options ruled out, no required part has an answer, no two rows share an id, and nothing nests more than 40 deep. A move neither loses nor repeats a row. src/well_formed.stet has the rules.
 - **The sheet.** The selection has every agreed item and every choice that counts, has nothing that isn't agreed, and adds up to the total. The open questions are exactly the unanswered extras and the groups with no pick, apart from those that are left out. If there are none, every way of completing the scheme costs the agreed total.
 - **Saving.** Only one function writes files, and a scheme counts as saved only once that write has succeeded.

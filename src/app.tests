@@ -90,7 +90,7 @@ fn play(sketch: Sketch, budget: Price?, steps: Steps, check: fn(Node, Driver, Bo
     expect is_warned == (screen.app.history.held is not none)
     if screen.app.history.held is some(change) {
       expect screen.app.scheme() == before
-      expect headlines(change.losses).all(loss => screen.shows("{loss}"))
+      expect headlines(change.losses).all(loss => screen.says("{loss}"))
     }
 
     screen.press(if is_warned and step.goes_ahead { "\r" } else { escape })

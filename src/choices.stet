@@ -9,6 +9,7 @@ pub type Fate =
   | removed       // It was chosen, and would leave the outline.
   | answer_lost   // The client's own yes or no on this row would go.
   | not_bought    // It was chosen, and would no longer count.
+  | only_bought   // It was chosen, and would still be agreed, but no longer as a choice.
   | brought_back  // It was left out, and would be in play again.
 
 pub data Loss { row: Row, fate: Fate }
@@ -19,7 +20,7 @@ spec fn is_honored(before: Row, after: Row?) -> Bool {
   is_bought = before.is_in_chosen and before.standing == :agreed
   now = after else return not is_wanted and not is_bought
   (before.answer == :open or now.answer == before.answer)
-    and (not is_bought or now.standing == :agreed)
+    and (not is_bought or (now.standing == :agreed and now.is_in_chosen))
     and (not is_wanted or before.standing == :left_out or now.standing != :left_out)
     and (before.standing != :left_out or now.standing == :left_out)
 }
@@ -71,8 +72,12 @@ pub proof fn chosen_until_warned(versions: [Node], warnings: [List<Loss>], id: I
 spec fn is_true_of(fate: Fate, before: Row, after: Row?) -> Bool {
   was_chosen = before.answer == :yes or before.is_in_chosen
   now = after else return fate == :removed and was_chosen
+
+  // Whatever else is true of a row that would be agreed but no longer chosen, that has to be said.
+  stays_agreed = before.standing == :agreed and now.standing == :agreed
+  if stays_agreed and before.is_in_chosen and not now.is_in_chosen { return fate == :only_bought }
   match fate {
-    :removed => false
+    :removed | :only_bought => false
     :answer_lost => before.answer != :open and now.answer != before.answer
     :not_bought => was_chosen and before.standing != :left_out and now.standing != :agreed
     :brought_back => before.standing == :left_out and now.standing != :left_out
@@ -115,6 +120,7 @@ fn fate_of(before: Row, after: read Row?) -> Fate? {
 
   is_bought = before.is_in_chosen and before.standing == :agreed
   now = after else return if before.answer == :yes or is_bought { :removed } else { none }
+  if is_bought and now.standing == :agreed and not now.is_in_chosen { return :only_bought }
   if before.answer != :open and now.answer != before.answer { return :answer_lost }
   if now.standing == before.standing { return none }
   if before.standing == :left_out { return :brought_back }
@@ -151,6 +157,9 @@ pub Loss is Shown {
       :answer_lost if @row.answer == :yes => "{name} would no longer be the client's choice."
       :answer_lost => "{name} would no longer be rejected."
       :not_bought => "{name} was chosen, and would no longer count."
+      :only_bought if @row.answer == :yes =>
+        "{name} would no longer be the client's choice. It would still be bought."
+      :only_bought => "{name} would still be bought, but no longer be part of the client's choice."
       :brought_back => "{name} was left out, and would be back in play."
     }
   }

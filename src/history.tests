@@ -22,7 +22,8 @@ fn warning(before: [Node], after: [Node]) -> Text {
 test "removing a pick, or taking it out of its group, is held" {
   before = [seating([chosen(sofa())])]
   expect warning(before, []) == "“Sofa” was chosen, and would be removed."
-  expect warning(before, [seating([]), sofa()]) == "“Sofa” would no longer be the client's choice."
+  expect warning(before, [seating([]), sofa()])
+    == "“Sofa” would no longer be the client's choice. It would still be bought."
 }
 
 test "putting a choice where it doesn't count is held" {
@@ -31,6 +32,11 @@ test "putting a choice where it doesn't count is held" {
   expect warning([wanted, rejected(set([]))], [rejected(set([wanted]))]) == expected
   expect warning([wanted, set([])], [set([wanted])]) == expected
   expect warning([chosen(set([lamp()]))], [chosen(set([])), extra(lamp())]) == expected
+}
+
+test "taking a part out of a choice is held, though it's still bought" {
+  expect warning([chosen(set([lamp()]))], [chosen(set([])), lamp()])
+    == "“Lamp” would still be bought, but no longer be part of the client's choice."
 }
 
 test "bringing back what was left out is held" {
@@ -46,7 +52,6 @@ test "a branch is named without all that's in it" {
 
 test "a change that leaves the client's choices alone isn't held" {
   expect warning([seating([chosen(sofa()), lamp()])], [seating([lamp(), chosen(sofa())])]) == ""
-  expect warning([chosen(set([lamp()]))], [chosen(set([])), lamp()]) == ""
   expect warning([rejected(set([lamp()]))], []) == ""
   expect warning([sofa(), rejected(set([]))], [rejected(set([sofa()]))]) == ""
 }
