@@ -32,7 +32,7 @@
 - A warning lists what the client said yes to first, and scrolls if it's long.
 - A new or carried row goes at the end of the branch under the cursor if that's unfolded, and otherwise just after the cursor.
 - The sheet lists each agreed item with its price, and each chosen package or group that counts, even if nothing in it is settled yet.
-- The outline cuts a long name short. Warnings and the sheet give it whole, and a line that's too long for the sheet's column of amounts has its amount just after it.
+- The outline cuts a long name short, and gives it again below the rows while the cursor is on it. Warnings and the sheet give it whole, and a line that's too long for the sheet's column of amounts has its amount just after it.
 - Amounts have no currency, have two decimal places, and run from 0 to 999,999,999,999.99. They're typed as digits, with a comma only between thousands and at most two digits after the dot, so 12,50 and 2.500 are both refused.
 - An outline nests at most 40 levels deep, so that its file can always be read back.
 - Undo goes back to the start of the session, and isn't saved.

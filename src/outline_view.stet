@@ -1,6 +1,6 @@
 // Draws the outline, and the money above and below it.
 import extra/term_ui as ui
-import extra/tui { Frame, Run, Style, row_width }
+import extra/tui { Frame, Run, Style, display_width, row_width }
 import ./app { App }
 import ./money { Money, shown }
 import ./outline { Answer, Node }
@@ -10,6 +10,7 @@ import ./scheme { Scheme }
 
 const min_name_width = 24
 const min_indent_width = 8
+const table_margins = 6  // The padding, the gaps between the columns, and the scrollbar.
 const agreed_style = Style { color: :green }
 const over_style = Style { color: :red }
 
@@ -56,8 +57,8 @@ fn cells(amount: Money, whole: Money, width: Size) -> Int {
 type Column = name | cheapest | dearest | note
 
 // On a narrow screen the notes give way to the names, and so does the indentation of a deep
-// outline.
-pub fn outline(edit app: App, width: Size) {
+// outline. If the cursor's name is still cut short, it's given whole below the rows.
+pub fn outline(edit app: App, width: Size, height: Size) {
   rows = app.visible_rows()
   amount_width = max(shown(sum_of_prices(app.scheme().root)).size, "Cheapest".size)
   full_note_width = amount_width + "over by ".size
@@ -79,7 +80,22 @@ pub fn outline(edit app: App, width: Size) {
     cell(app, row, Column.all[column], indent: min(step * row.route.size, max_indent))
   })
 
-  app.cursor = rows[moved_to].id
+  current = rows[moved_to]
+  app.cursor = current.id
+  ui.separator()
+  name_width = width - table_margins - 2 * amount_width - note_width
+  if is_name_cut(app, current, name_width - min(step * current.route.size, max_indent)) {
+    // The rows keep at least half of what the headings and the separator leave.
+    ui.column(height: :at_most(max(height - 2, 0) / 2), () => ui.text(current.name))
+  }
+}
+
+// `width` is the room after the row's indentation.
+fn is_name_cut(app: App, row: Row, width: Int) -> Bool {
+  spare = width - display_width(marks(app, row) + row.name)
+
+  // If a group's tag doesn't fit, the ellipsis needs a column.
+  spare < 0 or (spare == 0 and row.kind is :group)
 }
 
 // No amount in the outline can be larger than this.
@@ -102,8 +118,7 @@ fn cell(app: App, row: Row, column: Column, indent: Int) {
   match column {
     :name => ui.styled_text(
       runs: [
-        Run { text: "{" ".repeat(indent)}{fold_mark(app, row)} ", style: base },
-        Run { text: answer_mark(row.role, row.answer), style: base },
+        Run { text: " ".repeat(indent) + marks(app, row), style: base },
         Run { text: row.name, style },
         Run { text: kind_tag(node), style: Style { ..base, color: :cyan } },
       ],
@@ -120,6 +135,9 @@ fn cell(app: App, row: Row, column: Column, indent: Int) {
     }
   }
 }
+
+// What comes before a row's name.
+fn marks(app: App, row: Row) -> Text { "{fold_mark(app, row)} {answer_mark(row.role, row.answer)}" }
 
 fn fold_mark(app: App, row: Row) -> Str {
   if row.kind is :item(_) { " " } else if app.is_unfolded(row) { "▾" } else { "▸" }

@@ -69,7 +69,7 @@ fn show_outline(edit app: App) {
     width = min(columns, max_width)
     ui.column(width: :fixed(width), height: :fill, padding: (1, 0), () => {
       outline_view.summary(app.scheme(), width - 2)
-      outline_view.outline(edit app, width)
+      ui.with_size((_, height) => outline_view.outline(edit app, width, height))
       footer(app)
     })
   })
@@ -82,7 +82,6 @@ fn show_outline(edit app: App) {
 }
 
 fn footer(app: App) {
-  ui.separator()
   save_warning(app)
   status_line(app)
 
