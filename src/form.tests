@@ -1,8 +1,9 @@
 import ./driver { Driver, escape, left }
-import ./samples { extra, group, item, living_room, package, room }
+import ./samples { example_room, extra, group, item, living_room, package, room }
 import ./scheme { max_nesting }
 
 const clear_field = "\x15"
+const backspace = "\x7f"
 
 test "an outline is built from nothing" {
   var screen = Driver(room([]))
@@ -35,6 +36,20 @@ test "the budget can be set and cleared" {
   expect screen.dimmed() == "Footstool"
   screen.press("b" + clear_field + "\r")
   expect screen.shows("No budget yet")
+}
+
+test "a number typed straight away replaces the amount, which Enter keeps and Backspace edits" {
+  var screen = Driver(example_room(), 6500)
+  screen.press("b7000\r")
+  expect screen.app.scheme().budget == 7000
+  screen.press("b\r")
+  expect screen.app.scheme().budget == 7000
+  screen.press("b{backspace}5\r")
+  expect screen.app.scheme().budget == 7000.05
+
+  screen.go_to("Jute")
+  screen.press("\r\r350\r")
+  expect screen.line("Jute") == "( ) Jute 350.00 350.00" and screen.shows("At least 3,480.00")
 }
 
 test "a mistake keeps the form open, with the cursor in the field to mend" {
