@@ -34,8 +34,8 @@ table Action   | key: Str | fields: Str {
   add_package  | "p"      | "New"
   add_group    | "g"      | "New"
   rename       | "\r"     | "\x15Renamed;"
-  reprice      | "\r"     | ";\x15#"
-  set_budget   | "b"      | "\x15#"
+  reprice      | "\r"     | ";#"
+  set_budget   | "b"      | "#"
   clear_budget | "b"      | "\x15"
 }
 

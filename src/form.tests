@@ -1,4 +1,5 @@
-import ./driver { Driver, escape, left }
+import ./driver { Driver, down, escape, left, right, up }
+import ./money { Price, shown }
 import ./samples { example_room, extra, group, item, living_room, package, room }
 import ./scheme { max_nesting }
 
@@ -50,6 +51,71 @@ test "a number typed straight away replaces the amount, which Enter keeps and Ba
   screen.go_to("Jute")
   screen.press("\r\r350\r")
   expect screen.line("Jute") == "( ) Jute 350.00 350.00" and screen.shows("At least 3,480.00")
+}
+
+// The ways to come to a field that has an amount in it, from the row of an item.
+fn keys_to_amount() -> Text {
+  each(
+    "b",
+    "\r\r",
+    "\r\t",
+    "\r{down}",
+    "\r 2\r",
+    "\r\r{up}{left}{backspace}\t",
+    "\r{clear_field}\r\rLamp\r",
+  )
+}
+
+// A form in which the cursor has just come to a price or a budget of this amount.
+fn at_amount(amount: Price) -> Driver {
+  var screen = Driver(room([item("Lamp", amount)]), amount)
+  screen.go_to("Lamp")
+  screen.press(keys_to_amount())
+  screen
+}
+
+// Presses Enter, and returns the price or the budget that the form was for.
+fn Driver.submitted_amount(edit self) -> Price? {
+  is_budget = @app.form?.purpose is some(:budget)
+  @press("\r")
+  expect @app.form is none
+  if is_budget { return @app.scheme().budget }
+  :item(price) = @app.current().kind else panic("the cursor is on the item")
+  price
+}
+
+test "any amount that's typed or pasted straight away replaces any other" (was: Price, new: Price) {
+  var screen = at_amount(was)
+  screen.press(each(shown(new), new.text().trim_prefix("0"), "\x1b[200~ {shown(new)}\n\x1b[201~"))
+  expect screen.submitted_amount() == new
+}
+
+test "an amount is kept if no number is typed" (was: Price) {
+  var screen = at_amount(was)
+  screen.press(each("", " ", left, "\x1b[200~\n\x1b[201~"))
+  expect screen.submitted_amount() == was
+}
+
+test "once the cursor has moved in an amount, or it has been edited, a digit only adds to it" {
+  (keys, expected) = each(
+    (backspace, "120.57"),
+    (left.repeat(3), "1207.50"),
+    ("\x1b[H", "7120.50"),
+    ("\x01", "7120.50"),
+    (right, "120.507"),
+    ("-", "120.50-7"),
+    ("3\t\t", "37"),
+  )
+  var screen = at_amount(120.50)
+  screen.press("{keys}7")
+  expect screen.app.form?.amount == expected
+}
+
+test "a number typed in a name adds to it, and leaves the price alone" {
+  var screen = Driver(room([item("Lamp", 150)]))
+  screen.go_to("Lamp")
+  screen.press("\r2\r\r")
+  expect screen.app.scheme().root == room([item("Lamp2", 150)])
 }
 
 test "a mistake keeps the form open, with the cursor in the field to mend" {
