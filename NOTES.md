@@ -34,6 +34,7 @@
 - The sheet lists each agreed item with its price, and each chosen package or group that counts, even if nothing in it is settled yet.
 - The outline cuts a long name short, and gives it again below the rows while the cursor is on it. Warnings and the sheet give it whole, and a line that's too long for the sheet's column of amounts has its amount just after it.
 - Amounts have no currency, have two decimal places, and run from 0 to 999,999,999,999.99. They're typed as digits, with a comma only between thousands and at most two digits after the dot, so 12,50 and 2.500 are both refused.
+- In a field that opens with an amount, a number that's typed or pasted straight away replaces it. Going from field to field doesn't change that, but after any other key in that field, typing edits the amount.
 - An outline nests at most 40 levels deep, so that its file can always be read back.
 - Undo goes back to the start of the session, and isn't saved.
 - If a change can't be saved, or finds that another program has changed the file, the screen says so and the session goes on. A file that has been removed is written again.

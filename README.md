@@ -20,6 +20,8 @@ Changes are saved in the file as they're made. Name a file that doesn't exist to
 | `m` | Pick a row up, and put it down anywhere |
 | `b`, `u`, `s`, `?`, `q` | Budget, undo, look at the sheet, list the keys, finish |
 
+A number typed straight into a price or the budget replaces it. Enter alone keeps it, Backspace edits it, and Ctrl-U clears it. A blank budget is no budget.
+
 `( )` marks an option and `[ ]` an extra. A dim row is out of reach, and a struck one is left out. If the name on the cursor's row is cut short, it's given whole below the outline.
 
 ## What's proved
@@ -39,6 +41,7 @@ A proof covers the calls that return, so none of these rules out a panic.
 - That the screen draws those results on the right rows, and shows the warning in the right words. Generated sessions are played through the real keys, changing prices and the budget as well as the outline. The dimming, the marks and strikes, the figures beside each row, the totals above them and the line below are compared with a model that lists every completion.
 - That the cursor's whole name is on the screen, with the totals, its row and its cheapest finish, for generated names, depths and prices.
 - That an edit does what was asked, such as putting a row in the right place, that it changes nothing else, and that a fair move or addition is accepted. Each answer, edit and move is tried on every row of generated outlines.
+- That a number typed straight away replaces a price or a budget, and that other keys edit it.
 - Turning the sheet's lines and questions into text, with their order, numbers and figures. The printed page is compared with the same model.
 - That a scheme reads back as it was saved, and that a file which can't be understood, or which another program has changed, is never overwritten. That a session's work ends up in the file or is printed, and that `q` prints the sheet either way. Saving is tried through kills, power cuts, a full disk and two sessions on one file.
 - That no key makes the program panic.

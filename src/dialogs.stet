@@ -29,6 +29,11 @@ pub fn warning(edit app: App, losses: [Loss]) {
 // Enter goes on from the name to the amount, and submits the form from its last field.
 pub fn form(edit app: App) {
   edit typed = app.form else return
+  ui.intercept_keys(event => {
+    if ui.has_focus("Amount") { typed.touch_amount(event) }
+    false
+  })
+
   var is_submitted = false, is_canceled = false
   ui.dialog("form", typed.title, width: dialog_width, () => {
     if edit typed.name is some(name) and field("Name", edit name) {

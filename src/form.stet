@@ -1,5 +1,6 @@
 // What's being typed into a dialog, and how it's read.
 import unicode
+import extra/tui { Event }
 import ./money { Price, parse_price, shown }
 import ./outline { Id, Name, Node, is_name }
 import ./rows { Row }
@@ -25,6 +26,8 @@ pub data Form {
   purpose: Purpose,
   name: Text?,
   amount: Text?,
+  // Whether the amount is as the form opened with it, and the cursor hasn't moved in it.
+  is_amount_untouched: Bool = true,
   mistake: Mistake? = none,
 }
 
@@ -45,6 +48,23 @@ pub fn Form.to_revise(row: Row) -> Form {
 pub fn Form.for_budget(budget: Price?) -> Form {
   amount = if budget is some(limit) { shown(limit) } else { "" }
   Form { title: "Budget (blank for none)", purpose: :budget, name: none, amount }
+}
+
+// Call this before the amount's field gets the event, so that a number which is typed or pasted
+// straight away takes the old one's place.
+pub fn Form.touch_amount(edit self, event: Event) {
+  // These only submit the form, or go from field to field.
+  if event is :key(:enter | :tab | :up | :down, _) { return }
+  if @is_amount_untouched and begins_number(event) { @amount = "" }
+  @is_amount_untouched = false
+}
+
+fn begins_number(event: Event) -> Bool {
+  match event {
+    :key(:char(char), :plain) => char is '0'..='9' | '.'
+    :paste(text) => text.trim().get(0) is some('0'..='9' | '.')
+    else => false
+  }
 }
 
 pub fn Form.read_name(self) -> Name {

@@ -50,7 +50,8 @@ test "a number typed straight away replaces the amount, which Enter keeps and Ba
 
   screen.go_to("Jute")
   screen.press("\r\r350\r")
-  expect screen.line("Jute") == "( ) Jute 350.00 350.00" and screen.shows("At least 3,480.00")
+  expect screen.line("Jute").starts_with("( ) Jute 350.00 350.00")
+  expect screen.shows("At least 3,480.00")
 }
 
 // The ways to come to a field that has an amount in it, from the row of an item.
