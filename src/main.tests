@@ -2,6 +2,7 @@
 import sockets { FakeSignals }
 import system { FakeDisk, FakeEnv, FakeLog, FakeStdin, FakeStdout }
 import unix { FakeTerminal }
+import ./samples { example_file }
 
 with Env = FakeEnv { vars: Map(), arguments: ["room.json"] },
   Fs, Disk = FakeDisk.new(),
@@ -43,6 +44,15 @@ test "a file that isn't a scheme is refused" {
   Fs.files["room.json"] = copy "shopping list".bytes
   expect main() == 1 and Log.lines.any(line => line.contains("can't open the scheme"))
   expect Fs.files["room.json"] == "shopping list"
+}
+
+test "a misspelt field is named, with its place" {
+  run_as_written()
+  Env.arguments = ["room.json", "--sheet"]
+  misspelt = example_file.replace(`"Paint and labour",`, `"Paint and labour", "extar": true,`)
+  Fs.files["room.json"] = misspelt
+  expect main() == 1 and Fs.files["room.json"] == misspelt
+  expect Log.lines.any(line => line.contains("contents[0].extar"))
 }
 
 test "--sheet needs a file, but no terminal" {
