@@ -36,6 +36,7 @@
 - Amounts have no currency, have two decimal places, and run from 0 to 999,999,999,999.99. They're typed as digits, with a comma only between thousands and at most two digits after the dot, so 12,50 and 2.500 are both refused.
 - In a field that opens with an amount, a number that's typed or pasted straight away replaces it. Going from field to field doesn't change that, but after any other key in that field, typing edits the amount.
 - An outline nests at most 40 levels deep, so that its file can always be read back.
+- A file with a field that the program doesn't know is refused, and the message gives that field's place and name, as in `contents[0].extar`. If `type` itself is misspelt, the message says that `type` is needed there.
 - Undo goes back to the start of the session, and isn't saved.
 - If a change can't be saved, or finds that another program has changed the file, the screen says so and the session goes on. A file that has been removed is written again.
 - A session that has changed the scheme checks the file once more at the end. If its work isn't there and can't be saved, the scheme is printed after the sheet, and the exit code is 1.

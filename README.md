@@ -43,7 +43,7 @@ A proof covers the calls that return, so none of these rules out a panic.
 - That an edit does what was asked, such as putting a row in the right place, that it changes nothing else, and that a fair move or addition is accepted. Each answer, edit and move is tried on every row of generated outlines.
 - That a number typed straight away replaces a price or a budget, and that other keys edit it.
 - Turning the sheet's lines and questions into text, with their order, numbers and figures. The printed page is compared with the same model.
-- That a scheme reads back as it was saved, and that a file which can't be understood, or which another program has changed, is never overwritten. That a session's work ends up in the file or is printed, and that `q` prints the sheet either way. Saving is tried through kills, power cuts, a full disk and two sessions on one file.
+- That a scheme reads back as it was saved, and that a file which can't be understood, or which another program has changed, is never overwritten. That a field which isn't known is named. That a session's work ends up in the file or is printed, and that `q` prints the sheet either way. Saving is tried through kills, power cuts, a full disk and two sessions on one file.
 - That no key makes the program panic.
 - Speed: a script runs the built program on 10,000 rows.
 

@@ -1,5 +1,6 @@
 // A scheme as it's kept in a file: JSON that a person can read and edit.
 import json { Json }
+import system
 import ./money { Price }
 import ./outline { Answer, Id, Name, Node }
 import ./scheme { Scheme }
@@ -38,7 +39,7 @@ pub fn encode(scheme: Scheme) -> Text {
 pub fn decode(bytes: [u8]) -> Scheme {
   claim if succeeds { is_well_formed(result.root) }
 
-  saved = json.decode_saved<SavedScheme>(bytes)
+  saved = json.decode_saved<SavedScheme>(bytes) catch e { fail with_whole_path(e, bytes) }
   var last_id: Id = 0
   children = all_from_saved(saved.contents, edit last_id)
   scheme = Scheme {
@@ -48,6 +49,34 @@ pub fn decode(bytes: [u8]) -> Scheme {
 
   if scheme.flaw() is some(flaw) { fail flaw }
   scheme
+}
+
+// The library's message would hide an unknown field's name, but it's for whoever wrote the file.
+fn with_whole_path(take error: json.Error, bytes: [u8]) -> json.Error {
+  // The library also cuts a path short, from about ten levels down.
+  if error.path.ends_with("...") {
+    file = json.parse(bytes) catch _ { return error }
+    error = error_within(file.root()) else return error
+  }
+
+  path = system.unquoted_line(error.path)
+  error.with_logged_path(path)
+}
+
+// Finds the row in a branch that can't be read, by reading each as a room's only row.
+fn error_within(branch: json.Node) -> json.Error? {
+  for index, row in try branch.at("contents").as_list() {
+    alone = `{"name":"Room","contents":[` + row.json() + "]}"
+    _ = json.decode_saved<SavedScheme>(alone) catch e {
+      if error_within(row) is some(inner) {
+        return json.Error { ..inner, path: "contents[{index}].{inner.path}" }
+      }
+
+      return json.Error { ..e, path: "contents[{index}]{e.path.trim_prefix("contents[0]")}" }
+    }
+  }
+
+  none
 }
 
 fn to_saved(node: Node) -> SavedNode {

@@ -26,6 +26,34 @@ test "a bad price, a bad name or an unknown field is refused" {
   expect decode(with_contents(`{"type":"item",` + fields + "}")) fails json.Error { .. }
 }
 
+fn refusal(file: Str) -> Text {
+  _ = decode(file) catch e { return "{e}" }
+  panic("it's refused")
+}
+
+test "an unknown field is named with its place, at any depth and in any kind of row" {
+  (opening, field) = each(
+    (`{"type":"item","name":"Lamp",`, "prcie"),
+    (`{"type":"item","name":"Lamp","price":1,`, "côté"),
+    (`{"type":"group","name":"Rug","contents":[],`, "anwser"),
+    (`{"type":"package","name":"Set",`, "contnets"),
+  )
+  vase = `{"type":"item","name":"Vase","price":40}`
+  var nest = "{opening}\"{field}\":1}", place = "contents[1].{field}"
+  for _ in 1..=max_nesting {
+    expect refusal(with_contents("{vase},{nest}")).starts_with("\"{place}\": ")
+    nest = `{"type":"package","name":"Box","contents":[` + "{vase},{nest}]}"
+    place = "contents[1].{place}"
+  }
+}
+
+test "an unknown field of the room is named, and a name can't send codes to the terminal" {
+  expect refusal(`{"name":"Room","bugdet":1,"contents":[]}`).starts_with(`"bugdet": `)
+  said = refusal("\{\"name\":\"Room\",\"a\u{9b}\u{202e}z\":1,\"contents\":[]}")
+  expect said.contains("z\": isn't known")
+    and not said.char_list().any(char => char.is_unsafe_to_print())
+}
+
 test "answers that can't all have been given are refused" {
   (jute, wool) = (item("Jute", 300), item("Wool", 900))
   expect read_back(room([group("Rug", [chosen(jute), chosen(wool)])])) fails Flaw {
