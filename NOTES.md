@@ -1,11 +1,7 @@
 # Notes
 
 ## Open questions about the spec
-- **What does "with it" mean for an option that the client has already passed over or turned down?** Here it means changing to it. The answers that stand in its way are set aside, and all the others hold. So a passed-over sofa stays bright for as long as the client could afford to switch.
-- **Is a "move" only a rearrangement?** Here it's any key that changes the scheme, so switching a pick, deleting a row and undo ask first too.
-- **What does a group with no options cost?** Exactly one can't be picked from it, but every new group starts that way. Here it costs nothing, says so, and is listed as an open question.
-- **May everything fade behind a dialog?** While a form or a warning is open, the widget library dims the whole screen behind it, including options that are within reach, and only "over by" tells them apart. The alternative is to ask below the outline.
-- **Are discounts needed?** Here no price can be negative, so a discount has to be taken off an item's price.
+None.
 
 ## Rules that must always hold
 1. An option dims exactly when even the cheapest way of completing the scheme with it exceeds the budget.
@@ -19,6 +15,10 @@
 9. A warning that's canceled changes nothing.
 
 ## Other rules
+- An option that the client has passed over or turned down is priced as a switch to it. The answers that stand in its way are set aside, and all the others hold. So a passed-over sofa stays bright for as long as the client could afford to switch.
+- A "move" is any change to the scheme, so switching a pick, deleting a row and undo ask first too.
+- A group with no options costs nothing, says so, and is listed as an open question.
+- The whole screen may fade behind a form or a warning, including options that are within reach.
 - Choosing a row also chooses every option and extra that it's inside, so the price shown for it is the price that results.
 - A required part can't be rejected until it's made optional. An option can't be optional: a group that may go without needs a "None" at 0, or is itself made optional.
 - Every row dims by the same rule, so the contents of a dim package dim too, and all rows do when the budget can't be met. Spending the budget exactly is within reach. With no budget, nothing dims.
@@ -33,7 +33,7 @@
 - A new or carried row goes at the end of the branch under the cursor if that's unfolded, and otherwise just after the cursor.
 - The sheet lists each agreed item with its price, and each chosen package or group that counts, even if nothing in it is settled yet.
 - The outline cuts a long name short, and gives it again below the rows while the cursor is on it. Warnings and the sheet give it whole, and a line that's too long for the sheet's column of amounts has its amount just after it.
-- Amounts have no currency, have two decimal places, and run from 0 to 999,999,999,999.99. They're typed as digits, with a comma only between thousands and at most two digits after the dot, so 12,50 and 2.500 are both refused.
+- Amounts have no currency, have two decimal places, and run from 0 to 999,999,999,999.99, so there are no discounts. They're typed as digits, with a comma only between thousands and at most two digits after the dot, so 12,50 and 2.500 are both refused.
 - In a field that opens with an amount, a number that's typed or pasted straight away replaces it. Going from field to field doesn't change that, but after any other key in that field, typing edits the amount.
 - An outline nests at most 40 levels deep, so that its file can always be read back.
 - A file with a field that the program doesn't know is refused, and the message gives that field's place and name, as in `contents[0].extar`. If `type` itself is misspelt, the message says that `type` is needed there.
