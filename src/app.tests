@@ -282,8 +282,12 @@ test "no choice is undone without a warning" (sketch: Sketch, steps: Steps) {
 fn expect_chosen_or_named(edit screen: Driver, step: Step) {
   before = copy screen.app.scheme().root
   begin(edit screen, step)
-  named = all_nodes(before).filter(node => screen.says("“{node.name}”"))
-  if screen.app.history.held is not none { screen.press("\r") }
+  var named = List<Node>()
+  if screen.app.history.held is not none {
+    named = all_nodes(before).filter(node => screen.says("“{node.name}”"))
+    screen.press("\r")
+  }
+
   still_chosen = chosen_items(screen.app.scheme().root).map(node => node.id)
   for node in chosen_items(before) {
     expect still_chosen.has(node.id)
