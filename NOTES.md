@@ -33,6 +33,7 @@ None.
 - A new or carried row goes at the end of the branch under the cursor if that's unfolded, and otherwise just after the cursor.
 - The sheet lists each agreed item with its price, and each chosen package or group that counts, even if nothing in it is settled yet.
 - The outline cuts a long name short, and gives it again below the rows while the cursor is on it. Warnings and the sheet give it whole, and a line that's too long for the sheet's column of amounts has its amount just after it.
+- A notice, or the question about a carried row, takes the place of the line about the cheapest finish. The cursor's whole name stays.
 - Amounts have no currency, have two decimal places, and run from 0 to 999,999,999,999.99, so there are no discounts. They're typed as digits, with a comma only between thousands and at most two digits after the dot, so 12,50 and 2.500 are both refused.
 - In a field that opens with an amount, a number that's typed or pasted straight away replaces it. Going from field to field doesn't change that, but after any other key in that field, typing edits the amount.
 - An outline nests at most 40 levels deep, so that its file can always be read back.

@@ -27,7 +27,7 @@ A number typed straight into a price or the budget replaces it. Enter alone keep
 ## Limits
 - On a screen of 80 by 24, the cursor's name is shown whole if it's up to 150 columns wide. A longer name, or one on a smaller screen, may be cut.
 - On a very small screen, such as 30 by 14, the totals and the keys can leave no room for rows.
-- A warning about thousands of rows is slow to open and to scroll.
+- A warning about thousands of rows can be slow to open and to scroll.
 - No price is negative, and an outline nests at most 40 levels deep.
 
 ## What's proved
