@@ -167,7 +167,8 @@ fn App.carry_out(edit self, typed: Form) {
       @propose(changed)
       @cursor = node.id
     }
-    :revise => @propose(edits.revise(root, @current(), typed.read_name(), typed.read_amount()))
+    :revise =>
+      @propose(edits.revise(root, @current(), typed.read_name(), typed.read_lot(@current())))
     :budget => @propose_scheme(Scheme { root, budget: typed.read_amount() })
   }
 }

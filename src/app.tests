@@ -1,5 +1,6 @@
 // Plays generated sessions through the real keys and screen, and checks the rules after each step.
 import ./choices { headlines }
+import ./costs { Lot }
 import ./driver { Driver, down, escape, left }
 import ./model {
   agreed_items, all_nodes, chosen_items, completions, is_settled, node_with_id, parent_of, range_of,
@@ -69,8 +70,8 @@ fn begin(edit screen: Driver, step: Step) {
   expect screen.app.form is none
   if step.action == :set_budget { expect screen.app.scheme().budget == amount }
   if step.action == :clear_budget { expect screen.app.scheme().budget is none }
-  if step.action == :reprice and screen.app.current().kind is :item(price) {
-    expect price == amount
+  if step.action == :reprice and screen.app.current().kind is :item(lot) {
+    expect lot.price == amount
   }
 
   if screen.app.carried is not none {
@@ -133,7 +134,7 @@ fn answer_after(action: Action, target: Id, node: Node, before: Node, after: Nod
 fn edited(step: Step, target: Node, parent: Node?) -> Node {
   match (step.action, target.kind) {
     (:rename, _) => Node { ..target, name: "Renamed" }
-    (:reprice, :item(_)) => Node { ..target, kind: :item(step.price()) }
+    (:reprice, :item(lot)) => Node { ..target, kind: :item(Lot { ..lot, price: step.price() }) }
     (:toggle_kind, :group) => Node { ..target, kind: :package }
     (:toggle_kind, :package) if parent is not none => Node { ..target, kind: :group }
     (:toggle_extra, _) if parent?.kind is some(:package) => Node {

@@ -1,6 +1,6 @@
 // The designer's changes to the outline. Each function returns a new outline, for the caller to
 // propose. An answer is dropped when the question that it answered is gone.
-import ./money { Price }
+import ./costs { Lot }
 import ./outcomes { is_route }
 import ./outline { Id, Name, Node, node_at }
 import ./rows { Row, row_in_parent, row_with_id }
@@ -162,8 +162,8 @@ fn reopen_children(edit branch: Node) {
   for edit child in branch.children { child.answer = :open }
 }
 
-// Only an item is given a price.
-pub fn revise(take root: Node, row: Row, name: Name, price: Price?) -> Node {
+// Only an item is given a price and a quantity.
+pub fn revise(take root: Node, row: Row, name: Name, lot: Lot?) -> Node {
   proved require is_well_formed(root) and is_row_of(root, row)
 
   claim is_well_formed(result) and has_same_ids(result, old root)
@@ -171,7 +171,7 @@ pub fn revise(take root: Node, row: Row, name: Name, price: Price?) -> Node {
   proof editing(root, row.route)
   root.change_at(row.route, node => {
     node.name = name
-    if node.kind is :item(_) and price is some(amount) { node.kind = :item(amount) }
+    if node.kind is :item(_) and lot is some(revised) { node.kind = :item(revised) }
   })
 
   root

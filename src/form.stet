@@ -1,6 +1,7 @@
 // What's being typed into a dialog, and how it's read.
 import unicode
 import extra/tui { Event }
+import ./costs { Lot, Quantity, is_within_limit }
 import ./money { Price, parse_price, shown }
 import ./outline { Id, Name, Node, is_name }
 import ./rows { Row }
@@ -18,6 +19,7 @@ pub table Mistake | message: Str {
   no_name         | "Type a name."
   bad_name        | "A name can't have tabs or other control characters."
   bad_amount      | "Type an amount from 0 up, such as 1250 or 1,250.50."
+  too_costly      | "Price times quantity can't be more than 999,999,999,999.99."
 }
 
 // A field is none if the form doesn't have it.
@@ -41,7 +43,7 @@ pub fn Form.to_add(addition: Addition, parent: Name) -> Form {
 }
 
 pub fn Form.to_revise(row: Row) -> Form {
-  amount: Text? = if row.kind is :item(price) { shown(price) } else { none }
+  amount: Text? = if row.kind is :item(lot) { shown(lot.price) } else { none }
   Form { title: "Change “{row.name}”", purpose: :revise, name: row.name, amount }
 }
 
@@ -81,10 +83,21 @@ pub fn Form.read_amount(self) -> Price? {
   parse_price(typed) else fail Mistake.bad_amount
 }
 
+// The row's quantity at the price that was typed, or none if the row isn't an item.
+pub fn Form.read_lot(self, row: Row) -> Lot? {
+  :item(lot) = row.kind else return none
+  checked_lot(try @read_amount(), lot.quantity)
+}
+
+fn checked_lot(price: Price, quantity: Quantity) -> Lot {
+  if not is_within_limit(price, quantity) { fail Mistake.too_costly }
+  Lot { price, quantity }
+}
+
 pub fn Form.read_node(self, addition: Addition, id: Id) -> Node {
   name = @read_name()
   if @read_amount() is some(price) {
-    return Node { id, name, kind: :item(price), is_extra: addition == :extra }
+    return Node { id, name, kind: :item(Lot { price }), is_extra: addition == :extra }
   }
 
   Node { id, name, kind: if addition == :group { :group } else { :package } }

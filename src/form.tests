@@ -81,8 +81,8 @@ fn Driver.submitted_amount(edit self) -> Price? {
   @press("\r")
   expect @app.form is none
   if is_budget { return @app.scheme().budget }
-  :item(price) = @app.current().kind else panic("the cursor is on the item")
-  price
+  :item(lot) = @app.current().kind else panic("the cursor is on the item")
+  lot.price
 }
 
 test "any amount that's typed or pasted straight away replaces any other" (was: Price, new: Price) {
@@ -147,4 +147,16 @@ test "nesting stops where the file could no longer be read" {
   var screen = Driver(room([]))
   screen.press("pBox\r".repeat(max_nesting + 1))
   expect screen.shows("more than 40 levels") and screen.app.current().route.size == max_nesting
+}
+
+test "a price is for one, and is refused if its quantity would take it over the limit" {
+  var screen = Driver(room([item("Wool kilim", 940, 2)]))
+  screen.go_to("Wool kilim")
+  expect screen.line("Wool kilim") == "Wool kilim 1,880.00 1,880.00 agreed"
+  screen.press("\r")
+  expect screen.says("Amount 940.00")
+  screen.press("\r500,000,000,000\r")
+  expect screen.says("Price times quantity can't be more than 999,999,999,999.99.")
+  screen.press(clear_field + "499,999,999,999.99\r")
+  expect screen.app.scheme().root == room([item("Wool kilim", 499_999_999_999.99, 2)])
 }

@@ -9,10 +9,22 @@ fn holds(node: Node, id: Id) -> Bool {
   node.id == id or node.children.any(child => holds(child, id))
 }
 
+// A number of cents, given as a fraction. Halves round up.
+fn to_the_cent(numerator: i128, denominator: i128) -> Money {
+  goes_up = 2 * (numerator % denominator) >= denominator
+  Money.units(Int(numerator / denominator) + Int(goes_up))
+}
+
+// A branch costs nothing by itself.
+pub fn cost_of(node: Node) -> Money {
+  :item(lot) = node.kind else return 0
+  to_the_cent(i128(lot.price.units) * lot.quantity.units, 100)
+}
+
 // The completions that agree with the client's answers. With `wanted`, they're those that include
 // that node, whatever was said against it.
 pub fn completions(node: Node, wanted: Id? = none) -> List<Completion> {
-  own = Completion { bought: [node.id], total: if node.kind is :item(price) { price } else { 0 } }
+  own = Completion { bought: [node.id], total: cost_of(node) }
   on_the_way = node.children.find_where(child => wanted is some(id) and holds(child, id))
   if node.kind is :group and not node.children.is_empty() {
     picked = on_the_way else node.children.find_where(option => option.answer == :yes)
@@ -87,6 +99,4 @@ pub fn chosen_items(root: Node) -> List<Node> {
   agreed_items(root).filter(item => wanted.any(node => holds(node, item.id)))
 }
 
-pub fn total_of(items: [Node]) -> Money {
-  items.sum(node => if node.kind is :item(price) { Money(price) } else { 0 })
-}
+pub fn total_of(items: [Node]) -> Money { items.sum(node => cost_of(node)) }

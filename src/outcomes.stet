@@ -1,5 +1,6 @@
 // What it means to complete a scheme. The claims about prices are stated in these terms, which
 // call none of the code that works prices out.
+import ./costs { Lot }
 import ./outline { Kind, Node }
 
 // One way of settling every open question in a branch.
@@ -19,6 +20,16 @@ pub spec fn cost(outcome: Outcome) -> Int {
   }
 }
 
+// The whole number that's nearest to a fraction, with a half going up.
+spec fn rounded(numerator: Int, denominator: Int) -> Int {
+  require denominator > 0
+
+  (2 * numerator + denominator).floor_div(2 * denominator)
+}
+
+// A quantity's units are hundredths.
+pub spec fn item_cents(lot: Lot) -> Int { rounded(lot.price.units * lot.quantity.units, 100) }
+
 // Whether picking this option agrees with what the client has said about the group.
 pub spec fn may_pick(group: Node, index: Int) -> Bool {
   0 <= index < group.children.size
@@ -34,7 +45,7 @@ pub spec fn may_leave_out(part: Node) -> Bool {
 // Whether the outcome includes the node, and agrees with every answer inside it.
 pub spec fn completes(node: Node, outcome: Outcome) -> Bool {
   match node.kind {
-    :item(price) => outcome is :bought(cents) and cents == price.units
+    :item(lot) => outcome is :bought(cents) and cents == item_cents(lot)
     :package => outcome is :all(parts)
       and parts.size == node.children.size
       and every i in 0..parts.size { settles_part(node.children[i], parts[i]) }
@@ -91,7 +102,7 @@ pub spec fn is_least_with(root: Node, route: [Int], cents: Int) -> Bool {
 
 // The cost of the items that nothing but a change of mind can now leave out.
 pub spec fn agreed_cents(node: Node) -> Int {
-  if node.kind is :item(price) { return price.units }
+  if node.kind is :item(lot) { return item_cents(lot) }
   node.children.sum(child => agreed_share(node.kind, child))
 }
 

@@ -1,6 +1,6 @@
 // The outline of a room: items, nested in packages and groups, with the client's answers.
 import unicode
-import ./money { Price }
+import ./costs { Lot }
 
 // A node keeps its id when it's moved or renamed.
 pub type Id = distinct Int
@@ -12,7 +12,7 @@ pub fn is_name(text: Str) -> Bool {
 }
 
 pub type Kind =
-  | item(Price)
+  | item(Lot)
   | package  // All of its children are bought, apart from extras that aren't wanted.
   | group    // Exactly one of its children is bought.
 

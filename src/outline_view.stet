@@ -60,7 +60,7 @@ type Column = name | cheapest | dearest | note
 // outline. If the cursor's name is still cut short, it's given whole below the rows.
 pub fn outline(edit app: App, width: Size, height: Size) {
   rows = app.visible_rows()
-  amount_width = max(shown(sum_of_prices(app.scheme().root)).size, "Cheapest".size)
+  amount_width = max(shown(sum_of_costs(app.scheme().root)).size, "Cheapest".size)
   full_note_width = amount_width + "over by ".size
   leftover = width - 2 * amount_width - min_name_width
   deepest = rows.map(row => row.route.size).max() else panic("the root is a row")
@@ -99,8 +99,8 @@ fn is_name_cut(app: App, row: Row, width: Int) -> Bool {
 }
 
 // No amount in the outline can be larger than this.
-fn sum_of_prices(node: Node) -> Money {
-  if node.kind is :item(price) { price } else { node.children.sum(child => sum_of_prices(child)) }
+fn sum_of_costs(node: Node) -> Money {
+  if node.kind is :item(lot) { lot.cost() } else { node.children.sum(child => sum_of_costs(child)) }
 }
 
 fn cell(app: App, row: Row, column: Column, indent: Int) {

@@ -3,7 +3,8 @@ part proofs/pricing
 
 import ./money { Money }
 import ./outcomes {
-  Outcome, completes, cost, completes_with, is_least_with, is_route, may_leave_out, may_pick,
+  Outcome, completes, cost, completes_with, is_least_with, is_route, item_cents, may_leave_out,
+  may_pick,
 }
 import ./outline { Node }
 
@@ -29,7 +30,7 @@ pub fn price_of(node: Node, extreme: Extreme) -> Money {
   claim result.units == cost(best_outcome(node, extreme))
 
   match node.kind {
-    :item(price) => price
+    :item(lot) => lot.cost()
     :package => {
       var total: Money = 0
       for index, part in node.children {

@@ -42,7 +42,7 @@ pub fn Row.is_within(self, other: Row) -> Bool {
 }
 
 pub fn Row.agreed_price(self) -> Money {
-  if @standing == :agreed and @kind is :item(price) { price } else { 0 }
+  if @standing == :agreed and @kind is :item(lot) { lot.cost() } else { 0 }
 }
 
 spec fn agreed_sum(rows: [Row]) -> Int { rows.sum(row => row.agreed_price().units) }

@@ -1,4 +1,5 @@
 // Outlines for the other tests to use.
+import ./costs { Count, Lot, Quantity }
 import ./money { Money, Price }
 import ./outline { Answer, Id, Kind, Name, Node }
 import ./scheme_file
@@ -12,7 +13,10 @@ fn node(name: Str, kind: Kind, children: [Node]) -> Node {
   Node { id: 0, name: Name(name), kind, children: copy children }
 }
 
-pub fn item(name: Str, price: Price) -> Node { node(name, :item(price), []) }
+pub fn item(name: Str, price: Price, quantity: Quantity = 1) -> Node {
+  node(name, :item(Lot { price, quantity }), [])
+}
+
 pub fn package(name: Str, parts: [Node]) -> Node { node(name, :package, parts) }
 pub fn group(name: Str, options: [Node]) -> Node { node(name, :group, options) }
 pub fn extra(part: Node) -> Node { Node { ..part, is_extra: true } }
@@ -47,8 +51,17 @@ pub fn living_room() -> Node {
 
 // Prices are small, so that ties are common, and so is spending the budget exactly.
 pub type SmallAmount = Int where 0 <= it <= 9
+pub type SmallQuantity = Count where 0.01 <= it <= 3
 pub type Shape = item(SmallAmount) | package | group
-pub data SketchRow { depth: u8, shape: Shape, is_extra: Bool, answer: Answer }
+
+pub data SketchRow {
+  depth: u8,
+  shape: Shape,
+  quantity: SmallQuantity?,
+  is_extra: Bool,
+  answer: Answer,
+}
+
 pub type Sketch = List<SketchRow> where it.size <= 12
 
 // Builds an outline from generated rows, leaving open each answer that couldn't have been given.
@@ -71,7 +84,7 @@ fn add_row(edit parent: Node, row: SketchRow, name: Str, depth: Int) {
   }
 
   kind: Kind = match row.shape {
-    :item(amount) => :item(Price(Money(amount)))
+    :item(amount) => :item(Lot { price: Price(Money(amount)), quantity: row.quantity else 1 })
     :package => :package
     :group => :group
   }

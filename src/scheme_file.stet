@@ -1,6 +1,7 @@
 // A scheme as it's kept in a file: JSON that a person can read and edit.
 import json { Json }
 import system
+import ./costs { Lot, Quantity, is_within_limit }
 import ./money { Price }
 import ./outline { Answer, Id, Name, Node }
 import ./scheme { Scheme }
@@ -11,7 +12,15 @@ type SavedNode = item(SavedItem) | package(SavedBranch) | group(SavedBranch)
 type SavedAnswer = yes | no
 
 // These fields are optional so that the usual case, which is none, isn't written.
-data SavedItem { name: Name, price: Price, extra: Bool? = none, answer: SavedAnswer? = none }
+data SavedItem {
+  name: Name,
+  price: Price,
+  quantity: Quantity? = none,
+  extra: Bool? = none,
+  answer: SavedAnswer? = none,
+}
+  where is_within_limit(price, quantity else 1),
+    "price times quantity must be at most 999,999,999,999.99"
 
 data SavedBranch {
   name: Name,
@@ -87,8 +96,9 @@ fn to_saved(node: Node) -> SavedNode {
     :no => :no
   }
 
-  if node.kind is :item(price) {
-    return :item(SavedItem { name: node.name, price, extra, answer })
+  if node.kind is :item(lot) {
+    quantity: Quantity? = if lot.quantity == 1 { none } else { lot.quantity }
+    return :item(SavedItem { name: node.name, price: lot.price, quantity, extra, answer })
   }
 
   contents = node.children.map(child => to_saved(child))
@@ -125,7 +135,7 @@ fn from_saved(saved: SavedNode, edit last_id: Id) -> Node {
     :item(item) => Node {
       id,
       name: item.name,
-      kind: :item(item.price),
+      kind: :item(Lot { price: item.price, quantity: item.quantity else 1 }),
       is_extra: item.extra == true,
       answer: answer_from(item.answer),
     }

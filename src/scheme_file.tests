@@ -1,4 +1,4 @@
-import ./samples { Sketch, chosen, group, item, package, rejected, room, sketched }
+import ./samples { Sketch, chosen, example_file, group, item, package, rejected, room, sketched }
 import ./scheme { Flaw, max_nesting }
 
 fn read_back(root: Node) -> Scheme { decode(encode(Scheme { root })) }
@@ -74,4 +74,29 @@ test "the deepest outline that's allowed reads back" {
   for _ in 1..max_nesting { nest = package("Box", [nest]) }
   expect read_back(room([nest])).root == room([nest])
   expect read_back(room([package("Box", [nest])])) fails Flaw { problem: :too_deep, .. }
+}
+
+test "a scheme with no quantity is saved just as it was before there were any" {
+  // The example was written by hand, without the cents that a save has always had.
+  expect encode(decode(example_file)).replace(".00", "").bytes == example_file
+}
+
+test "a quantity is saved as a number" {
+  expect encode(Scheme { root: room([item("Linen", 61.35, 14.5)]) }).contains(`"quantity": 14.50`)
+}
+
+test "a row that breaks a limit is refused with its place, at any depth" {
+  (row, field) = each(
+    (`{"type":"item","name":"Linen","price":1,"quantity":0}`, ".quantity"),
+    (`{"type":"item","name":"Linen","price":1,"quantity":1.125}`, ".quantity"),
+    (`{"type":"item","name":"Linen","price":1,"quantity":10000}`, ".quantity"),
+    (`{"type":"group","name":"Seating","quantity":2,"contents":[]}`, ".quantity"),
+    (`{"type":"item","name":"Linen","price":500000000000,"quantity":2}`, ""),
+  )
+  var nest = Text(row), place = "contents[0]{field}"
+  for _ in 1..=max_nesting {
+    expect refusal(with_contents(nest)).starts_with("\"{place}\": ")
+    nest = `{"type":"package","name":"Box","contents":[` + "{nest}]}"
+    place = "contents[0].{place}"
+  }
 }

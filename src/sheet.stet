@@ -73,7 +73,7 @@ fn is_decision(row: Row) -> Bool {
 }
 
 fn selection_line(row: Row) -> Line {
-  amount: Money? = if row.kind is :item(price) { price } else { none }
+  amount: Money? = if row.kind is :item(lot) { lot.cost() } else { none }
   Line { label: "{"  ".repeat(row.route.size)}{row.name}", amount }
 }
 

@@ -1,6 +1,6 @@
 import ./answers { choose }
 import ./driver { Driver, escape }
-import ./model { agreed_items, agreed_nodes, all_nodes, completions, range_of, total_of }
+import ./model { agreed_items, agreed_nodes, all_nodes, completions, cost_of, range_of, total_of }
 import ./money { Money, Price }
 import ./samples {
   Sketch, SmallAmount, chosen, extra, group, item, living_room, package, rejected, room, sketched,
@@ -76,8 +76,8 @@ fn paragraphs(scheme: Scheme) -> List<List<Text>> {
     .map(part => { part.lines().map(line => line.words().list().join(" ")) })
 }
 
-fn name_and_price(node: Node) -> Text {
-  if node.kind is :item(price) { "{node.name} {shown(price)}" } else { node.name }
+fn name_and_cost(node: Node) -> Text {
+  if node.kind is :item(_) { "{node.name} {shown(cost_of(node))}" } else { node.name }
 }
 
 test "the printed selection and totals are the model's" (sketch: Sketch, budget: SmallAmount) {
@@ -88,7 +88,7 @@ test "the printed selection and totals are the model's" (sketch: Sketch, budget:
   decided = agreed.filter(node => node.kind is :item(_) or node.answer == :yes)
   expected = agreed
     .filter(node => all_nodes(node).any(inner => decided.has(inner)))
-    .map(node => name_and_price(node))
+    .map(node => name_and_cost(node))
   expect listed == if expected.is_empty() { ["Nothing is agreed yet."] } else { expected }
 
   (cheapest, dearest) = range_of(completions(root))

@@ -3,7 +3,7 @@ part of pricing
 
 spec fn best_outcome(node: Node, extreme: Extreme) -> Outcome {
   match node.kind {
-    :item(price) => :bought(price.units)
+    :item(lot) => :bought(item_cents(lot))
     :package => :all(node.children.map(part => best_share(part, extreme)))
     :group => match best_pick(node, option_costs(node, extreme), node.children.size, extreme) {
       some(index) => :one(index, best_outcome(node.children[index], extreme))

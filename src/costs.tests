@@ -1,0 +1,14 @@
+test "a cost is rounded to the cent, and a half goes up" {
+  expect Lot { price: 61.35, quantity: 14.5 }.cost() == 889.58
+  expect Lot { price: 0.05, quantity: 0.5 }.cost() == 0.03
+  expect Lot { price: 0.49, quantity: 0.01 }.cost() == 0
+}
+
+test "price times quantity may reach the highest price, but not pass it by any part of a cent" {
+  expect is_within_limit(999_999_999_999.99, 1) and is_within_limit(333_333_333_333.33, 3)
+  expect not is_within_limit(500_000_000_000, 2)
+  expect not is_within_limit(999_999_999_999.99, 9_999.99)
+
+  // This comes to 999,999,999,999.9948.
+  expect not is_within_limit(980_392_156_862.74, 1.02)
+}
