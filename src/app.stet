@@ -169,7 +169,7 @@ fn App.carry_out(edit self, typed: Form) {
     }
     :revise =>
       @propose(edits.revise(root, @current(), typed.read_name(), typed.read_lot(@current())))
-    :budget => @propose_scheme(Scheme { root, budget: typed.read_amount() })
+    :budget => @propose_scheme(Scheme { root, budget: typed.read_budget() })
   }
 }
 

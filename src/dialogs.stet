@@ -3,6 +3,7 @@ import extra/term_ui as ui
 import extra/tui { Style }
 import ./app { App }
 import ./choices { Loss, headlines }
+import ./form as forms { Entry }
 import ./history { History }
 
 const dialog_width: ui.Length = :fixed(72)
@@ -26,22 +27,29 @@ pub fn warning(edit app: App, losses: [Loss]) {
   })
 }
 
-// Enter goes on from the name to the amount, and submits the form from its last field.
+// Enter goes on to the next field, and submits the form from its last.
 pub fn form(edit app: App) {
   edit typed = app.form else return
   ui.intercept_keys(event => {
-    if ui.has_focus("Amount") { typed.touch_amount(event) }
+    for edit entry in typed.entries {
+      if ui.has_focus(entry.field.title) { entry.touch(event) }
+    }
+
     false
   })
 
   var is_submitted = false, is_canceled = false
   ui.dialog("form", typed.title, width: dialog_width, () => {
-    if edit typed.name is some(name) and field("Name", edit name) {
-      if typed.amount is none { is_submitted = true } else { ui.focus("Amount") }
+    for index in 0..typed.entries.size {
+      if not field(edit typed.entries[index]) { continue }
+      if typed.entries.get(index + 1) is some(next) {
+        ui.focus(next.field.title)
+      } else {
+        is_submitted = true
+      }
     }
 
-    if edit typed.amount is some(amount) and field("Amount", edit amount) { is_submitted = true }
-    ui.label(typed.mistake?.message else "", style: Style { color: :red })
+    ui.label(typed.mistake?.problem.message else "", style: Style { color: :red })
     is_canceled = ui.is_pressed(:escape)
     ui.label("Press Enter to go on, or Esc to cancel.", style: ui.theme().muted)
   })
@@ -49,16 +57,17 @@ pub fn form(edit app: App) {
   if is_canceled { app.form = none }
   if is_submitted {
     app.submit()
-    if app.form?.mistake is some(:no_name | :bad_name) { ui.focus("Name") }
+    if app.form?.mistake is some(mistake) { ui.focus(mistake.field.title) }
   }
 }
 
 // Returns true when Enter is pressed in it.
-fn field(title: Str, edit value: Text) -> Bool {
+fn field(edit entry: Entry) -> Bool {
+  title = entry.field.title
   var is_entered = false
   ui.row(() => {
     ui.label(title, style: Style { bold: true }, width: :fixed(8))
-    is_entered = ui.text_input(title, edit value)
+    is_entered = ui.text_input(title, edit entry.text)
   })
 
   is_entered

@@ -3,7 +3,7 @@ import unicode
 import extra/tui { Event }
 import ./costs { Lot, Quantity, is_within_limit }
 import ./money { Price, parse_price, shown }
-import ./outline { Id, Name, Node, is_name }
+import ./outline { Id, Kind, Name, Node, is_name }
 import ./rows { Row }
 
 pub table Addition | noun: Str {
@@ -15,50 +15,60 @@ pub table Addition | noun: Str {
 
 pub type Purpose = add(Addition) | revise | budget
 
-pub table Mistake | message: Str {
+pub table Field | title: Str {
+  name          | "Name"
+  amount        | "Amount"
+}
+
+pub table Problem | message: Str {
   no_name         | "Type a name."
   bad_name        | "A name can't have tabs or other control characters."
   bad_amount      | "Type an amount from 0 up, such as 1250 or 1,250.50."
   too_costly      | "Price times quantity can't be more than 999,999,999,999.99."
 }
 
-// A field is none if the form doesn't have it.
-pub data Form {
-  title: Text,
-  purpose: Purpose,
-  name: Text?,
-  amount: Text?,
-  // Whether the amount is as the form opened with it, and the cursor hasn't moved in it.
-  is_amount_untouched: Bool = true,
-  mistake: Mistake? = none,
+pub data Mistake { field: Field, problem: Problem }
+
+pub data Entry {
+  field: Field,
+  text: Text = "",
+  // Whether the text is as the form opened with it, and the cursor hasn't moved in it.
+  is_untouched: Bool = true,
 }
 
+pub data Form { title: Text, purpose: Purpose, entries: List<Entry>, mistake: Mistake? = none }
+
 pub fn Form.to_add(addition: Addition, parent: Name) -> Form {
-  Form {
-    title: "New {addition.noun} in “{parent}”",
-    purpose: :add(addition),
-    name: "",
-    amount: if addition is :item | :extra { "" } else { none },
-  }
+  var entries: List<Entry> = [Entry { field: :name }]
+  if addition is :item | :extra { entries.push(Entry { field: :amount }) }
+  Form { title: "New {addition.noun} in “{parent}”", purpose: :add(addition), entries }
 }
 
 pub fn Form.to_revise(row: Row) -> Form {
-  amount: Text? = if row.kind is :item(lot) { shown(lot.price) } else { none }
-  Form { title: "Change “{row.name}”", purpose: :revise, name: row.name, amount }
+  var entries: List<Entry> = [Entry { field: :name, text: row.name }]
+  if row.kind is :item(lot) {
+    entries.push(Entry { field: :amount, text: shown(lot.price) })
+  }
+
+  Form { title: "Change “{row.name}”", purpose: :revise, entries }
 }
 
 pub fn Form.for_budget(budget: Price?) -> Form {
-  amount = if budget is some(limit) { shown(limit) } else { "" }
-  Form { title: "Budget (blank for none)", purpose: :budget, name: none, amount }
+  text = if budget is some(limit) { shown(limit) } else { "" }
+  Form {
+    title: "Budget (blank for none)",
+    purpose: :budget,
+    entries: [Entry { field: :amount, text }],
+  }
 }
 
-// Call this before the amount's field gets the event, so that a number which is typed or pasted
+// Call this before the entry's field gets the event, so that a number which is typed or pasted
 // straight away takes the old one's place.
-pub fn Form.touch_amount(edit self, event: Event) {
+pub fn Entry.touch(edit self, event: Event) {
   // These only submit the form, or go from field to field.
   if event is :key(:enter | :tab | :up | :down, _) { return }
-  if @is_amount_untouched and begins_number(event) { @amount = "" }
-  @is_amount_untouched = false
+  if @field != :name and @is_untouched and begins_number(event) { @text = "" }
+  @is_untouched = false
 }
 
 fn begins_number(event: Event) -> Bool {
@@ -69,36 +79,45 @@ fn begins_number(event: Event) -> Bool {
   }
 }
 
+pub fn Form.text_in(self, field: Field) -> Str {
+  entry = @entries.first_where(each => each.field == field)
+    else panic("a form is asked only for its own fields")
+  entry.text
+}
+
 pub fn Form.read_name(self) -> Name {
-  name = unicode.trim(@name else panic("only a form with a name is asked for it"))
-  if name.is_empty() { fail Mistake.no_name }
-  if not is_name(name) { fail Mistake.bad_name }
+  name = unicode.trim(@text_in(:name))
+  if name.is_empty() { fail Mistake { field: :name, problem: :no_name } }
+  if not is_name(name) { fail Mistake { field: :name, problem: :bad_name } }
   name
 }
 
-// Returns none if the form has no amount, or a budget is left blank.
-pub fn Form.read_amount(self) -> Price? {
-  typed = try @amount
-  if @purpose is :budget and typed.is_blank() { return none }
-  parse_price(typed) else fail Mistake.bad_amount
+fn Form.read_amount(self) -> Price {
+  parse_price(@text_in(:amount)) else fail Mistake { field: :amount, problem: :bad_amount }
+}
+
+pub fn Form.read_budget(self) -> Price? {
+  if @text_in(:amount).is_blank() { none } else { @read_amount() }
 }
 
 // The row's quantity at the price that was typed, or none if the row isn't an item.
 pub fn Form.read_lot(self, row: Row) -> Lot? {
   :item(lot) = row.kind else return none
-  checked_lot(try @read_amount(), lot.quantity)
+  checked_lot(@read_amount(), lot.quantity, :amount)
 }
 
-fn checked_lot(price: Price, quantity: Quantity) -> Lot {
-  if not is_within_limit(price, quantity) { fail Mistake.too_costly }
+fn checked_lot(price: Price, quantity: Quantity, changed: Field) -> Lot {
+  if not is_within_limit(price, quantity) { fail Mistake { field: changed, problem: :too_costly } }
   Lot { price, quantity }
 }
 
 pub fn Form.read_node(self, addition: Addition, id: Id) -> Node {
   name = @read_name()
-  if @read_amount() is some(price) {
-    return Node { id, name, kind: :item(Lot { price }), is_extra: addition == :extra }
+  kind: Kind = match addition {
+    :item | :extra => :item(Lot { price: @read_amount() })
+    :package => :package
+    :group => :group
   }
 
-  Node { id, name, kind: if addition == :group { :group } else { :package } }
+  Node { id, name, kind, is_extra: addition == :extra }
 }

@@ -109,7 +109,7 @@ test "once the cursor has moved in an amount, or it has been edited, a digit onl
   )
   var screen = at_amount(120.50)
   screen.press("{keys}7")
-  expect screen.app.form?.amount == expected
+  expect screen.app.form?.text_in(:amount) == expected
 }
 
 test "a number typed in a name adds to it, and leaves the price alone" {
