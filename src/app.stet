@@ -144,6 +144,15 @@ pub fn App.start_adding(edit self, addition: Addition) {
   }
 }
 
+pub fn App.ask_quantity(edit self) {
+  row = @current()
+  if row.kind is :item(lot) {
+    @form = Form.for_quantity(row.name, lot.quantity)
+  } else {
+    @notice = edits.Refusal.not_an_item.message
+  }
+}
+
 // Carries out the form and closes it, unless it has a mistake.
 pub fn App.submit(edit self) {
   typed = @form.take() else return
@@ -156,7 +165,7 @@ pub fn App.submit(edit self) {
 }
 
 fn App.carry_out(edit self, typed: Form) {
-  root = @scheme().root
+  (root, row) = (@scheme().root, @current())
   match typed.purpose {
     :add(addition) => {
       node = typed.read_node(addition, edits.unused_id(root))
@@ -167,8 +176,8 @@ fn App.carry_out(edit self, typed: Form) {
       @propose(changed)
       @cursor = node.id
     }
-    :revise =>
-      @propose(edits.revise(root, @current(), typed.read_name(), typed.read_lot(@current())))
+    :revise => @propose(edits.revise(root, row, typed.read_name(), typed.read_lot(row)))
+    :quantity => @propose(edits.revise(root, row, row.name, typed.read_lot(row)))
     :budget => @propose_scheme(Scheme { root, budget: typed.read_budget() })
   }
 }

@@ -9,12 +9,13 @@ import ./model {
 import ./money { Money, Price, shown }
 import ./outline { Answer }
 import ./samples {
-  Sketch, SmallAmount, chosen, extra, group, item, living_room, package, room, sketched,
+  Sketch, SmallAmount, SmallQuantity, chosen, extra, group, item, living_room, package, room,
+  sketched,
 }
 import ./scheme_file
 
 // `fields` is what's typed into the form, if the key opens one. A # stands for the step's amount,
-// and \x15 clears a field.
+// a * for its quantity, and \x15 clears a field.
 table Action   | key: Str | fields: Str {
   choose       | "y"      | ""
   reject       | "n"      | ""
@@ -36,6 +37,7 @@ table Action   | key: Str | fields: Str {
   add_group    | "g"      | "New"
   rename       | "\r"     | "\x15Renamed;"
   reprice      | "\r"     | ";#"
+  set_quantity | "x"      | "*"
   set_budget   | "b"      | "#"
   clear_budget | "b"      | "\x15"
 }
@@ -45,6 +47,7 @@ data Step {
   action: Action,
   amount: SmallAmount,
   has_cents: Bool,
+  quantity: SmallQuantity = 2.5,
   folds_while_carrying: Bool,
   destination: u8,
   goes_ahead: Bool,
@@ -53,6 +56,10 @@ data Step {
 type Steps = List<Step> where it.size <= 10
 
 fn Step.price(self) -> Price { Price(Money.units(100 * @amount + Int(@has_cents))) }
+
+fn Step.typed(self) -> Text {
+  @action.fields.replace("#", @price().text()).replace("*", @quantity.text())
+}
 
 fn go_to_row(edit screen: Driver, row: u8) {
   screen.press("\x1b[H" + down.repeat(Int(row) % screen.app.visible_rows().size))
@@ -63,7 +70,7 @@ fn begin(edit screen: Driver, step: Step) {
   go_to_row(edit screen, step.row)
   amount = step.price()
   screen.press(step.action.key)
-  for field in step.action.fields.replace("#", amount.text()).split(';') {
+  for field in step.typed().split(';') {
     if screen.app.form is not none { screen.press("{field}\r") }
   }
 
@@ -135,6 +142,10 @@ fn edited(step: Step, target: Node, parent: Node?) -> Node {
   match (step.action, target.kind) {
     (:rename, _) => Node { ..target, name: "Renamed" }
     (:reprice, :item(lot)) => Node { ..target, kind: :item(Lot { ..lot, price: step.price() }) }
+    (:set_quantity, :item(lot)) => Node {
+      ..target,
+      kind: :item(Lot { ..lot, quantity: step.quantity }),
+    }
     (:toggle_kind, :group) => Node { ..target, kind: :package }
     (:toggle_kind, :package) if parent is not none => Node { ..target, kind: :group }
     (:toggle_extra, _) if parent?.kind is some(:package) => Node {

@@ -1,9 +1,19 @@
 // What an item costs.
-import ./money { Money, Price }
+import ./money { Money, Price, parse_price }
 import ./outcomes { item_cents }
 
 pub type Count = Decimal(2)
 pub type Quantity = Count where 0.01 <= it <= 9_999.99
+
+pub fn parse_quantity(typed: Str) -> Quantity? {
+  number = try parse_price(typed)
+  Quantity.of(Count.units(number.units))
+}
+
+// Writes a number without its spare zeros, as in 14.5.
+pub fn briefly<D: Decimal>(number: D) -> Text {
+  number.text().without_trailing_zeros().with_commas()
+}
 
 // So many of one thing, at a price for each.
 pub data Lot { price: Price, quantity: Quantity = 1 } where is_within_limit(price, quantity)

@@ -12,3 +12,7 @@ test "price times quantity may reach the highest price, but not pass it by any p
   // This comes to 999,999,999,999.9948.
   expect not is_within_limit(980_392_156_862.74, 1.02)
 }
+
+test "a quantity that's shown can be typed back in" (quantity: Quantity) {
+  expect parse_quantity(briefly(quantity)) == quantity
+}

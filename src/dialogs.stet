@@ -66,7 +66,7 @@ fn field(edit entry: Entry) -> Bool {
   title = entry.field.title
   var is_entered = false
   ui.row(() => {
-    ui.label(title, style: Style { bold: true }, width: :fixed(8))
+    ui.label(title, style: Style { bold: true }, width: :fixed(max(title.size + 2, 8)))
     is_entered = ui.text_input(title, edit entry.text)
   })
 

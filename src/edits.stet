@@ -15,6 +15,7 @@ pub table Refusal | message: Str {
   too_deep        | "That would nest the outline more than 40 levels deep."
   in_group        | "An option can't be optional. Add one such as “None”, at 0, instead."
   not_a_branch    | "Only a package or a group can be turned into the other."
+  not_an_item     | "Only an item has a quantity."
   into_itself     | "It can't go after or inside itself."
   into_item       | "Nothing can go inside an item."
   no_further      | "It can go no further that way."

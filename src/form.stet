@@ -1,7 +1,7 @@
 // What's being typed into a dialog, and how it's read.
 import unicode
 import extra/tui { Event }
-import ./costs { Lot, Quantity, is_within_limit }
+import ./costs { Lot, Quantity, briefly, is_within_limit, parse_quantity }
 import ./money { Price, parse_price, shown }
 import ./outline { Id, Kind, Name, Node, is_name }
 import ./rows { Row }
@@ -13,17 +13,19 @@ pub table Addition | noun: Str {
   group            | "pick-one group"
 }
 
-pub type Purpose = add(Addition) | revise | budget
+pub type Purpose = add(Addition) | revise | quantity | budget
 
 pub table Field | title: Str {
   name          | "Name"
   amount        | "Amount"
+  quantity      | "Quantity"
 }
 
 pub table Problem | message: Str {
   no_name         | "Type a name."
   bad_name        | "A name can't have tabs or other control characters."
   bad_amount      | "Type an amount from 0 up, such as 1250 or 1,250.50."
+  bad_quantity    | "Type a quantity from 0.01 to 9,999.99, with at most two decimals."
   too_costly      | "Price times quantity can't be more than 999,999,999,999.99."
 }
 
@@ -51,6 +53,14 @@ pub fn Form.to_revise(row: Row) -> Form {
   }
 
   Form { title: "Change “{row.name}”", purpose: :revise, entries }
+}
+
+pub fn Form.for_quantity(name: Name, quantity: Quantity) -> Form {
+  Form {
+    title: "Quantity of “{name}” (blank for 1)",
+    purpose: :quantity,
+    entries: [Entry { field: :quantity, text: briefly(quantity) }],
+  }
 }
 
 pub fn Form.for_budget(budget: Price?) -> Form {
@@ -100,9 +110,16 @@ pub fn Form.read_budget(self) -> Price? {
   if @text_in(:amount).is_blank() { none } else { @read_amount() }
 }
 
-// The row's quantity at the price that was typed, or none if the row isn't an item.
+fn Form.read_quantity(self) -> Quantity {
+  typed = @text_in(:quantity)
+  if typed.is_blank() { return 1 }
+  parse_quantity(typed) else fail Mistake { field: :quantity, problem: :bad_quantity }
+}
+
+// The row's lot with the price or the quantity that was typed, or none if the row isn't an item.
 pub fn Form.read_lot(self, row: Row) -> Lot? {
   :item(lot) = row.kind else return none
+  if @purpose is :quantity { return checked_lot(lot.price, @read_quantity(), :quantity) }
   checked_lot(@read_amount(), lot.quantity, :amount)
 }
 

@@ -160,3 +160,40 @@ test "a price is for one, and is refused if its quantity would take it over the 
   screen.press(clear_field + "499,999,999,999.99\r")
   expect screen.app.scheme().root == room([item("Wool kilim", 499_999_999_999.99, 2)])
 }
+
+test "x sets an item's quantity, and blank means 1" {
+  var screen = Driver(example_room(), 6500, (80, 40))
+  screen.go_to("Lined linen")
+  screen.press("\r\r61.35\r" + "x14.5\r")
+  expect screen.line("Lined linen") == "Lined linen 889.58 889.58"
+  expect screen.line("Curtains") == "▾ ( ) Curtains 1,049.58 1,049.58"
+  screen.press("x")
+  expect screen.says("Quantity 14.5 ")
+  screen.press(clear_field + "\r")
+  expect screen.line("Lined linen") == "Lined linen 61.35 61.35"
+  screen.press("u")
+  expect screen.line("Lined linen") == "Lined linen 889.58 889.58"
+}
+
+test "a bad quantity is refused, and its form stays open" {
+  var screen = Driver(example_room())
+  screen.go_to("Jute")
+  screen.press("x{each("0", "-1", "1.125", "2,5", "10000", "2%", "{clear_field}-1")}\r")
+  expect screen.says(Problem.bad_quantity.message) and screen.app.scheme().root == example_room()
+}
+
+test "a quantity is refused if it would take its price over the limit" {
+  root = room([item("Wool kilim", 499_999_999_999.99, 2)])
+  var screen = Driver(root)
+  screen.go_to("Wool kilim")
+  screen.press("x3\r")
+  expect screen.says(Problem.too_costly.message) and screen.app.scheme().root == root
+}
+
+test "only an item has a quantity" {
+  var screen = Driver(example_room())
+  screen.go_to(each("Seating", "Curtains", "Living room"))
+  screen.press("x")
+  expect screen.shows("Only an item has a quantity.")
+  expect screen.app.form is none and screen.app.scheme().root == example_room()
+}

@@ -20,14 +20,15 @@ const help = """
     c         clear the answer            p  add a package
                                           g  add a pick-one group
   Getting around                          Enter  change the name or price
-    ↑ ↓       go to a row                 o  make it optional, or required
-    ← →       fold or unfold              t  turn package into group, or back
-                                          d  delete
-  The session
-    b  set the budget                   Rearranging
-    u  undo                               K J  move up or down (or Shift ↑ ↓)
-    s  look at the selection sheet        > <  move in or out (or Shift → ←)
-    q  finish, and print the sheet        m    pick it up, or put it down
+    ↑ ↓       go to a row                 x  set an item's quantity
+    ← →       fold or unfold              o  make it optional, or required
+                                          t  turn package into group, or back
+  The session                             d  delete
+    b  set the budget
+    u  undo                             Rearranging
+    s  look at the selection sheet        K J  move up or down (or Shift ↑ ↓)
+    q  finish, and print the sheet        > <  move in or out (or Shift → ←)
+                                          m    pick it up, or put it down
 
   ( ) is an option, and exactly one in its group must be picked.
   [ ] is an optional extra.
@@ -124,6 +125,7 @@ fn outline_keys(edit app: App) {
   if ui.is_pressed(:char('p')) { app.start_adding(:package) }
   if ui.is_pressed(:char('g')) { app.start_adding(:group) }
   if ui.is_pressed(:enter) { app.form = Form.to_revise(app.current()) }
+  if ui.is_pressed(:char('x')) { app.ask_quantity() }
   if ui.is_pressed(:char('b'), help: "budget") { app.form = Form.for_budget(app.scheme().budget) }
   if ui.is_pressed(:char('d')) or ui.is_pressed(:delete) { app.run(:remove) }
   if ui.is_pressed(:char('o')) { app.run(:toggle_extra) }
