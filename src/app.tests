@@ -3,8 +3,8 @@ import ./choices { headlines }
 import ./costs { Lot }
 import ./driver { Driver, down, escape, left }
 import ./model {
-  agreed_items, all_nodes, chosen_items, completions, is_settled, node_with_id, parent_of, range_of,
-  total_of,
+  agreed_items, agreed_subtotal, all_nodes, branch_completions, chosen_items, completions,
+  is_settled, node_with_id, parent_of, range_of,
 }
 import ./money { Money, Price, shown }
 import ./outline { Answer }
@@ -395,7 +395,7 @@ test "a row shows the client's answer, and is struck exactly when no completion 
 
 // The figures and the note that the model gives for the end of a node's line.
 fn figures_for(scheme: Scheme, node: Node) -> Text {
-  (cheapest, dearest) = range_of(completions(node))
+  (cheapest, dearest) = range_of(branch_completions(scheme.root, node))
   (least, _) = range_of(completions(scheme.root, node.id))
   note = if scheme.budget is some(limit) and least > limit {
     " over by {shown(least - limit)}"
@@ -433,7 +433,7 @@ test "the totals above the outline, and the line below it, are the model's" (
 ) {
   play(sketch, Price(Money(2 * budget)), steps, (_, screen, _) => {
     Scheme { root, budget: limit } = screen.app.scheme()
-    agreed = shown(total_of(agreed_items(root)))
+    agreed = shown(agreed_subtotal(root))
     (cheapest, dearest) = range_of(completions(root))
     mark = if limit is some(amount) { "┃ Budget {shown(amount)}" } else { "No budget yet" }
     expect screen.lines()[0]

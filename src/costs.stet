@@ -5,6 +5,9 @@ import ./outcomes { item_cents }
 pub type Count = Decimal(2)
 pub type Quantity = Count where 0.01 <= it <= 9_999.99
 
+pub type Rate = Decimal(2)
+pub type Percent = Rate where 0 <= it <= 100
+
 pub fn parse_quantity(typed: Str) -> Quantity? {
   number = try parse_price(typed)
   Quantity.of(Count.units(number.units))
@@ -25,8 +28,12 @@ pub fn is_within_limit(price: Price, quantity: Quantity) -> Bool {
   price.mul(quantity, :ceiling) is some(product) and Price.of(product) is not none
 }
 
-pub fn Lot.cost(self) -> Money {
-  claim result.units == item_cents(self)
+pub fn Lot.cost(self, discount: Percent?) -> Money {
+  claim result.units == item_cents(self, discount)
 
-  @price.mul(@quantity, :half_up) else panic("a lot costs no more than a price may be")
+  // Each frame prices the whole outline many times, so the usual case is spared a division.
+  if @quantity == 1 and discount is none { return @price }
+  charged: Rate = 100 - (discount else 0)
+  @price.mul_div(@quantity.units * charged.units, 100 * 100_00, :half_up)
+    else panic("a lot costs no more than a price may be")
 }

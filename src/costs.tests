@@ -1,7 +1,13 @@
 test "a cost is rounded to the cent, and a half goes up" {
-  expect Lot { price: 61.35, quantity: 14.5 }.cost() == 889.58
-  expect Lot { price: 0.05, quantity: 0.5 }.cost() == 0.03
-  expect Lot { price: 0.49, quantity: 0.01 }.cost() == 0
+  expect Lot { price: 61.35, quantity: 14.5 }.cost(none) == 889.58
+  expect Lot { price: 0.05, quantity: 0.5 }.cost(none) == 0.03
+  expect Lot { price: 0.49, quantity: 0.01 }.cost(none) == 0
+}
+
+test "a discount comes off before the only rounding" {
+  expect Lot { price: 61.35, quantity: 14.5 }.cost(25) == 667.18
+  expect Lot { price: 0.05 }.cost(50) == 0.03 and Lot { price: 320 }.cost(100) == 0
+  expect Lot { price: 999_999_999_999.99 }.cost(0.01) == 999_899_999_999.99
 }
 
 test "price times quantity may reach the highest price, but not pass it by any part of a cent" {

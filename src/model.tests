@@ -1,5 +1,6 @@
 // A slow model of a scheme, written from the spec's words: it lists every way to complete one. It
 // calls none of the code that it checks.
+import ./costs { Percent }
 import ./money { Money }
 import ./outline { Id, Node }
 
@@ -15,16 +16,27 @@ fn to_the_cent(numerator: i128, denominator: i128) -> Money {
   Money.units(Int(numerator / denominator) + Int(goes_up))
 }
 
+// The discount of the innermost row that has one, of the node and those around it.
+pub fn discount_on(root: Node, node: Node) -> Percent? {
+  all_nodes(root).filter(outer => holds(outer, node.id)).filter_map(outer => outer.discount).last()
+}
+
 // A branch costs nothing by itself.
-pub fn cost_of(node: Node) -> Money {
+pub fn cost_of(root: Node, node: Node) -> Money {
   :item(lot) = node.kind else return 0
-  to_the_cent(i128(lot.price.units) * lot.quantity.units, 100)
+  full = i128(lot.price.units) * lot.quantity.units
+  discount: Percent = discount_on(root, node) else 0
+  to_the_cent(full * 10_000 - full * discount.units, 1_000_000)
 }
 
 // The completions that agree with the client's answers. With `wanted`, they're those that include
 // that node, whatever was said against it.
-pub fn completions(node: Node, wanted: Id? = none) -> List<Completion> {
-  own = Completion { bought: [node.id], total: cost_of(node) }
+pub fn completions(root: Node, wanted: Id? = none) -> List<Completion> {
+  branch_completions(root, root, wanted)
+}
+
+pub fn branch_completions(root: Node, node: Node, wanted: Id? = none) -> List<Completion> {
+  own = Completion { bought: [node.id], total: cost_of(root, node) }
   on_the_way = node.children.find_where(child => wanted is some(id) and holds(child, id))
   if node.kind is :group and not node.children.is_empty() {
     picked = on_the_way else node.children.find_where(option => option.answer == :yes)
@@ -34,14 +46,14 @@ pub fn completions(node: Node, wanted: Id? = none) -> List<Completion> {
       node.children.filter(option => option.answer != :no)
     }
 
-    return combined([own], options.flat_map(option => completions(option, wanted)))
+    return combined([own], options.flat_map(option => branch_completions(root, option, wanted)))
   }
 
   var all: List<Completion> = [own]
   for at, part in node.children {
     is_wanted = on_the_way == at
     if part.answer == :no and not is_wanted { continue }
-    var ways = completions(part, wanted)
+    var ways = branch_completions(root, part, wanted)
     if part.is_extra and part.answer == :open and not is_wanted { ways.push(Completion {}) }
     all = combined(all, ways)
   }
@@ -99,4 +111,4 @@ pub fn chosen_items(root: Node) -> List<Node> {
   agreed_items(root).filter(item => wanted.any(node => holds(node, item.id)))
 }
 
-pub fn total_of(items: [Node]) -> Money { items.sum(node => cost_of(node)) }
+pub fn agreed_subtotal(root: Node) -> Money { agreed_items(root).sum(node => cost_of(root, node)) }

@@ -1,6 +1,8 @@
 // What it means to complete a scheme. The claims about prices are stated in these terms, which
 // call none of the code that works prices out.
-import ./costs { Lot }
+//
+// `around` is the discount of the nearest branch around a node that has one. The room has none.
+import ./costs { Lot, Percent }
 import ./outline { Kind, Node }
 
 // One way of settling every open question in a branch.
@@ -27,8 +29,25 @@ spec fn rounded(numerator: Int, denominator: Int) -> Int {
   (2 * numerator + denominator).floor_div(2 * denominator)
 }
 
-// A quantity's units are hundredths.
-pub spec fn item_cents(lot: Lot) -> Int { rounded(lot.price.units * lot.quantity.units, 100) }
+// The units of a quantity and of a percentage are hundredths.
+pub spec fn item_cents(lot: Lot, discount: Percent?) -> Int {
+  claim result >= 0
+
+  off = if discount is some(percent) { percent.units } else { 0 }
+  rounded(lot.price.units * (lot.quantity.units * (100_00 - off)), 100 * 100_00)
+}
+
+// Discounts never combine.
+pub spec fn discount_taken(node: Node, around: Percent?) -> Percent? {
+  if node.discount is none { around } else { node.discount }
+}
+
+// The discount that's taken by the node at the end of the route.
+pub spec fn discount_at(node: Node, route: [Int], around: Percent?) -> Percent? {
+  taken = discount_taken(node, around)
+  if route.size == 0 or not 0 <= route[0] < node.children.size { return taken }
+  discount_at(node.children[route[0]], route[1..], taken)
+}
 
 // Whether picking this option agrees with what the client has said about the group.
 pub spec fn may_pick(group: Node, index: Int) -> Bool {
@@ -43,25 +62,26 @@ pub spec fn may_leave_out(part: Node) -> Bool {
 }
 
 // Whether the outcome includes the node, and agrees with every answer inside it.
-pub spec fn completes(node: Node, outcome: Outcome) -> Bool {
+pub spec fn completes(node: Node, outcome: Outcome, around: Percent?) -> Bool {
+  taken = discount_taken(node, around)
   match node.kind {
-    :item(lot) => outcome is :bought(cents) and cents == item_cents(lot)
+    :item(lot) => outcome is :bought(cents) and cents == item_cents(lot, taken)
     :package => outcome is :all(parts)
       and parts.size == node.children.size
-      and every i in 0..parts.size { settles_part(node.children[i], parts[i]) }
+      and every i in 0..parts.size { settles_part(node.children[i], parts[i], taken) }
     :group => if any i in 0..node.children.size { may_pick(node, i) } {
       outcome is :one(index, picked)
         and may_pick(node, index)
-        and completes(node.children[index], picked)
+        and completes(node.children[index], picked, taken)
     } else {
       outcome is :bought(0)
     }
   }
 }
 
-pub spec fn settles_part(part: Node, outcome: Outcome) -> Bool {
+pub spec fn settles_part(part: Node, outcome: Outcome, around: Percent?) -> Bool {
   (outcome is :left_out and may_leave_out(part))
-    or (part.answer != :no and completes(part, outcome))
+    or (part.answer != :no and completes(part, outcome, around))
 }
 
 pub spec fn is_route(node: Node, route: [Int]) -> Bool {
@@ -73,40 +93,41 @@ pub spec fn is_route(node: Node, route: [Int]) -> Bool {
 
 // Whether the outcome includes the node at the end of the route, and agrees with every answer
 // except those that stand in that node's way.
-pub spec fn completes_with(node: Node, route: [Int], outcome: Outcome) -> Bool {
-  if route.size == 0 { return completes(node, outcome) }
-  step = route[0]
+pub spec fn completes_with(node: Node, route: [Int], outcome: Outcome, around: Percent?) -> Bool {
+  if route.size == 0 { return completes(node, outcome, around) }
+  (step, taken) = (route[0], discount_taken(node, around))
   if not 0 <= step < node.children.size { return false }
   match node.kind {
     :item(_) => false
     :package => outcome is :all(parts)
       and parts.size == node.children.size
-      and completes_with(node.children[step], route[1..], parts[step])
-      and every i in 0..parts.size { i == step or settles_part(node.children[i], parts[i]) }
+      and completes_with(node.children[step], route[1..], parts[step], taken)
+      and every i in 0..parts.size { i == step or settles_part(node.children[i], parts[i], taken) }
     :group => outcome is :one(index, picked)
       and index == step
-      and completes_with(node.children[step], route[1..], picked)
+      and completes_with(node.children[step], route[1..], picked, taken)
   }
 }
 
 // Whether this is the least that it can cost to complete the scheme with the node at the end of the
 // route.
-pub spec fn is_least_with(root: Node, route: [Int], cents: Int) -> Bool {
+pub spec fn is_least_with(root: Node, route: [Int], cents: Int, around: Percent?) -> Bool {
   (any outcome: Outcome {
-    completes_with(root, route, outcome) and cost(outcome) == cents
+    completes_with(root, route, outcome, around) and cost(outcome) == cents
   })
     and every outcome: Outcome {
-      if completes_with(root, route, outcome) { cost(outcome) >= cents }
+      if completes_with(root, route, outcome, around) { cost(outcome) >= cents }
     }
 }
 
 // The cost of the items that nothing but a change of mind can now leave out.
-pub spec fn agreed_cents(node: Node) -> Int {
-  if node.kind is :item(lot) { return item_cents(lot) }
-  node.children.sum(child => agreed_share(node.kind, child))
+pub spec fn agreed_cents(node: Node, around: Percent?) -> Int {
+  taken = discount_taken(node, around)
+  if node.kind is :item(lot) { return item_cents(lot, taken) }
+  node.children.sum(child => agreed_share(node.kind, child, taken))
 }
 
-pub spec fn agreed_share(parent: Kind, child: Node) -> Int {
+pub spec fn agreed_share(parent: Kind, child: Node, around: Percent?) -> Int {
   is_required = parent is :package and not may_leave_out(child)
-  if child.answer == :yes or is_required { agreed_cents(child) } else { 0 }
+  if child.answer == :yes or is_required { agreed_cents(child, around) } else { 0 }
 }

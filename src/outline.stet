@@ -1,6 +1,6 @@
 // The outline of a room: items, nested in packages and groups, with the client's answers.
 import unicode
-import ./costs { Lot }
+import ./costs { Lot, Percent }
 
 // A node keeps its id when it's moved or renamed.
 pub type Id = distinct Int
@@ -25,6 +25,8 @@ pub data Node {
   // Whether the client may leave it out of its package. In a group, this has no effect.
   is_extra: Bool = false,
   answer: Answer = :open,
+  // Its own discount. Even a 0 takes the place of that of a branch around it.
+  discount: Percent? = none,
   children: List<Node> = [],
 }
 

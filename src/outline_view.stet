@@ -4,7 +4,7 @@ import extra/tui { Frame, Run, Style, display_width, row_width }
 import ./app { App }
 import ./money { Money, shown }
 import ./outline { Answer, Node }
-import ./pricing { cheapest_with, price_of }
+import ./pricing { cheapest_with, price_at, price_of }
 import ./rows { Role, Row, agreed_total }
 import ./scheme { Scheme }
 
@@ -100,11 +100,15 @@ fn is_name_cut(app: App, row: Row, width: Int) -> Bool {
 
 // No amount in the outline can be larger than this.
 fn sum_of_costs(node: Node) -> Money {
-  if node.kind is :item(lot) { lot.cost() } else { node.children.sum(child => sum_of_costs(child)) }
+  if node.kind is :item(lot) {
+    lot.cost(none)
+  } else {
+    node.children.sum(child => sum_of_costs(child))
+  }
 }
 
 fn cell(app: App, row: Row, column: Column, indent: Int) {
-  node = app.scheme().root.at(row.route)
+  root = app.scheme().root
   excess = app.scheme().excess_with(row.route)
 
   // Nothing else in the outline is dim, so that dimming has one meaning.
@@ -120,12 +124,12 @@ fn cell(app: App, row: Row, column: Column, indent: Int) {
       runs: [
         Run { text: " ".repeat(indent) + marks(app, row), style: base },
         Run { text: row.name, style },
-        Run { text: kind_tag(node), style: Style { ..base, color: :cyan } },
+        Run { text: kind_tag(root.at(row.route)), style: Style { ..base, color: :cyan } },
       ],
       wraps: false,
     )
-    :cheapest => ui.label(shown(price_of(node, :cheapest)), style: style, align: :right)
-    :dearest => ui.label(shown(price_of(node, :dearest)), style: style, align: :right)
+    :cheapest => ui.label(shown(price_at(root, row.route, :cheapest)), style: style, align: :right)
+    :dearest => ui.label(shown(price_at(root, row.route, :dearest)), style: style, align: :right)
     :note => if excess is some(amount) {
       ui.label("over by {shown(amount)}", style: Style { ..over_style, dim: true })
     } else if row.standing == :left_out {

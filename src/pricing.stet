@@ -1,12 +1,15 @@
 // What a branch of the outline can cost, and which options the budget still allows.
+//
+// `around` is the discount of the nearest branch around a node that has one. The room has none.
 part proofs/pricing
 
+import ./costs { Percent }
 import ./money { Money }
 import ./outcomes {
-  Outcome, completes, cost, completes_with, is_least_with, is_route, item_cents, may_leave_out,
-  may_pick,
+  Outcome, completes, cost, completes_with, discount_at, discount_taken, is_least_with, is_route,
+  item_cents, may_leave_out, may_pick,
 }
-import ./outline { Node }
+import ./outline { Node, node_at }
 
 pub type Extreme = cheapest | dearest
 
@@ -15,28 +18,32 @@ spec fn is_as_good(cents: Int, other: Int, extreme: Extreme) -> Bool {
 }
 
 // The cost of a branch's cheapest or dearest outcome, given the answers inside it.
-pub fn price_of(node: Node, extreme: Extreme) -> Money {
+pub fn price_of(node: Node, extreme: Extreme, around: Percent? = none) -> Money {
   // Some outcome costs exactly this, and none goes beyond it.
-  claim any outcome: Outcome { completes(node, outcome) and cost(outcome) == result.units } by {
-    best_completes(node, extreme)
+  claim any outcome: Outcome {
+    completes(node, outcome, around) and cost(outcome) == result.units
+  } by {
+    best_completes(node, extreme, around)
   }
 
   claim every outcome: Outcome {
-    if completes(node, outcome) { is_as_good(result.units, cost(outcome), extreme) }
+    if completes(node, outcome, around) { is_as_good(result.units, cost(outcome), extreme) }
   } by {
-    none_is_better(node, outcome, extreme)
+    none_is_better(node, outcome, extreme, around)
   }
 
-  claim result.units == cost(best_outcome(node, extreme))
+  claim result.units == cost(best_outcome(node, extreme, around))
 
+  discount = node.discount else around
   match node.kind {
-    :item(lot) => lot.cost()
+    :item(lot) => lot.cost(discount)
     :package => {
       var total: Money = 0
       for index, part in node.children {
-        invariant total.units == node.children[..index].sum(done => cost(best_share(done, extreme)))
+        invariant total.units
+          == node.children[..index].sum(done => cost(best_share(done, extreme, discount)))
 
-        total += share_of(part, extreme)
+        total += share_of(part, extreme, discount)
       }
 
       total
@@ -45,13 +52,14 @@ pub fn price_of(node: Node, extreme: Extreme) -> Money {
       has_pick = node.has_pick()
       var best: Money? = none
       for index, option in node.children {
-        invariant match best_pick(node, option_costs(node, extreme), index, extreme) {
-          some(at) => best is some(amount) and amount.units == option_costs(node, extreme)[at]
+        invariant match best_pick(node, option_costs(node, extreme, discount), index, extreme) {
+          some(at) =>
+            best is some(amount) and amount.units == option_costs(node, extreme, discount)[at]
           none => best is none
         }
 
         if option.answer == :no or (has_pick and option.answer == :open) { continue }
-        price = price_of(option, extreme)
+        price = price_of(option, extreme, discount)
         so_far = best else price
         best = if extreme == :cheapest { min(so_far, price) } else { max(so_far, price) }
       }
@@ -62,39 +70,49 @@ pub fn price_of(node: Node, extreme: Extreme) -> Money {
 }
 
 // What one part adds to the price of its package.
-fn share_of(part: Node, extreme: Extreme) -> Money {
-  claim result.units == cost(best_share(part, extreme))
+fn share_of(part: Node, extreme: Extreme, around: Percent?) -> Money {
+  claim result.units == cost(best_share(part, extreme, around))
 
   is_undecided = part.is_extra and part.answer == :open
   if part.answer == :no or (is_undecided and extreme == :cheapest) { return 0 }
-  price_of(part, extreme)
+  price_of(part, extreme, around)
+}
+
+// A figure for the node at the end of the route, with the discount that it takes there.
+pub fn price_at(root: Node, route: [Int], extreme: Extreme, around: Percent? = none) -> Money {
+  claim result == price_of(node_at(root, route), extreme, discount_at(root, route, around))
+
+  discount = root.discount else around
+  [step, ..] = route else return price_of(root, extreme, discount)
+  price_at(root.children[step], route[1..], extreme, discount)
 }
 
 // The cost of the cheapest way to complete the scheme with the node at the end of the route. If
 // that node was passed over or turned down, this is what it would cost to change to it.
-pub fn cheapest_with(root: Node, route: [Int]) -> Money {
-  claim if is_route(root, route) { is_least_with(root, route, result.units) } by {
-    best_with_is_least(root, route)
+pub fn cheapest_with(root: Node, route: [Int], around: Percent? = none) -> Money {
+  claim if is_route(root, route) { is_least_with(root, route, result.units, around) } by {
+    best_with_is_least(root, route, around)
   }
 
-  claim if is_route(root, route) { result.units == cost(best_with(root, route)) }
+  claim if is_route(root, route) { result.units == cost(best_with(root, route, around)) }
 
-  [step, ..] = route else return price_of(root, :cheapest)
-  on_route = cheapest_with(root.children[step], route[1..])
+  [step, ..] = route else return price_of(root, :cheapest, around)
+  discount = root.discount else around
+  on_route = cheapest_with(root.children[step], route[1..], discount)
   if root.kind is :group { return on_route }
-  price_of(root, :cheapest) - share_of(root.children[step], :cheapest) + on_route
+  price_of(root, :cheapest, around) - share_of(root.children[step], :cheapest, discount) + on_route
 }
 
 // How far the node at the end of the route is out of reach, or none if it shouldn't dim.
 pub fn excess_with(root: Node, route: [Int], budget: Money) -> Money? {
   claim if is_route(root, route) {
     (result is not none) == every outcome: Outcome {
-      if completes_with(root, route, outcome) { cost(outcome) > budget.units }
+      if completes_with(root, route, outcome, none) { cost(outcome) > budget.units }
     }
   }
 
   claim if is_route(root, route) and result is some(excess) {
-    is_least_with(root, route, budget.units + excess.units)
+    is_least_with(root, route, budget.units + excess.units, none)
   }
 
   total = cheapest_with(root, route)

@@ -1,6 +1,6 @@
 import ./model { completions }
 import ./samples {
-  Sketch, chosen, extra, group, item, living_room, package, rejected, room, sketched,
+  Sketch, chosen, discounted, extra, group, item, living_room, package, rejected, room, sketched,
 }
 
 fn range(node: Node) -> (Money, Money) { (price_of(node, :cheapest), price_of(node, :dearest)) }
@@ -54,4 +54,22 @@ test "an option that was passed over is priced in place of the pick" {
 test "an item in a rejected package is priced with all of its package" {
   corner = package("Corner", [item("Lamp", 150), item("Chair", 700)])
   expect cheapest_with(room([item("Paint", 300), rejected(extra(corner))]), [1, 0]) == 1150
+}
+
+test "an item takes the nearest discount, even if that's 0, and discounts never combine" {
+  set = package("Set", [
+    item("Sofa", 2000),
+    discounted(25, item("Stool", 400)),
+    discounted(0, item("Legs", 100)),
+  ])
+  root = discounted(50, room([item("Paint", 300), discounted(10, set)]))
+  expect price_at(root, [0], :cheapest) == 150
+  expect [0, 1, 2].map(part => price_at(root, [1, part], :cheapest)) == [1800, 300, 100]
+  expect range(root) == (2350, 2350)
+}
+
+test "a discount can change which option is the cheapest" {
+  root =
+    room([group("Rug", [item("Jute", 300), discounted(75, package("Wool", [item("Kilim", 900)]))])])
+  expect range(root) == (225, 300) and cheapest_with(root, [0, 1, 0]) == 225
 }

@@ -1,8 +1,9 @@
 // The outline as a flat list, in which each node knows where it stands with the client.
 part proofs/rows
 
+import ./costs { Percent }
 import ./money { Money }
-import ./outcomes { agreed_cents, agreed_share, is_route }
+import ./outcomes { agreed_cents, agreed_share, discount_at, discount_taken, is_route }
 import ./outline { Answer, Id, Kind, Name, Node, node_at }
 import ./standings { is_agreed, is_in_chosen, is_left_out, is_rejected, is_row_of }
 import ./well_formed { has_unique_ids, id_count }
@@ -18,6 +19,8 @@ pub data Row {
   name: Name,
   kind: Kind,
   answer: Answer,
+  // The discount that it takes: its own, or else that of the nearest branch around it with one.
+  discount: Percent?,
   route: List<Int> = [],
   role: Role = :part,
   standing: Standing = :agreed,
@@ -42,7 +45,7 @@ pub fn Row.is_within(self, other: Row) -> Bool {
 }
 
 pub fn Row.agreed_price(self) -> Money {
-  if @standing == :agreed and @kind is :item(lot) { lot.cost() } else { 0 }
+  if @standing == :agreed and @kind is :item(lot) { lot.cost(@discount) } else { 0 }
 }
 
 spec fn agreed_sum(rows: [Row]) -> Int { rows.sum(row => row.agreed_price().units) }
@@ -51,7 +54,7 @@ spec fn agreed_sum(rows: [Row]) -> Int { rows.sum(row => row.agreed_price().unit
 pub fn rows_of(root: Node) -> List<Row> {
   // Every row is right, and none is missing.
   claim every row: Row { result.has(row) == is_row_of(root, row) }
-  claim agreed_sum(result) == agreed_cents(root)
+  claim agreed_sum(result) == agreed_cents(root, none)
 
   var rows = List<Row>()
   add_rows(edit rows, proof_only(root), root, Row {
@@ -59,6 +62,7 @@ pub fn rows_of(root: Node) -> List<Row> {
     name: root.name,
     kind: root.kind,
     answer: root.answer,
+    discount: root.discount,
   })
 
   rows
@@ -73,7 +77,7 @@ pub fn row_with_id(root: Node, id: Id) -> Row {
 
 // What the client has committed to so far.
 pub fn agreed_total(root: Node) -> Money {
-  claim result.units == agreed_cents(root)
+  claim result.units == agreed_cents(root, none)
 
   rows_of(root).sum(row => row.agreed_price())
 }
@@ -88,7 +92,7 @@ fn add_rows(edit rows: List<Row>, root: ProofOnly<Node>, node: Node, row: Row) {
     row_inside(root, row, other)
   }
 
-  spec added = if row.standing == :agreed { agreed_cents(node) } else { 0 }
+  spec added = if row.standing == :agreed { agreed_cents(node, row.discount) } else { 0 }
   claim agreed_sum(rows) == agreed_sum(old rows) + added
 
   rows.push(row)
@@ -105,7 +109,7 @@ fn add_rows(edit rows: List<Row>, root: ProofOnly<Node>, node: Node, row: Row) {
     invariant agreed_sum(rows)
       == agreed_sum(old rows)
         + if row.standing == :agreed {
-          node.children[..index].sum(done => agreed_share(node.kind, done))
+          node.children[..index].sum(done => agreed_share(node.kind, done, row.discount))
         } else {
           0
         }
@@ -117,6 +121,7 @@ fn add_rows(edit rows: List<Row>, root: ProofOnly<Node>, node: Node, row: Row) {
       name: child.name,
       kind: child.kind,
       answer: child.answer,
+      discount: child.discount else row.discount,
       route: copy row.route + [index],
       role,
       standing: standing_of(row.standing, role, child.answer, has_pick),

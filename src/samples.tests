@@ -1,5 +1,5 @@
 // Outlines for the other tests to use.
-import ./costs { Count, Lot, Quantity }
+import ./costs { Count, Lot, Percent, Quantity }
 import ./money { Money, Price }
 import ./outline { Answer, Id, Kind, Name, Node }
 import ./scheme_file
@@ -22,6 +22,7 @@ pub fn group(name: Str, options: [Node]) -> Node { node(name, :group, options) }
 pub fn extra(part: Node) -> Node { Node { ..part, is_extra: true } }
 pub fn chosen(option: Node) -> Node { Node { ..option, answer: :yes } }
 pub fn rejected(option: Node) -> Node { Node { ..option, answer: :no } }
+pub fn discounted(discount: Percent, row: Node) -> Node { Node { ..row, discount } }
 
 // The top of an outline, in which every node has an id of its own.
 pub fn room(parts: [Node]) -> Node {
@@ -58,6 +59,7 @@ pub data SketchRow {
   depth: u8,
   shape: Shape,
   quantity: SmallQuantity?,
+  discount: Percent?,
   is_extra: Bool,
   answer: Answer,
 }

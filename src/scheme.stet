@@ -23,7 +23,7 @@ pub fn Scheme.excess_with(self, route: [Int]) -> Money? {
   claim if is_route(@root, route) {
     (result is not none)
       == (@budget is some(budget) and every outcome: Outcome {
-        if completes_with(@root, route, outcome) { cost(outcome) > budget.units }
+        if completes_with(@root, route, outcome, none) { cost(outcome) > budget.units }
       })
   }
 
@@ -31,7 +31,7 @@ pub fn Scheme.excess_with(self, route: [Int]) -> Money? {
   claim if is_route(@root, route) and result is some(excess) {
     excess > 0
       and @budget is some(budget)
-      and is_least_with(@root, route, budget.units + excess.units)
+      and is_least_with(@root, route, budget.units + excess.units, none)
   }
 
   pricing.excess_with(@root, route, try @budget)

@@ -1,13 +1,19 @@
 // A scheme as it's kept in a file: JSON that a person can read and edit.
 import json { Json }
 import system
-import ./costs { Lot, Quantity, is_within_limit }
+import ./costs { Lot, Percent, Quantity, is_within_limit }
 import ./money { Price }
 import ./outline { Answer, Id, Name, Node }
 import ./scheme { Scheme }
 import ./well_formed { id_count, is_well_formed }
 
-data SavedScheme { name: Name, budget: Price? = none, contents: List<SavedNode> }
+data SavedScheme {
+  name: Name,
+  budget: Price? = none,
+  discount: Percent? = none,
+  contents: List<SavedNode>,
+}
+
 type SavedNode = item(SavedItem) | package(SavedBranch) | group(SavedBranch)
 type SavedAnswer = yes | no
 
@@ -16,6 +22,7 @@ data SavedItem {
   name: Name,
   price: Price,
   quantity: Quantity? = none,
+  discount: Percent? = none,
   extra: Bool? = none,
   answer: SavedAnswer? = none,
 }
@@ -24,6 +31,7 @@ data SavedItem {
 
 data SavedBranch {
   name: Name,
+  discount: Percent? = none,
   extra: Bool? = none,
   answer: SavedAnswer? = none,
   contents: List<SavedNode>,
@@ -37,6 +45,7 @@ pub fn encode(scheme: Scheme) -> Text {
   written = json.encode_deep(SavedScheme {
     name: scheme.root.name,
     budget: scheme.budget,
+    discount: scheme.root.discount,
     contents,
   }) catch _ {
     panic("a scheme is never nested too deep to write")
@@ -52,7 +61,7 @@ pub fn decode(bytes: [u8]) -> Scheme {
   var last_id: Id = 0
   children = all_from_saved(saved.contents, edit last_id)
   scheme = Scheme {
-    root: Node { id: 0, name: saved.name, kind: :package, children },
+    root: Node { id: 0, name: saved.name, kind: :package, discount: saved.discount, children },
     budget: saved.budget,
   }
 
@@ -98,11 +107,18 @@ fn to_saved(node: Node) -> SavedNode {
 
   if node.kind is :item(lot) {
     quantity: Quantity? = if lot.quantity == 1 { none } else { lot.quantity }
-    return :item(SavedItem { name: node.name, price: lot.price, quantity, extra, answer })
+    return :item(SavedItem {
+      name: node.name,
+      price: lot.price,
+      quantity,
+      discount: node.discount,
+      extra,
+      answer,
+    })
   }
 
   contents = node.children.map(child => to_saved(child))
-  branch = SavedBranch { name: node.name, extra, answer, contents }
+  branch = SavedBranch { name: node.name, discount: node.discount, extra, answer, contents }
   if node.kind is :group { :group(branch) } else { :package(branch) }
 }
 
@@ -138,6 +154,7 @@ fn from_saved(saved: SavedNode, edit last_id: Id) -> Node {
       kind: :item(Lot { price: item.price, quantity: item.quantity else 1 }),
       is_extra: item.extra == true,
       answer: answer_from(item.answer),
+      discount: item.discount,
     }
     :package(branch) | :group(branch) => Node {
       id,
@@ -145,6 +162,7 @@ fn from_saved(saved: SavedNode, edit last_id: Id) -> Node {
       kind: if saved is :group(_) { :group } else { :package },
       is_extra: branch.extra == true,
       answer: answer_from(branch.answer),
+      discount: branch.discount,
       children: all_from_saved(branch.contents, edit last_id),
     }
   }

@@ -5,8 +5,8 @@ fn read_back(root: Node) -> Scheme { decode(encode(Scheme { root })) }
 
 fn with_contents(contents: Str) -> Text { `{"name":"Room","contents":[` + contents + "]}" }
 
-test "a scheme reads back as it was written" (sketch: Sketch, budget: Price?) {
-  original = Scheme { root: sketched(sketch), budget }
+test "a scheme reads back as it was written" (sketch: Sketch, budget: Price?, discount: Percent?) {
+  original = Scheme { root: Node { ..sketched(sketch), discount }, budget }
   expect decode(encode(original)) == original
 }
 
@@ -92,6 +92,8 @@ test "a row that breaks a limit is refused with its place, at any depth" {
     (`{"type":"item","name":"Linen","price":1,"quantity":10000}`, ".quantity"),
     (`{"type":"group","name":"Seating","quantity":2,"contents":[]}`, ".quantity"),
     (`{"type":"item","name":"Linen","price":500000000000,"quantity":2}`, ""),
+    (`{"type":"item","name":"Jute","price":1,"discount":101}`, ".discount"),
+    (`{"type":"package","name":"Set","discount":-5,"contents":[]}`, ".discount"),
   )
   var nest = Text(row), place = "contents[0]{field}"
   for _ in 1..=max_nesting {

@@ -2,10 +2,11 @@
 part proofs/sheet
 
 import extra/tui { display_width }
+import ./costs { Percent }
 import ./money { Money, shown }
-import ./outcomes { Outcome, agreed_cents, agreed_share, completes, cost }
+import ./outcomes { Outcome, agreed_cents, agreed_share, completes, cost, discount_taken }
 import ./outline { Node, node_at }
-import ./pricing { price_of }
+import ./pricing { price_at, price_of }
 import ./rows { Row, agreed_total, one_step_further, role_of, rows_of }
 import ./scheme { Scheme }
 import ./standings { is_rejected, is_row_of, row_at }
@@ -40,7 +41,7 @@ spec fn cents_on(line: Line) -> Int {
 fn selection(root: Node) -> List<Line> {
   proved require is_well_formed(root)
 
-  claim result.sum(line => cents_on(line)) == agreed_cents(root)
+  claim result.sum(line => cents_on(line)) == agreed_cents(root, none)
 
   lines = listed_rows(root).map(row => selection_line(row))
   if lines.is_empty() { [Line { label: "  Nothing is agreed yet." }] } else { lines }
@@ -58,7 +59,7 @@ fn listed_rows(root: Node) -> List<Row> {
     }
   }
 
-  claim result.sum(row => row.agreed_price().units) == agreed_cents(root)
+  claim result.sum(row => row.agreed_price().units) == agreed_cents(root, none)
 
   rows_of(root).filter(row => is_listed(root, row))
 }
@@ -73,14 +74,14 @@ fn is_decision(row: Row) -> Bool {
 }
 
 fn selection_line(row: Row) -> Line {
-  amount: Money? = if row.kind is :item(lot) { lot.cost() } else { none }
+  amount: Money? = if row.kind is :item(lot) { lot.cost(row.discount) } else { none }
   Line { label: "{"  ".repeat(row.route.size)}{row.name}", amount }
 }
 
 fn totals(scheme: Scheme) -> List<Line> {
   proved require is_well_formed(scheme.root)
 
-  claim result.first() is some(total) and cents_on(total) == agreed_cents(scheme.root)
+  claim result.first() is some(total) and cents_on(total) == agreed_cents(scheme.root, none)
 
   cheapest = price_of(scheme.root, :cheapest)
   dearest = price_of(scheme.root, :dearest)
@@ -117,8 +118,8 @@ fn open_questions(root: Node) -> List<Question> {
 
   // If nothing is asked, the client can't end up paying anything but the agreed total.
   claim every outcome: Outcome {
-    if is_well_formed(root) and result.is_empty() and completes(root, outcome) {
-      cost(outcome) == agreed_cents(root)
+    if is_well_formed(root) and result.is_empty() and completes(root, outcome, none) {
+      cost(outcome) == agreed_cents(root, none)
     }
   } by {
     settled_costs_what_is_agreed(root, outcome)
@@ -189,8 +190,8 @@ fn condition(root: Node, route: [Int]) -> Text {
 }
 
 fn priced(take label: Text, scheme: Scheme, route: [Int]) -> Line {
-  node = scheme.root.at(route)
-  (cheapest, dearest) = (price_of(node, :cheapest), price_of(node, :dearest))
+  cheapest = price_at(scheme.root, route, :cheapest)
+  dearest = price_at(scheme.root, route, :dearest)
   var notes = List<Text>()
   if dearest != cheapest { notes.push("to {shown(dearest)}") }
   if scheme.excess_with(route) is some(excess) { notes.push("(over budget by {shown(excess)})") }

@@ -1,6 +1,9 @@
 import ./answers { choose }
 import ./driver { Driver, escape }
-import ./model { agreed_items, agreed_nodes, all_nodes, completions, cost_of, range_of, total_of }
+import ./model {
+  agreed_items, agreed_nodes, agreed_subtotal, all_nodes, branch_completions, completions, cost_of,
+  range_of,
+}
 import ./money { Money, Price }
 import ./samples {
   Sketch, SmallAmount, chosen, extra, group, item, living_room, package, rejected, room, sketched,
@@ -76,8 +79,8 @@ fn paragraphs(scheme: Scheme) -> List<List<Text>> {
     .map(part => { part.lines().map(line => line.words().list().join(" ")) })
 }
 
-fn name_and_cost(node: Node) -> Text {
-  if node.kind is :item(_) { "{node.name} {shown(cost_of(node))}" } else { node.name }
+fn name_and_cost(root: Node, node: Node) -> Text {
+  if node.kind is :item(_) { "{node.name} {shown(cost_of(root, node))}" } else { node.name }
 }
 
 test "the printed selection and totals are the model's" (sketch: Sketch, budget: SmallAmount) {
@@ -88,11 +91,11 @@ test "the printed selection and totals are the model's" (sketch: Sketch, budget:
   decided = agreed.filter(node => node.kind is :item(_) or node.answer == :yes)
   expected = agreed
     .filter(node => all_nodes(node).any(inner => decided.has(inner)))
-    .map(node => name_and_cost(node))
+    .map(node => name_and_cost(root, node))
   expect listed == if expected.is_empty() { ["Nothing is agreed yet."] } else { expected }
 
   (cheapest, dearest) = range_of(completions(root))
-  var figures: List<Text> = ["Total agreed {shown(total_of(agreed_items(root)))}"]
+  var figures: List<Text> = ["Total agreed {shown(agreed_subtotal(root))}"]
   if questions != ["None. Everything is settled."] {
     figures.append(["Cheapest finish {shown(cheapest)}", "Dearest finish {shown(dearest)}"])
   }
@@ -102,7 +105,7 @@ test "the printed selection and totals are the model's" (sketch: Sketch, budget:
 }
 
 fn model_figures(root: Node, node: Node, limit: Money) -> Text {
-  (cheapest, dearest) = range_of(completions(node))
+  (cheapest, dearest) = range_of(branch_completions(root, node))
   (least, _) = range_of(completions(root, node.id))
   upper = if dearest > cheapest { " to {shown(dearest)}" } else { "" }
   excess = if least > limit { " (over budget by {shown(least - limit)})" } else { "" }

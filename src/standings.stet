@@ -1,6 +1,10 @@
 // Where each node stands with the client, read straight off the outline. The claims about rows are
 // stated in these terms, which call none of the code that lists them.
-import ./outcomes { Outcome, completes, completes_with, is_route, may_leave_out, may_pick }
+import ./costs { Percent }
+import ./outcomes {
+  Outcome, completes, completes_with, discount_at, discount_taken, is_route, may_leave_out,
+  may_pick,
+}
 import ./outline { Node, node_at }
 import ./rows { Role, Row }
 
@@ -47,6 +51,7 @@ pub spec fn is_row_of(root: Node, row: Row) -> Bool {
     and row.name == node.name
     and row.kind == node.kind
     and row.answer == node.answer
+    and row.discount == discount_at(root, row.route, none)
     and row.role == role_at(root, row.route)
     and (row.standing == :left_out) == is_left_out(root, row.route)
     and (row.standing == :agreed) == is_agreed(root, row.route)
@@ -60,6 +65,7 @@ pub spec fn row_at(root: Node, route: List<Int>) -> Row {
     name: node.name,
     kind: node.kind,
     answer: node.answer,
+    discount: discount_at(root, route, none),
     route,
     role: role_at(root, route),
     standing: if is_left_out(root, route) {
@@ -90,19 +96,24 @@ pub spec fn includes(outcome: Outcome, route: [Int]) -> Bool {
 
 // No way of completing the scheme buys something that's left out. For anything else, completing the
 // scheme "with it" means just that: it's bought, and all of the client's answers stand.
-pub proof fn left_out_is_never_bought(root: Node, route: [Int], outcome: Outcome) {
+pub proof fn left_out_is_never_bought(
+  root: Node,
+  route: [Int],
+  outcome: Outcome,
+  around: Percent?,
+) {
   claim if is_route(root, route) {
-    (completes(root, outcome) and includes(outcome, route))
-      == (not is_left_out(root, route) and completes_with(root, route, outcome))
+    (completes(root, outcome, around) and includes(outcome, route))
+      == (not is_left_out(root, route) and completes_with(root, route, outcome, around))
   }
 
   if route.size == 0 or not is_route(root, route) { return }
-  step = route[0]
+  (step, taken) = (route[0], discount_taken(root, around))
   if outcome is :all(parts) and step < parts.size {
-    left_out_is_never_bought(root.children[step], route[1..], parts[step])
+    left_out_is_never_bought(root.children[step], route[1..], parts[step], taken)
   }
 
   if outcome is :one(_, picked) {
-    left_out_is_never_bought(root.children[step], route[1..], picked)
+    left_out_is_never_bought(root.children[step], route[1..], picked, taken)
   }
 }

@@ -6,11 +6,11 @@ spec fn is_settled(root: Node) -> Bool {
 }
 
 proof fn settled_costs_what_is_agreed(root: Node, outcome: Outcome) {
-  claim if is_well_formed(root) and is_settled(root) and completes(root, outcome) {
-    cost(outcome) == agreed_cents(root)
+  claim if is_well_formed(root) and is_settled(root) and completes(root, outcome, none) {
+    cost(outcome) == agreed_cents(root, none)
   }
 
-  if is_well_formed(root) and is_settled(root) and completes(root, outcome) {
+  if is_well_formed(root) and is_settled(root) and completes(root, outcome, none) {
     settled_branch(root, row_at(root, []), outcome)
   }
 }
@@ -18,16 +18,16 @@ proof fn settled_costs_what_is_agreed(root: Node, outcome: Outcome) {
 proof fn settled_branch(root: Node, row: Row, outcome: Outcome) {
   require is_well_formed(root) and is_settled(root)
   require is_row_of(root, row) and row.standing != :left_out
-  require completes(node_at(root, row.route), outcome)
+  require completes(node_at(root, row.route), outcome, row.discount)
   decreases 40 - row.route.size
 
   spec node = node_at(root, row.route)
-  claim cost(outcome) == agreed_cents(node)
+  claim cost(outcome) == agreed_cents(node, row.discount)
 
   editing(root, row.route)
   if outcome is :all(parts) {
     prove every i in 0..parts.size {
-      cost(parts[i]) == agreed_share(node.kind, node.children[i])
+      cost(parts[i]) == agreed_share(node.kind, node.children[i], row.discount)
     } by {
       settled_part(root, row, i)
       if node.children[i].answer != :no {
@@ -40,7 +40,7 @@ proof fn settled_branch(root: Node, row: Row, outcome: Outcome) {
   if outcome is :one(index, picked) {
     settled_part(root, row, index)
     settled_branch(root, row_at(root, row.route + [index]), picked)
-    only_the_pick_counts(node, index)
+    only_the_pick_counts(node, index, row.discount)
   }
 }
 
@@ -64,9 +64,10 @@ proof fn settled_part(root: Node, row: Row, index: Int) {
   prove not is_open(root, :whether(child))
 }
 
-proof fn only_the_pick_counts(group: Node, index: Int) {
+proof fn only_the_pick_counts(group: Node, index: Int, around: Percent?) {
   require group.kind is :group and children_fit(group)
   require 0 <= index < group.children.size and group.children[index].answer == :yes
 
-  claim agreed_cents(group) == agreed_cents(group.children[index])
+  claim agreed_cents(group, around)
+    == agreed_cents(group.children[index], discount_taken(group, around))
 }
