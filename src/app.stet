@@ -153,6 +153,10 @@ pub fn App.ask_quantity(edit self) {
   }
 }
 
+pub fn App.ask_discount(edit self) {
+  @form = Form.for_discount(@scheme().root.at(@current().route))
+}
+
 // Carries out the form and closes it, unless it has a mistake.
 pub fn App.submit(edit self) {
   typed = @form.take() else return
@@ -178,6 +182,7 @@ fn App.carry_out(edit self, typed: Form) {
     }
     :revise => @propose(edits.revise(root, row, typed.read_name(), typed.read_lot(row)))
     :quantity => @propose(edits.revise(root, row, row.name, typed.read_lot(row)))
+    :discount => @propose(edits.set_discount(root, row, typed.read_percent(:discount)))
     :budget => @propose_scheme(Scheme { root, budget: typed.read_budget() })
   }
 }

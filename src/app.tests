@@ -1,6 +1,6 @@
 // Plays generated sessions through the real keys and screen, and checks the rules after each step.
 import ./choices { headlines }
-import ./costs { Lot }
+import ./costs { Lot, Percent }
 import ./driver { Driver, down, escape, left }
 import ./model {
   agreed_items, agreed_subtotal, all_nodes, branch_completions, chosen_items, completions,
@@ -15,31 +15,33 @@ import ./samples {
 import ./scheme_file
 
 // `fields` is what's typed into the form, if the key opens one. A # stands for the step's amount,
-// a * for its quantity, and \x15 clears a field.
-table Action   | key: Str | fields: Str {
-  choose       | "y"      | ""
-  reject       | "n"      | ""
-  reopen       | "c"      | ""
-  remove       | "d"      | ""
-  toggle_extra | "o"      | ""
-  toggle_kind  | "t"      | ""
-  move_up      | "K"      | ""
-  move_down    | "J"      | ""
-  move_in      | ">"      | ""
-  move_out     | "<"      | ""
-  carry        | "m"      | ""
-  undo         | "u"      | ""
-  fold         | "\x1b[D" | ""
-  unfold       | "\x1b[C" | ""
-  add_item     | "a"      | "New;#"
-  add_extra    | "e"      | "New;#"
-  add_package  | "p"      | "New"
-  add_group    | "g"      | "New"
-  rename       | "\r"     | "\x15Renamed;"
-  reprice      | "\r"     | ";#"
-  set_quantity | "x"      | "*"
-  set_budget   | "b"      | "#"
-  clear_budget | "b"      | "\x15"
+// a * for its quantity, a % for its discount, and \x15 clears a field.
+table Action     | key: Str | fields: Str {
+  choose         | "y"      | ""
+  reject         | "n"      | ""
+  reopen         | "c"      | ""
+  remove         | "d"      | ""
+  toggle_extra   | "o"      | ""
+  toggle_kind    | "t"      | ""
+  move_up        | "K"      | ""
+  move_down      | "J"      | ""
+  move_in        | ">"      | ""
+  move_out       | "<"      | ""
+  carry          | "m"      | ""
+  undo           | "u"      | ""
+  fold           | "\x1b[D" | ""
+  unfold         | "\x1b[C" | ""
+  add_item       | "a"      | "New;#"
+  add_extra      | "e"      | "New;#"
+  add_package    | "p"      | "New"
+  add_group      | "g"      | "New"
+  rename         | "\r"     | "\x15Renamed;"
+  reprice        | "\r"     | ";#"
+  set_quantity   | "x"      | "*"
+  set_discount   | "%"      | "%"
+  clear_discount | "%"      | "\x15"
+  set_budget     | "b"      | "#"
+  clear_budget   | "b"      | "\x15"
 }
 
 data Step {
@@ -48,6 +50,7 @@ data Step {
   amount: SmallAmount,
   has_cents: Bool,
   quantity: SmallQuantity = 2.5,
+  discount: Percent = 10,
   folds_while_carrying: Bool,
   destination: u8,
   goes_ahead: Bool,
@@ -58,7 +61,10 @@ type Steps = List<Step> where it.size <= 10
 fn Step.price(self) -> Price { Price(Money.units(100 * @amount + Int(@has_cents))) }
 
 fn Step.typed(self) -> Text {
-  @action.fields.replace("#", @price().text()).replace("*", @quantity.text())
+  @action.fields
+    .replace("#", @price().text())
+    .replace("*", @quantity.text())
+    .replace("%", @discount.text())
 }
 
 fn go_to_row(edit screen: Driver, row: u8) {
@@ -146,6 +152,8 @@ fn edited(step: Step, target: Node, parent: Node?) -> Node {
       ..target,
       kind: :item(Lot { ..lot, quantity: step.quantity }),
     }
+    (:set_discount, _) => Node { ..target, discount: step.discount }
+    (:clear_discount, _) => Node { ..target, discount: none }
     (:toggle_kind, :group) => Node { ..target, kind: :package }
     (:toggle_kind, :package) if parent is not none => Node { ..target, kind: :group }
     (:toggle_extra, _) if parent?.kind is some(:package) => Node {

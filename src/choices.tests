@@ -84,6 +84,17 @@ test "undoing a move into a chosen package asks" {
   expect screen.shows("Agreed 1,820.00")
 }
 
+test "a discount doesn't ask, and applies only to what's in its branch now" {
+  var screen = having_chosen(["Antique mirror", "Reading corner"])
+  screen.press("%20\r")
+  expect not screen.is_asking() and screen.shows("Agreed 2,276.00")
+  screen.carry("Antique mirror", "Reading corner")
+  expect not screen.is_asking() and screen.shows("Agreed 2,146.00")
+  expect screen.line("Antique mirror").starts_with("[✓] Antique mirror 520.00 520.00")
+  screen.press(each("u", "<"))
+  expect not screen.is_asking() and screen.shows("Agreed 2,276.00")
+}
+
 test "a choice that becomes a required part is said to be still bought" {
   var screen = having_chosen(["Reading corner"])
   screen.press("o")

@@ -8,9 +8,15 @@ pub type Quantity = Count where 0.01 <= it <= 9_999.99
 pub type Rate = Decimal(2)
 pub type Percent = Rate where 0 <= it <= 100
 
+// Quantities and percentages are typed as amounts are.
 pub fn parse_quantity(typed: Str) -> Quantity? {
   number = try parse_price(typed)
   Quantity.of(Count.units(number.units))
+}
+
+pub fn parse_percent(typed: Str) -> Percent? {
+  number = try parse_price(typed.trim().trim_suffix("%"))
+  Percent.of(Rate.units(number.units))
 }
 
 // Writes a number without its spare zeros, as in 14.5.

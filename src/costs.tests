@@ -22,3 +22,11 @@ test "price times quantity may reach the highest price, but not pass it by any p
 test "a quantity that's shown can be typed back in" (quantity: Quantity) {
   expect parse_quantity(briefly(quantity)) == quantity
 }
+
+test "a percentage that's shown can be typed back in, with or without its sign" (percent: Percent) {
+  expect parse_percent(briefly(percent) + each("", "%", " % ")) == percent
+}
+
+test "what isn't clearly a percentage is refused" {
+  expect parse_percent(each("%", "%5", "5%%", "1%0", "8,25", "1e1", ".", "+5")) is none
+}

@@ -1,8 +1,8 @@
 // The designer's changes to the outline. Each function returns a new outline, for the caller to
 // propose. An answer is dropped when the question that it answered is gone.
-import ./costs { Lot }
+import ./costs { Lot, Percent }
 import ./outcomes { is_route }
-import ./outline { Id, Name, Node, node_at }
+import ./outline { Id, Name, Node, node_at, replaced }
 import ./rows { Row, row_in_parent, row_with_id }
 import ./scheme { max_nesting }
 import ./standings { is_row_of }
@@ -175,6 +175,17 @@ pub fn revise(take root: Node, row: Row, name: Name, lot: Lot?) -> Node {
     if node.kind is :item(_) and lot is some(revised) { node.kind = :item(revised) }
   })
 
+  root
+}
+
+pub fn set_discount(take root: Node, row: Row, discount: Percent?) -> Node {
+  proved require is_well_formed(root) and is_row_of(root, row)
+
+  claim is_well_formed(result) and has_same_ids(result, old root)
+  claim result == replaced(old root, row.route, Node { ..node_at(old root, row.route), discount })
+
+  proof editing(root, row.route)
+  root.change_at(row.route, node => node.discount = discount)
   root
 }
 

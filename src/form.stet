@@ -1,7 +1,7 @@
 // What's being typed into a dialog, and how it's read.
 import unicode
 import extra/tui { Event }
-import ./costs { Lot, Quantity, briefly, is_within_limit, parse_quantity }
+import ./costs { Lot, Percent, Quantity, briefly, is_within_limit, parse_percent, parse_quantity }
 import ./money { Price, parse_price, shown }
 import ./outline { Id, Kind, Name, Node, is_name }
 import ./rows { Row }
@@ -13,12 +13,13 @@ pub table Addition | noun: Str {
   group            | "pick-one group"
 }
 
-pub type Purpose = add(Addition) | revise | quantity | budget
+pub type Purpose = add(Addition) | revise | quantity | discount | budget
 
 pub table Field | title: Str {
   name          | "Name"
   amount        | "Amount"
   quantity      | "Quantity"
+  discount      | "Discount"
 }
 
 pub table Problem | message: Str {
@@ -26,6 +27,7 @@ pub table Problem | message: Str {
   bad_name        | "A name can't have tabs or other control characters."
   bad_amount      | "Type an amount from 0 up, such as 1250 or 1,250.50."
   bad_quantity    | "Type a quantity from 0.01 to 9,999.99, with at most two decimals."
+  bad_percent     | "Type a percentage from 0 to 100, with at most two decimals."
   too_costly      | "Price times quantity can't be more than 999,999,999,999.99."
 }
 
@@ -60,6 +62,15 @@ pub fn Form.for_quantity(name: Name, quantity: Quantity) -> Form {
     title: "Quantity of “{name}” (blank for 1)",
     purpose: :quantity,
     entries: [Entry { field: :quantity, text: briefly(quantity) }],
+  }
+}
+
+pub fn Form.for_discount(node: Node) -> Form {
+  text = if node.discount is some(percent) { briefly(percent) } else { "" }
+  Form {
+    title: "Percentage off “{node.name}” (blank to remove)",
+    purpose: :discount,
+    entries: [Entry { field: :discount, text }],
   }
 }
 
@@ -114,6 +125,12 @@ fn Form.read_quantity(self) -> Quantity {
   typed = @text_in(:quantity)
   if typed.is_blank() { return 1 }
   parse_quantity(typed) else fail Mistake { field: :quantity, problem: :bad_quantity }
+}
+
+pub fn Form.read_percent(self, field: Field) -> Percent? {
+  typed = @text_in(field)
+  if typed.is_blank() { return none }
+  parse_percent(typed) else fail Mistake { field, problem: :bad_percent }
 }
 
 // The row's lot with the price or the quantity that was typed, or none if the row isn't an item.

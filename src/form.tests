@@ -197,3 +197,33 @@ test "only an item has a quantity" {
   expect screen.shows("Only an item has a quantity.")
   expect screen.app.form is none and screen.app.scheme().root == example_room()
 }
+
+test "% sets a row's discount, 0 keeps an item at full price, and blank removes it" {
+  var screen = Driver(example_room(), 6500)
+  for (name, percent) in [("Velvet set", "10"), ("Footstool", "25%"), ("Brass", "0")] {
+    screen.go_to(name)
+    screen.press("%{percent}\r")
+  }
+
+  expect screen.line("Velvet sofa").contains(" 2,520.00 2,520.00")
+  expect screen.line("Footstool").contains(" 315.00 315.00")
+  expect screen.line("Brass").contains(" 180.00 180.00")
+  expect screen.line("Velvet set").contains(" 2,520.00 3,015.00")
+  screen.press("%{clear_field}\r")
+  expect screen.line("Brass").contains(" 162.00 162.00")
+  expect screen.line("Velvet set").contains(" 2,520.00 2,997.00")
+
+  // Enter alone doesn't make the set's discount the item's own.
+  before = copy screen.app.scheme()
+  screen.press("%\r")
+  expect screen.app.scheme() == before
+}
+
+test "a discount may be 100, but a bad one is refused, and its form stays open" {
+  var screen = Driver(example_room())
+  screen.go_to("Jute")
+  screen.press("%{each("100.01", "-5", "8.125")}\r")
+  expect screen.says(Problem.bad_percent.message) and screen.app.scheme().root == example_room()
+  screen.press(clear_field + "100%\r")
+  expect screen.line("Jute").starts_with("( ) Jute 0.00 0.00")
+}

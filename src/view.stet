@@ -21,13 +21,14 @@ const help = """
                                           g  add a pick-one group
   Getting around                          Enter  change the name or price
     ↑ ↓       go to a row                 x  set an item's quantity
-    ← →       fold or unfold              o  make it optional, or required
-                                          t  turn package into group, or back
-  The session                             d  delete
-    b  set the budget
-    u  undo                             Rearranging
-    s  look at the selection sheet        K J  move up or down (or Shift ↑ ↓)
-    q  finish, and print the sheet        > <  move in or out (or Shift → ←)
+    ← →       fold or unfold              %  set a discount
+                                          o  make it optional, or required
+  The session                             t  turn package into group, or back
+    b  set the budget                     d  delete
+    u  undo
+    s  look at the selection sheet      Rearranging
+    q  finish, and print the sheet        K J  move up or down (or Shift ↑ ↓)
+                                          > <  move in or out (or Shift → ←)
                                           m    pick it up, or put it down
 
   ( ) is an option, and exactly one in its group must be picked.
@@ -126,6 +127,7 @@ fn outline_keys(edit app: App) {
   if ui.is_pressed(:char('g')) { app.start_adding(:group) }
   if ui.is_pressed(:enter) { app.form = Form.to_revise(app.current()) }
   if ui.is_pressed(:char('x')) { app.ask_quantity() }
+  if ui.is_pressed(:char('%')) { app.ask_discount() }
   if ui.is_pressed(:char('b'), help: "budget") { app.form = Form.for_budget(app.scheme().budget) }
   if ui.is_pressed(:char('d')) or ui.is_pressed(:delete) { app.run(:remove) }
   if ui.is_pressed(:char('o')) { app.run(:toggle_extra) }
