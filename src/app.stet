@@ -183,7 +183,7 @@ fn App.carry_out(edit self, typed: Form) {
     :revise => @propose(edits.revise(root, row, typed.read_name(), typed.read_lot(row)))
     :quantity => @propose(edits.revise(root, row, row.name, typed.read_lot(row)))
     :discount => @propose(edits.set_discount(root, row, typed.read_percent(:discount)))
-    :budget => @propose_scheme(Scheme { root, budget: typed.read_budget() })
+    :budget => @propose_scheme(Scheme { ..@scheme(), budget: typed.read_budget() })
   }
 }
 
@@ -202,7 +202,7 @@ pub fn App.confirm(edit self) {
 fn App.propose(edit self, take root: Node) {
   proved require is_well_formed(root)
 
-  @propose_scheme(Scheme { root, budget: @scheme().budget })
+  @propose_scheme(Scheme { ..@scheme(), root })
 }
 
 fn App.propose_scheme(edit self, take draft: Scheme) {

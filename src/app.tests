@@ -440,7 +440,7 @@ test "the totals above the outline, and the line below it, are the model's" (
   steps: Steps,
 ) {
   play(sketch, Price(Money(2 * budget)), steps, (_, screen, _) => {
-    Scheme { root, budget: limit } = screen.app.scheme()
+    Scheme { root, budget: limit, rates: _ } = screen.app.scheme()
     agreed = shown(agreed_subtotal(root))
     (cheapest, dearest) = range_of(completions(root))
     mark = if limit is some(amount) { "┃ Budget {shown(amount)}" } else { "No budget yet" }

@@ -2,6 +2,7 @@
 import extra/term_ui as ui
 import extra/tui { Frame }
 import ./app { App }
+import ./charges { Rates }
 import ./money { Price }
 import ./outline { Node }
 import ./scheme { Scheme }
@@ -15,9 +16,14 @@ pub const escape = "\x1b"
 
 pub data Driver { app: App, session: ui.Session, frame: Frame }
 
-pub fn Driver.new(root: Node, budget: Price? = none, size: (Int, Int) = (80, 24)) -> Driver {
+pub fn Driver.new(
+  root: Node,
+  budget: Price? = none,
+  size: (Int, Int) = (80, 24),
+  rates: Rates = Rates {},
+) -> Driver {
   var driver = Driver {
-    app: App.new(Scheme { root, budget }),
+    app: App.new(Scheme { root, budget, rates }),
     session: ui.Session.new(size),
     frame: Frame.new(size),
   }

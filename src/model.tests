@@ -1,5 +1,6 @@
 // A slow model of a scheme, written from the spec's words: it lists every way to complete one. It
 // calls none of the code that it checks.
+import ./charges { Rates }
 import ./costs { Percent }
 import ./money { Money }
 import ./outline { Id, Node }
@@ -112,3 +113,18 @@ pub fn chosen_items(root: Node) -> List<Node> {
 }
 
 pub fn agreed_subtotal(root: Node) -> Money { agreed_items(root).sum(node => cost_of(root, node)) }
+
+pub fn fee_and_tax(subtotal: Money, rates: Rates) -> (Money, Money) {
+  fee = to_the_cent(i128(subtotal.units) * rates.fee.units, 10_000)
+  (fee, to_the_cent(i128((subtotal + fee).units) * rates.tax.units, 10_000))
+}
+
+pub fn with_charges(subtotal: Money, rates: Rates) -> Money {
+  (fee, tax) = fee_and_tax(subtotal, rates)
+  subtotal + fee + tax
+}
+
+// The completions, each with its own fee and tax.
+pub fn finishes(root: Node, rates: Rates, wanted: Id? = none) -> List<Completion> {
+  completions(root, wanted).map(way => Completion { ..way, total: with_charges(way.total, rates) })
+}

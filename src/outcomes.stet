@@ -2,6 +2,7 @@
 // call none of the code that works prices out.
 //
 // `around` is the discount of the nearest branch around a node that has one. The room has none.
+import ./charges { Rates }
 import ./costs { Lot, Percent }
 import ./outline { Kind, Node }
 
@@ -12,7 +13,7 @@ pub spec type Outcome =
   | all(List<Outcome>)  // what becomes of each part of a package
   | one(Int, Outcome)   // which option of a group is picked, and what becomes of it
 
-// What an outcome costs, in cents.
+// What an outcome costs before fee and tax, in cents.
 pub spec fn cost(outcome: Outcome) -> Int {
   match outcome {
     :left_out => 0
@@ -36,6 +37,21 @@ pub spec fn item_cents(lot: Lot, discount: Percent?) -> Int {
   off = if discount is some(percent) { percent.units } else { 0 }
   rounded(lot.price.units * (lot.quantity.units * (100_00 - off)), 100 * 100_00)
 }
+
+pub spec fn fee_cents(rates: Rates, subtotal: Int) -> Int {
+  rounded(subtotal * rates.fee.units, 100_00)
+}
+
+pub spec fn tax_cents(rates: Rates, subtotal: Int) -> Int {
+  rounded((subtotal + fee_cents(rates, subtotal)) * rates.tax.units, 100_00)
+}
+
+pub spec fn total_cents(rates: Rates, subtotal: Int) -> Int {
+  subtotal + fee_cents(rates, subtotal) + tax_cents(rates, subtotal)
+}
+
+// What the client pays for an outcome.
+pub spec fn paid(rates: Rates, outcome: Outcome) -> Int { total_cents(rates, cost(outcome)) }
 
 // Discounts never combine.
 pub spec fn discount_taken(node: Node, around: Percent?) -> Percent? {
@@ -117,6 +133,16 @@ pub spec fn is_least_with(root: Node, route: [Int], cents: Int, around: Percent?
   })
     and every outcome: Outcome {
       if completes_with(root, route, outcome, around) { cost(outcome) >= cents }
+    }
+}
+
+// The same, with the fee and tax.
+pub spec fn is_least_paid_with(root: Node, rates: Rates, route: [Int], cents: Int) -> Bool {
+  (any outcome: Outcome {
+    completes_with(root, route, outcome, none) and paid(rates, outcome) == cents
+  })
+    and every outcome: Outcome {
+      if completes_with(root, route, outcome, none) { paid(rates, outcome) >= cents }
     }
 }
 

@@ -4,8 +4,8 @@ import extra/tui { Frame, Run, Style, display_width, row_width }
 import ./app { App }
 import ./money { Money, shown }
 import ./outline { Answer, Node }
-import ./pricing { cheapest_with, price_at, price_of }
-import ./rows { Role, Row, agreed_total }
+import ./pricing { price_at }
+import ./rows { Role, Row }
 import ./scheme { Scheme }
 
 const min_name_width = 24
@@ -16,9 +16,9 @@ const over_style = Style { color: :red }
 
 // The budget, the totals, and a bar that compares them.
 pub fn summary(scheme: Scheme, width: Int) {
-  agreed = agreed_total(scheme.root)
-  cheapest = price_of(scheme.root, :cheapest)
-  dearest = price_of(scheme.root, :dearest)
+  agreed = scheme.agreed().total
+  cheapest = scheme.finish(:cheapest)
+  dearest = scheme.finish(:dearest)
   limit = if scheme.budget is some(budget) { "┃ Budget {shown(budget)}" } else { "No budget yet" }
   figures = [
     Run { text: "█ Agreed {shown(agreed)}  ", style: agreed_style },
@@ -33,6 +33,9 @@ pub fn summary(scheme: Scheme, width: Int) {
     height: :fixed(1),
     (edit frame) => draw_bar(edit frame, agreed, cheapest, dearest, scheme.budget),
   )
+  if scheme.rates.described() is some(rates) {
+    ui.text("Totals include {rates}. Row figures are before fee and tax.")
+  }
 }
 
 fn draw_bar(edit frame: Frame, agreed: Money, cheapest: Money, dearest: Money, budget: Money?) {
@@ -60,8 +63,10 @@ type Column = name | cheapest | dearest | note
 // outline. If the cursor's name is still cut short, it's given whole below the rows.
 pub fn outline(edit app: App, width: Size, height: Size) {
   rows = app.visible_rows()
-  amount_width = max(shown(sum_of_costs(app.scheme().root)).size, "Cheapest".size)
-  full_note_width = amount_width + "over by ".size
+  most = sum_of_costs(app.scheme().root)
+  amount_width = max(shown(most).size, "Cheapest".size)
+  excess_width = max(shown(app.scheme().rates.bill(most).total).size, amount_width)
+  full_note_width = excess_width + "over by ".size
   leftover = width - 2 * amount_width - min_name_width
   deepest = rows.map(row => row.route.size).max() else panic("the root is a row")
   has_notes = leftover >= full_note_width + max(deepest, min_indent_width)
@@ -98,7 +103,7 @@ fn is_name_cut(app: App, row: Row, width: Int) -> Bool {
   spare < 0 or (spare == 0 and row.kind is :group)
 }
 
-// No amount in the outline can be larger than this.
+// No figure beside a row can be larger than this.
 fn sum_of_costs(node: Node) -> Money {
   if node.kind is :item(lot) {
     lot.cost(none)
@@ -174,7 +179,7 @@ pub fn detail(scheme: Scheme, row: Row) {
     "With this, the cheapest finish is"
   }
 
-  total = cheapest_with(scheme.root, row.route)
+  total = scheme.finish_with(row.route)
   budget = scheme.budget else return ui.text("{lead} {shown(total)}.")
   if scheme.excess_with(row.route) is some(excess) {
     ui.text("{lead} {shown(total)}, which is {shown(excess)} over budget.", style: over_style)

@@ -1,4 +1,4 @@
-// What a branch of the outline can cost, and which options the budget still allows.
+// What a branch of the outline can cost, before fee and tax.
 //
 // `around` is the discount of the nearest branch around a node that has one. The room has none.
 part proofs/pricing
@@ -13,7 +13,7 @@ import ./outline { Node, node_at }
 
 pub type Extreme = cheapest | dearest
 
-spec fn is_as_good(cents: Int, other: Int, extreme: Extreme) -> Bool {
+pub spec fn is_as_good(cents: Int, other: Int, extreme: Extreme) -> Bool {
   if extreme == :cheapest { cents <= other } else { cents >= other }
 }
 
@@ -101,20 +101,4 @@ pub fn cheapest_with(root: Node, route: [Int], around: Percent? = none) -> Money
   on_route = cheapest_with(root.children[step], route[1..], discount)
   if root.kind is :group { return on_route }
   price_of(root, :cheapest, around) - share_of(root.children[step], :cheapest, discount) + on_route
-}
-
-// How far the node at the end of the route is out of reach, or none if it shouldn't dim.
-pub fn excess_with(root: Node, route: [Int], budget: Money) -> Money? {
-  claim if is_route(root, route) {
-    (result is not none) == every outcome: Outcome {
-      if completes_with(root, route, outcome, none) { cost(outcome) > budget.units }
-    }
-  }
-
-  claim if is_route(root, route) and result is some(excess) {
-    is_least_with(root, route, budget.units + excess.units, none)
-  }
-
-  total = cheapest_with(root, route)
-  if total > budget { total - budget } else { none }
 }

@@ -2,6 +2,7 @@ import ./model { completions }
 import ./samples {
   Sketch, chosen, discounted, extra, group, item, living_room, package, rejected, room, sketched,
 }
+import ./scheme { Scheme }
 
 fn range(node: Node) -> (Money, Money) { (price_of(node, :cheapest), price_of(node, :dearest)) }
 
@@ -35,8 +36,8 @@ test "the range is that of all the completions" (sketch: Sketch) {
 
 test "an option dims only once it costs a cent too much" {
   // The velvet set needs 2,000 for its sofa, 300 for paint and 300 for the cheaper rug.
-  expect excess_with(living_room(), [1, 1], 2600) is none
-  expect excess_with(living_room(), [1, 1], 2599.99) == 0.01
+  expect Scheme { root: living_room(), budget: 2600 }.excess_with([1, 1]) is none
+  expect Scheme { root: living_room(), budget: 2599.99 }.excess_with([1, 1]) == 0.01
 }
 
 test "an extra inside an option needs that option too" {

@@ -1,9 +1,11 @@
 // The proof that items inside a rejected package never count toward a total.
+import ./charges { Rates }
 import ./costs { Percent }
 import ./outcomes { Outcome, agreed_cents, completes, discount_taken, may_pick, settles_part }
 import ./outline { Node }
 import ./pricing { Extreme, price_of }
-import ./rows { agreed_total }
+import ./rows { agreed_subtotal }
+import ./scheme { Scheme }
 import ./standings { is_rejected }
 
 // The two outlines are the same, except for what's in the branches that were rejected.
@@ -19,11 +21,15 @@ spec fn differ_only_where_rejected(a: Node, b: Node) -> Bool {
 }
 
 // Whatever is put into a rejected branch, at any depth, the totals stay as they were.
-pub proof fn rejected_items_never_count(a: Node, b: Node, extreme: Extreme) {
+pub proof fn rejected_items_never_count(a: Node, b: Node, rates: Rates, extreme: Extreme) {
   require differ_only_where_rejected(a, b)
 
-  claim agreed_total(a) == agreed_total(b)
+  claim agreed_subtotal(a) == agreed_subtotal(b)
   claim price_of(a, extreme) == price_of(b, extreme)
+
+  // So do the fee and the tax.
+  claim Scheme { root: a, rates }.agreed() == Scheme { root: b, rates }.agreed()
+  claim Scheme { root: a, rates }.finish(extreme) == Scheme { root: b, rates }.finish(extreme)
 
   same_agreed(a, b, none)
   prove every outcome: Outcome { completes(a, outcome, none) == completes(b, outcome, none) } by {

@@ -75,8 +75,8 @@ pub fn row_with_id(root: Node, id: Id) -> Row {
     else panic("the id is that of a row in the outline")
 }
 
-// What the client has committed to so far.
-pub fn agreed_total(root: Node) -> Money {
+// What the client has committed to so far, before fee and tax.
+pub fn agreed_subtotal(root: Node) -> Money {
   claim result.units == agreed_cents(root, none)
 
   rows_of(root).sum(row => row.agreed_price())

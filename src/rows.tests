@@ -10,21 +10,21 @@ fn names(root: Node, standing: Standing) -> Text {
 test "only required parts are agreed before the client answers" {
   expect names(living_room(), :agreed) == "Room, Paint, Seating, Rug"
   expect names(living_room(), :left_out) == ""
-  expect agreed_total(living_room()) == 300
+  expect agreed_subtotal(living_room()) == 300
 }
 
 test "a pick leaves the other options out, with all that's in them" {
   set = package("Set", [item("Sofa", 2000), chosen(extra(item("Stool", 400)))])
   root = room([group("Seating", [chosen(item("Bench", 500)), set])])
   expect names(root, :left_out) == "Set, Sofa, Stool"
-  expect agreed_total(root) == 500
+  expect agreed_subtotal(root) == 500
 }
 
 test "a pick counts only once its package is agreed" {
   corner = extra(package("Corner", [group("Chair", [chosen(item("Oak", 700)), item("Ash", 5)])]))
-  expect agreed_total(room([corner])) == 0
-  expect agreed_total(room([rejected(corner)])) == 0
-  expect agreed_total(room([chosen(corner)])) == 700
+  expect agreed_subtotal(room([corner])) == 0
+  expect agreed_subtotal(room([rejected(corner)])) == 0
+  expect agreed_subtotal(room([chosen(corner)])) == 700
 }
 
 test "each row's route leads to its node" (sketch: Sketch) {
@@ -37,5 +37,5 @@ test "each row's route leads to its node" (sketch: Sketch) {
 }
 
 test "what's agreed never costs more than the cheapest outcome" (sketch: Sketch) {
-  expect agreed_total(sketched(sketch)) <= price_of(sketched(sketch), :cheapest)
+  expect agreed_subtotal(sketched(sketch)) <= price_of(sketched(sketch), :cheapest)
 }

@@ -1,20 +1,50 @@
-// A room's outline together with its budget, and what makes one well formed.
+// A room's outline together with its budget, fee and tax, and what makes one well formed.
+import ./charges { Bill, Rates }
 import ./money { Money, Price }
-import ./outcomes { Outcome, completes_with, cost, is_least_with, is_route }
+import ./outcomes {
+  Outcome, agreed_cents, completes, completes_with, is_least_paid_with, is_route, paid, total_cents,
+}
 import ./outline { Name, Node }
-import ./pricing
-import ./rows { role_of }
+import ./pricing { Extreme, cheapest_with, is_as_good, price_of }
+import ./rows { agreed_subtotal, role_of }
 import ./well_formed { is_consistent, is_well_formed, nests_within }
 
 // The JSON reader stops at 100 levels, and each level of the outline takes two.
 pub const max_nesting = 40
 
-pub data Scheme { root: Node, budget: Price? = none }
+pub data Scheme { root: Node, budget: Price? = none, rates: Rates = Rates {} }
 
 pub fn Scheme.empty() -> Scheme {
   claim is_well_formed(result.root)
 
   Scheme { root: Node { id: 0, name: "Room", kind: :package } }
+}
+
+// What the client has committed to pay so far.
+pub fn Scheme.agreed(self) -> Bill {
+  claim result.total.units == total_cents(@rates, agreed_cents(@root, none))
+
+  @rates.bill(agreed_subtotal(@root))
+}
+
+// What the client would pay for the cheapest or the dearest way of completing the scheme.
+pub fn Scheme.finish(self, extreme: Extreme) -> Money {
+  claim any outcome: Outcome {
+    completes(@root, outcome, none) and paid(@rates, outcome) == result.units
+  }
+
+  claim every outcome: Outcome {
+    if completes(@root, outcome, none) { is_as_good(result.units, paid(@rates, outcome), extreme) }
+  }
+
+  @rates.bill(price_of(@root, extreme)).total
+}
+
+// The least that the client could pay to complete the scheme with the node at the end of the route.
+pub fn Scheme.finish_with(self, route: [Int]) -> Money {
+  claim if is_route(@root, route) { is_least_paid_with(@root, @rates, route, result.units) }
+
+  @rates.bill(cheapest_with(@root, route)).total
 }
 
 // How far the node at the end of the route is out of reach. Nothing is, until there's a budget.
@@ -23,7 +53,7 @@ pub fn Scheme.excess_with(self, route: [Int]) -> Money? {
   claim if is_route(@root, route) {
     (result is not none)
       == (@budget is some(budget) and every outcome: Outcome {
-        if completes_with(@root, route, outcome, none) { cost(outcome) > budget.units }
+        if completes_with(@root, route, outcome, none) { paid(@rates, outcome) > budget.units }
       })
   }
 
@@ -31,10 +61,12 @@ pub fn Scheme.excess_with(self, route: [Int]) -> Money? {
   claim if is_route(@root, route) and result is some(excess) {
     excess > 0
       and @budget is some(budget)
-      and is_least_with(@root, route, budget.units + excess.units, none)
+      and is_least_paid_with(@root, @rates, route, budget.units + excess.units)
   }
 
-  pricing.excess_with(@root, route, try @budget)
+  budget = try @budget
+  total = @finish_with(route)
+  if total > budget { total - budget } else { none }
 }
 
 pub table Problem | message: LogLine {

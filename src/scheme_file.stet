@@ -1,6 +1,7 @@
 // A scheme as it's kept in a file: JSON that a person can read and edit.
 import json { Json }
 import system
+import ./charges { Rates }
 import ./costs { Lot, Percent, Quantity, is_within_limit }
 import ./money { Price }
 import ./outline { Answer, Id, Name, Node }
@@ -10,6 +11,8 @@ import ./well_formed { id_count, is_well_formed }
 data SavedScheme {
   name: Name,
   budget: Price? = none,
+  fee: Percent? = none,
+  tax: Percent? = none,
   discount: Percent? = none,
   contents: List<SavedNode>,
 }
@@ -45,6 +48,8 @@ pub fn encode(scheme: Scheme) -> Text {
   written = json.encode_deep(SavedScheme {
     name: scheme.root.name,
     budget: scheme.budget,
+    fee: if_set(scheme.rates.fee),
+    tax: if_set(scheme.rates.tax),
     discount: scheme.root.discount,
     contents,
   }) catch _ {
@@ -52,6 +57,10 @@ pub fn encode(scheme: Scheme) -> Text {
   }
 
   json.pretty(written) + "\n"
+}
+
+fn if_set(rate: Percent) -> Percent? {
+  if rate == 0 { none } else { rate }
 }
 
 pub fn decode(bytes: [u8]) -> Scheme {
@@ -63,6 +72,7 @@ pub fn decode(bytes: [u8]) -> Scheme {
   scheme = Scheme {
     root: Node { id: 0, name: saved.name, kind: :package, discount: saved.discount, children },
     budget: saved.budget,
+    rates: Rates { fee: saved.fee else 0, tax: saved.tax else 0 },
   }
 
   if scheme.flaw() is some(flaw) { fail flaw }

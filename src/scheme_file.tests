@@ -5,8 +5,13 @@ fn read_back(root: Node) -> Scheme { decode(encode(Scheme { root })) }
 
 fn with_contents(contents: Str) -> Text { `{"name":"Room","contents":[` + contents + "]}" }
 
-test "a scheme reads back as it was written" (sketch: Sketch, budget: Price?, discount: Percent?) {
-  original = Scheme { root: Node { ..sketched(sketch), discount }, budget }
+test "a scheme reads back as it was written" (
+  sketch: Sketch,
+  budget: Price?,
+  discount: Percent?,
+  rates: Rates,
+) {
+  original = Scheme { root: Node { ..sketched(sketch), discount }, budget, rates }
   expect decode(encode(original)) == original
 }
 
@@ -76,7 +81,7 @@ test "the deepest outline that's allowed reads back" {
   expect read_back(room([package("Box", [nest])])) fails Flaw { problem: :too_deep, .. }
 }
 
-test "a scheme with no quantity is saved just as it was before there were any" {
+test "a scheme with no quantity, discount, fee or tax is saved without them" {
   // The example was written by hand, without the cents that a save has always had.
   expect encode(decode(example_file)).replace(".00", "").bytes == example_file
 }

@@ -4,10 +4,12 @@ part proofs/sheet
 import extra/tui { display_width }
 import ./costs { Percent }
 import ./money { Money, shown }
-import ./outcomes { Outcome, agreed_cents, agreed_share, completes, cost, discount_taken }
+import ./outcomes {
+  Outcome, agreed_cents, agreed_share, completes, cost, discount_taken, total_cents,
+}
 import ./outline { Node, node_at }
-import ./pricing { price_at, price_of }
-import ./rows { Row, agreed_total, one_step_further, role_of, rows_of }
+import ./pricing { price_at }
+import ./rows { Row, one_step_further, role_of, rows_of }
 import ./scheme { Scheme }
 import ./standings { is_rejected, is_row_of, row_at }
 import ./well_formed { children_fit, editing, is_well_formed }
@@ -27,7 +29,8 @@ pub fn written(scheme: Scheme) -> Text {
     [Line { label: "SELECTION SHEET: {scheme.root.name}" }, Line {}]
       + selection(scheme.root)
       + [Line {}]
-      + totals(scheme)
+      + bill_lines(scheme)
+      + outlook(scheme)
       + [Line {}, Line { label: "OPEN QUESTIONS" }, Line {}]
       + question_lines(scheme)
   )
@@ -78,14 +81,34 @@ fn selection_line(row: Row) -> Line {
   Line { label: "{"  ".repeat(row.route.size)}{row.name}", amount }
 }
 
-fn totals(scheme: Scheme) -> List<Line> {
-  proved require is_well_formed(scheme.root)
+fn bill_lines(scheme: Scheme) -> List<Line> {
+  spec rates = scheme.rates
+  spec subtotal = agreed_cents(scheme.root, none)
+  claim result.last() is some(total) and cents_on(total) == total_cents(rates, subtotal)
 
-  claim result.first() is some(total) and cents_on(total) == agreed_cents(scheme.root, none)
+  // The first line is what the items come to, and the lines above the total add up to it.
+  claim result.first() is some(first) and cents_on(first) == subtotal
+  claim if result.size > 1 {
+    result[..result.size - 1].sum(line => cents_on(line)) == total_cents(rates, subtotal)
+  }
 
-  cheapest = price_of(scheme.root, :cheapest)
-  dearest = price_of(scheme.root, :dearest)
-  var lines: List<Line> = [Line { label: "  Total agreed", amount: agreed_total(scheme.root) }]
+  bill = scheme.agreed()
+  var lines = List<Line>()
+  if scheme.rates.fee > 0 { lines.push(Line { label: "  Fee", amount: bill.fee }) }
+  if scheme.rates.tax > 0 { lines.push(Line { label: "  Tax", amount: bill.tax }) }
+  if not lines.is_empty() {
+    lines.insert(0, Line { label: "  Subtotal", amount: bill.subtotal })
+  }
+
+  lines.push(Line { label: "  Total agreed", amount: bill.total })
+  lines
+}
+
+// Where the total may end up, and what it includes.
+fn outlook(scheme: Scheme) -> List<Line> {
+  cheapest = scheme.finish(:cheapest)
+  dearest = scheme.finish(:dearest)
+  var lines = List<Line>()
   if not open_questions(scheme.root).is_empty() {
     lines.push(Line { label: "  Cheapest finish", amount: cheapest })
     lines.push(Line { label: "  Dearest finish", amount: dearest })
@@ -94,6 +117,14 @@ fn totals(scheme: Scheme) -> List<Line> {
   if scheme.budget is some(budget) {
     note = if cheapest > budget { "exceeded by at least {shown(cheapest - budget)}" } else { "" }
     lines.push(Line { label: "  Budget", amount: budget, note })
+  }
+
+  if scheme.rates.described() is some(rates) {
+    lines.append([
+      Line {},
+      Line { label: "  Totals include {rates}, as do amounts over budget." },
+      Line { label: "  The figures beside items and open questions are before fee and tax." },
+    ])
   }
 
   lines

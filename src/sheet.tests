@@ -1,8 +1,9 @@
 import ./answers { choose }
+import ./charges { Rates }
 import ./driver { Driver, escape }
 import ./model {
   agreed_items, agreed_nodes, agreed_subtotal, all_nodes, branch_completions, completions, cost_of,
-  range_of,
+  fee_and_tax, finishes, range_of, with_charges,
 }
 import ./money { Money, Price }
 import ./samples {
@@ -83,10 +84,15 @@ fn name_and_cost(root: Node, node: Node) -> Text {
   if node.kind is :item(_) { "{node.name} {shown(cost_of(root, node))}" } else { node.name }
 }
 
-test "the printed selection and totals are the model's" (sketch: Sketch, budget: SmallAmount) {
-  (root, limit) = (sketched(sketch), Price(Money(budget)))
-  [_, listed, sums, _, questions] =
-    paragraphs(Scheme { root, budget: limit }) else panic("five parts")
+test "the printed selection and totals are the model's" (
+  sketch: Sketch,
+  budget: SmallAmount,
+  charged: Rates,
+) {
+  (root, limit, rates) = (sketched(sketch), Price(Money(budget)), each(Rates {}, charged))
+  parts = paragraphs(Scheme { root, budget: limit, rates })
+  expect parts.size == if rates == Rates {} { 5 } else { 6 }
+  (listed, sums, questions) = (parts[1], parts[2], parts[parts.size - 1])
   agreed = agreed_nodes(root)[1..]
   decided = agreed.filter(node => node.kind is :item(_) or node.answer == :yes)
   expected = agreed
@@ -94,8 +100,14 @@ test "the printed selection and totals are the model's" (sketch: Sketch, budget:
     .map(node => name_and_cost(root, node))
   expect listed == if expected.is_empty() { ["Nothing is agreed yet."] } else { expected }
 
-  (cheapest, dearest) = range_of(completions(root))
-  var figures: List<Text> = ["Total agreed {shown(agreed_subtotal(root))}"]
+  (cheapest, dearest) = range_of(finishes(root, rates))
+  subtotal = agreed_subtotal(root)
+  (fee, tax) = fee_and_tax(subtotal, rates)
+  var figures = List<Text>()
+  if rates != Rates {} { figures.push("Subtotal {shown(subtotal)}") }
+  if rates.fee != 0 { figures.push("Fee {shown(fee)}") }
+  if rates.tax != 0 { figures.push("Tax {shown(tax)}") }
+  figures.push("Total agreed {shown(with_charges(subtotal, rates))}")
   if questions != ["None. Everything is settled."] {
     figures.append(["Cheapest finish {shown(cheapest)}", "Dearest finish {shown(dearest)}"])
   }
@@ -104,16 +116,16 @@ test "the printed selection and totals are the model's" (sketch: Sketch, budget:
   expect sums == figures + ["Budget {shown(limit)}{excess}"]
 }
 
-fn model_figures(root: Node, node: Node, limit: Money) -> Text {
+fn model_figures(root: Node, node: Node, limit: Money, rates: Rates) -> Text {
   (cheapest, dearest) = range_of(branch_completions(root, node))
-  (least, _) = range_of(completions(root, node.id))
+  (least, _) = range_of(finishes(root, rates, node.id))
   upper = if dearest > cheapest { " to {shown(dearest)}" } else { "" }
   excess = if least > limit { " (over budget by {shown(least - limit)})" } else { "" }
   "{shown(cheapest)}{upper}{excess}"
 }
 
-test "the printed questions are the model's" (sketch: Sketch, budget: SmallAmount) {
-  (root, limit) = (sketched(sketch), Price(Money(budget)))
+test "the printed questions are the model's" (sketch: Sketch, budget: SmallAmount, charged: Rates) {
+  (root, limit, rates) = (sketched(sketch), Price(Money(budget)), each(Rates {}, charged))
   in_play = all_nodes(root).filter(node => completions(root).any(way => way.bought.has(node.id)))
   extras = in_play
     .filter(node => node.kind is :package)
@@ -130,7 +142,9 @@ test "the printed questions are the model's" (sketch: Sketch, budget: SmallAmoun
     if extras.has(node) {
       number += 1
       condition = if around.size > 1 { " (with {around[around.size - 2].name})" } else { "" }
-      expected.push("{number}. Include {node.name}{condition}? {model_figures(root, node, limit)}")
+      expected.push(
+        "{number}. Include {node.name}{condition}? {model_figures(root, node, limit, rates)}"
+      )
     }
 
     if node.kind is :group and node.children.all(option => option.answer != :yes) {
@@ -139,19 +153,19 @@ test "the printed questions are the model's" (sketch: Sketch, budget: SmallAmoun
       expected.push("{number}. Which one for {node.name}{condition}?")
       if node.children.is_empty() { expected.push("It has no options yet, so it isn't priced.") }
       for option in node.children.filter(each => in_play.has(each)) {
-        expected.push("{option.name} {model_figures(root, option, limit)}")
+        expected.push("{option.name} {model_figures(root, option, limit, rates)}")
       }
     }
   }
 
   if expected.is_empty() { expected.push("None. Everything is settled.") }
-  expect paragraphs(Scheme { root, budget: limit }).last() == expected
+  expect paragraphs(Scheme { root, budget: limit, rates }).last() == expected
 }
 
 test "the listed items add up to the total" (sketch: Sketch) {
   root = sketched(sketch)
   amounts = selection(root).filter_map(line => line.amount)
-  expect amounts.sum(amount => amount) == agreed_total(root)
+  expect amounts.sum(amount => amount) == Scheme { root }.agreed().subtotal
 }
 
 test "answering just the open questions settles everything" (sketch: Sketch) {
@@ -167,7 +181,7 @@ test "answering just the open questions settles everything" (sketch: Sketch) {
   }
 
   expect rows_of(root).all(row => row.standing != :undecided)
-  expect agreed_total(root) == price_of(root, :dearest)
+  expect Scheme { root }.agreed().total == Scheme { root }.finish(:dearest)
 }
 
 test "the sheet can be looked at during the session" {
@@ -199,4 +213,24 @@ test "beside a name of any length, short lines keep their amounts in one column 
     expect paint.find_bytes("30.00") is some(column) and lamp.find_bytes(" 5.00") == column
     expect paragraphs(screen.app.scheme())[1].has("{long.name} {shown(price)}")
   }
+}
+
+test "twelve items at the highest price add up with the highest fee and tax" {
+  root = room(List.filled(12, item("Piano", 999_999_999_999.99)))
+  screen = Driver(root, rates: Rates { fee: 100, tax: 100 })
+  expect paragraphs(screen.app.scheme())[2].last() == "Total agreed 47,999,999,999,999.52"
+  expect screen.shows("Agreed 47,999,999,999,999.52")
+}
+
+test "the sheet and the screen give just the rates that are set, and say what's before them" {
+  (rates, said) = each(
+    (Rates { fee: 12 }, "12% fee"),
+    (Rates { tax: 8.25 }, "8.25% tax"),
+    (Rates { fee: 99.99, tax: 10.25 }, "99.99% fee and 10.25% tax"),
+  )
+  var screen = Driver(living_room(), rates: rates)
+  expect screen.shows("Totals include {said}. Row figures are before fee and tax.")
+  screen.press("s")
+  expect screen.shows("Totals include {said}, as do amounts over budget.")
+  expect screen.shows("The figures beside items and open questions are before fee and tax.")
 }
