@@ -184,6 +184,7 @@ fn App.carry_out(edit self, typed: Form) {
     :quantity => @propose(edits.revise(root, row, row.name, typed.read_lot(row)))
     :discount => @propose(edits.set_discount(root, row, typed.read_percent(:discount)))
     :budget => @propose_scheme(Scheme { ..@scheme(), budget: typed.read_budget() })
+    :rates => @propose_scheme(Scheme { ..@scheme(), rates: typed.read_rates() })
   }
 }
 

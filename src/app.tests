@@ -1,10 +1,11 @@
 // Plays generated sessions through the real keys and screen, and checks the rules after each step.
+import ./charges { Rates }
 import ./choices { headlines }
 import ./costs { Lot, Percent }
 import ./driver { Driver, down, escape, left }
 import ./model {
-  agreed_items, agreed_subtotal, all_nodes, branch_completions, chosen_items, completions,
-  is_settled, node_with_id, parent_of, range_of,
+  agreed_items, agreed_subtotal, all_nodes, branch_completions, chosen_items, completions, finishes,
+  is_settled, node_with_id, parent_of, range_of, with_charges,
 }
 import ./money { Money, Price, shown }
 import ./outline { Answer }
@@ -15,7 +16,7 @@ import ./samples {
 import ./scheme_file
 
 // `fields` is what's typed into the form, if the key opens one. A # stands for the step's amount,
-// a * for its quantity, a % for its discount, and \x15 clears a field.
+// a word in capitals for another of its numbers, and \x15 clears a field.
 table Action     | key: Str | fields: Str {
   choose         | "y"      | ""
   reject         | "n"      | ""
@@ -37,11 +38,12 @@ table Action     | key: Str | fields: Str {
   add_group      | "g"      | "New"
   rename         | "\r"     | "\x15Renamed;"
   reprice        | "\r"     | ";#"
-  set_quantity   | "x"      | "*"
-  set_discount   | "%"      | "%"
+  set_quantity   | "x"      | "QUANTITY"
+  set_discount   | "%"      | "DISCOUNT"
   clear_discount | "%"      | "\x15"
   set_budget     | "b"      | "#"
   clear_budget   | "b"      | "\x15"
+  set_rates      | "f"      | "FEE;TAX"
 }
 
 data Step {
@@ -51,6 +53,7 @@ data Step {
   has_cents: Bool,
   quantity: SmallQuantity = 2.5,
   discount: Percent = 10,
+  rates: Rates = Rates { fee: 12, tax: 8.25 },
   folds_while_carrying: Bool,
   destination: u8,
   goes_ahead: Bool,
@@ -63,8 +66,10 @@ fn Step.price(self) -> Price { Price(Money.units(100 * @amount + Int(@has_cents)
 fn Step.typed(self) -> Text {
   @action.fields
     .replace("#", @price().text())
-    .replace("*", @quantity.text())
-    .replace("%", @discount.text())
+    .replace("QUANTITY", @quantity.text())
+    .replace("DISCOUNT", @discount.text())
+    .replace("FEE", @rates.fee.text())
+    .replace("TAX", @rates.tax.text())
 }
 
 fn go_to_row(edit screen: Driver, row: u8) {
@@ -83,6 +88,7 @@ fn begin(edit screen: Driver, step: Step) {
   expect screen.app.form is none
   if step.action == :set_budget { expect screen.app.scheme().budget == amount }
   if step.action == :clear_budget { expect screen.app.scheme().budget is none }
+  if step.action == :set_rates { expect screen.app.scheme().rates == step.rates }
   if step.action == :reprice and screen.app.current().kind is :item(lot) {
     expect lot.price == amount
   }
@@ -95,8 +101,14 @@ fn begin(edit screen: Driver, step: Step) {
 }
 
 // Calls `check` with the outline before each step, and whether the step's warning was accepted.
-fn play(sketch: Sketch, budget: Price?, steps: Steps, check: fn(Node, Driver, Bool)) {
-  var screen = Driver(sketched(sketch), budget, (100, 30))
+fn play(
+  sketch: Sketch,
+  budget: Price?,
+  rates: Rates?,
+  steps: Steps,
+  check: fn(Node, Driver, Bool),
+) {
+  var screen = Driver(sketched(sketch), budget, (100, 30), rates else Rates {})
   for step in steps {
     before = copy screen.app.scheme()
     begin(edit screen, step)
@@ -114,6 +126,7 @@ fn play(sketch: Sketch, budget: Price?, steps: Steps, check: fn(Node, Driver, Bo
       expect screen.app.scheme().budget == before.budget
     }
 
+    if step.action is not :set_rates | :undo { expect screen.app.scheme().rates == before.rates }
     check(before.root, screen, is_warned and step.goes_ahead)
   }
 }
@@ -274,7 +287,7 @@ test "a step does what was asked in the living room" {
 }
 
 test "no choice is undone without a warning" (sketch: Sketch, steps: Steps) {
-  play(sketch, none, steps, (before, screen, was_warned) => {
+  play(sketch, none, none, steps, (before, screen, was_warned) => {
     if was_warned { return }
     after = screen.app.scheme().root
     (ways_before, ways_after) = (completions(before), completions(after))
@@ -354,19 +367,25 @@ test "chosen items stay chosen, or are named, in nested packages" {
   follow_chosen_items(root, u8(each(0, 4, 9)))
 }
 
+// The rates have a line of their own, above the rows.
+fn first_row_line(screen: Driver) -> Int {
+  if screen.app.scheme().rates == Rates {} { 3 } else { 4 }
+}
+
 test "a row is drawn dim exactly when every completion with it is over budget" (
   sketch: Sketch,
   budget: SmallAmount,
+  rates: Rates?,
   steps: Steps,
 ) {
-  play(sketch, Price(Money(2 * budget)), steps, (_, screen, _) => {
+  play(sketch, Price(Money(2 * budget)), rates, steps, (_, screen, _) => {
     scheme = screen.app.scheme()
-    lines = screen.frame.runs()[3..]
+    lines = screen.frame.runs()[first_row_line(screen)..]
     for position, row in screen.app.visible_rows() {
       name =
         lines[position].first_where(run => run.text.contains(row.name)) else panic("it's drawn")
       is_out_of_reach = scheme.budget is some(limit)
-        and completions(scheme.root, row.id).all(way => way.total > limit)
+        and finishes(scheme.root, scheme.rates, row.id).all(way => way.total > limit)
       expect name.style.dim == is_out_of_reach
     }
   })
@@ -385,11 +404,16 @@ fn mark_for(root: Node, node: Node) -> Text {
 test "a row shows the client's answer, and is struck exactly when no completion buys it" (
   sketch: Sketch,
   budget: SmallAmount,
+  rates: Rates?,
   steps: Steps,
 ) {
-  play(sketch, Price(Money(2 * budget)), steps, (_, screen, _) => {
+  play(sketch, Price(Money(2 * budget)), rates, steps, (_, screen, _) => {
     root = screen.app.scheme().root
-    (lines, runs, ways) = (screen.lines()[3..], screen.frame.runs()[3..], completions(root))
+    (lines, runs, ways) = (
+      screen.lines()[first_row_line(screen)..],
+      screen.frame.runs()[first_row_line(screen)..],
+      completions(root),
+    )
     for position, row in screen.app.visible_rows() {
       node = node_with_id(root, row.id) else panic("it's there")
       line = lines[position].trim_prefix("▾ ").trim_prefix("▸ ")
@@ -404,7 +428,7 @@ test "a row shows the client's answer, and is struck exactly when no completion 
 // The figures and the note that the model gives for the end of a node's line.
 fn figures_for(scheme: Scheme, node: Node) -> Text {
   (cheapest, dearest) = range_of(branch_completions(scheme.root, node))
-  (least, _) = range_of(completions(scheme.root, node.id))
+  (least, _) = range_of(finishes(scheme.root, scheme.rates, node.id))
   note = if scheme.budget is some(limit) and least > limit {
     " over by {shown(least - limit)}"
   } else if not completions(scheme.root).any(way => way.bought.has(node.id)) {
@@ -421,11 +445,12 @@ fn figures_for(scheme: Scheme, node: Node) -> Text {
 test "the figures beside each row are the model's" (
   sketch: Sketch,
   budget: SmallAmount,
+  rates: Rates?,
   steps: Steps,
 ) {
-  play(sketch, Price(Money(2 * budget)), steps, (_, screen, _) => {
+  play(sketch, Price(Money(2 * budget)), rates, steps, (_, screen, _) => {
     scheme = screen.app.scheme()
-    lines = screen.lines()[3..]
+    lines = screen.lines()[first_row_line(screen)..]
     for position, row in screen.app.visible_rows() {
       node = node_with_id(scheme.root, row.id) else panic("it's there")
       expect lines[position].contains(node.name)
@@ -437,17 +462,18 @@ test "the figures beside each row are the model's" (
 test "the totals above the outline, and the line below it, are the model's" (
   sketch: Sketch,
   budget: SmallAmount,
+  rates: Rates?,
   steps: Steps,
 ) {
-  play(sketch, Price(Money(2 * budget)), steps, (_, screen, _) => {
-    Scheme { root, budget: limit, rates: _ } = screen.app.scheme()
-    agreed = shown(agreed_subtotal(root))
-    (cheapest, dearest) = range_of(completions(root))
+  play(sketch, Price(Money(2 * budget)), rates, steps, (_, screen, _) => {
+    Scheme { root, budget: limit, rates: charged } = screen.app.scheme()
+    agreed = shown(with_charges(agreed_subtotal(root), charged))
+    (cheapest, dearest) = range_of(finishes(root, charged))
     mark = if limit is some(amount) { "┃ Budget {shown(amount)}" } else { "No budget yet" }
     expect screen.lines()[0]
       == "█ Agreed {agreed} ▒ At least {shown(cheapest)} ░ At most {shown(dearest)} {mark}"
 
-    (least, _) = range_of(completions(root, screen.app.cursor))
+    (least, _) = range_of(finishes(root, charged, screen.app.cursor))
     verdict = match limit {
       none => ""
       some(amount) if least > amount => ", which is {shown(least - amount)} over budget"
@@ -459,7 +485,7 @@ test "the totals above the outline, and the line below it, are the model's" (
 }
 
 test "the outline stays well formed, and can be saved and opened" (sketch: Sketch, steps: Steps) {
-  play(sketch, none, steps, (_, screen, _) => {
+  play(sketch, none, none, steps, (_, screen, _) => {
     ids = all_nodes(screen.app.scheme().root).map(node => node.id)
     expect Set.of(ids).size == ids.size
     written = scheme_file.encode(screen.app.scheme())

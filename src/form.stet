@@ -1,6 +1,7 @@
 // What's being typed into a dialog, and how it's read.
 import unicode
 import extra/tui { Event }
+import ./charges { Rates }
 import ./costs { Lot, Percent, Quantity, briefly, is_within_limit, parse_percent, parse_quantity }
 import ./money { Price, parse_price, shown }
 import ./outline { Id, Kind, Name, Node, is_name }
@@ -13,13 +14,15 @@ pub table Addition | noun: Str {
   group            | "pick-one group"
 }
 
-pub type Purpose = add(Addition) | revise | quantity | discount | budget
+pub type Purpose = add(Addition) | revise | quantity | discount | budget | rates
 
 pub table Field | title: Str {
   name          | "Name"
   amount        | "Amount"
   quantity      | "Quantity"
   discount      | "Discount"
+  fee           | "Fee"
+  tax           | "Tax"
 }
 
 pub table Problem | message: Str {
@@ -83,6 +86,18 @@ pub fn Form.for_budget(budget: Price?) -> Form {
   }
 }
 
+pub fn Form.for_rates(rates: Rates) -> Form {
+  Form {
+    title: "Fee and tax, as percentages (blank for none)",
+    purpose: :rates,
+    entries: [rate_entry(:fee, rates.fee), rate_entry(:tax, rates.tax)],
+  }
+}
+
+fn rate_entry(field: Field, rate: Percent) -> Entry {
+  Entry { field, text: if rate == 0 { "" } else { briefly(rate) } }
+}
+
 // Call this before the entry's field gets the event, so that a number which is typed or pasted
 // straight away takes the old one's place.
 pub fn Entry.touch(edit self, event: Event) {
@@ -131,6 +146,10 @@ pub fn Form.read_percent(self, field: Field) -> Percent? {
   typed = @text_in(field)
   if typed.is_blank() { return none }
   parse_percent(typed) else fail Mistake { field, problem: :bad_percent }
+}
+
+pub fn Form.read_rates(self) -> Rates {
+  Rates { fee: @read_percent(:fee) else 0, tax: @read_percent(:tax) else 0 }
 }
 
 // The row's lot with the price or the quantity that was typed, or none if the row isn't an item.

@@ -1,7 +1,7 @@
 import ./driver { Driver, down, escape, left, right, up }
 import ./money { Price, shown }
 import ./samples { example_room, extra, group, item, living_room, package, room }
-import ./scheme { max_nesting }
+import ./scheme { Scheme, max_nesting }
 
 const clear_field = "\x15"
 const backspace = "\x7f"
@@ -131,8 +131,8 @@ test "a mistake keeps the form open, with the cursor in the field to mend" {
 
 test "Esc closes a form and changes nothing" {
   var screen = Driver(living_room())
-  screen.press(each("a", "e", "p", "g", "b", "\r") + "qd1" + escape)
-  expect screen.app.form is none and screen.app.scheme().root == living_room()
+  screen.press(each("a", "e", "p", "g", "b", "%", "f", "\r", "{down}x") + "qd1" + escape)
+  expect screen.app.form is none and screen.app.scheme() == Scheme { root: living_room() }
   expect not screen.session.has_quit()
 }
 
@@ -226,4 +226,31 @@ test "a discount may be 100, but a bad one is refused, and its form stays open" 
   expect screen.says(Problem.bad_percent.message) and screen.app.scheme().root == example_room()
   screen.press(clear_field + "100%\r")
   expect screen.line("Jute").starts_with("( ) Jute 0.00 0.00")
+}
+
+test "the fee and the tax are each replaced, kept or cleared by themselves, and one u undoes both" {
+  (keys, expected) = each(
+    ("15\r20%\r", Rates { fee: 15, tax: 20 }),
+    ("\r\x1b[200~5%\x1b[201~\r", Rates { fee: 12, tax: 5 }),
+    ("{backspace}0\t\r", Rates { fee: 10, tax: 8.25 }),
+    ("\r5{up}7\r\r", Rates { fee: 7, tax: 5 }),
+    ("0\r{clear_field}\r", Rates {}),
+  )
+  before = Rates { fee: 12, tax: 8.25 }
+  var screen = Driver(living_room(), rates: before)
+  screen.press("f{keys}")
+  expect screen.app.form is none and screen.app.scheme().rates == expected
+  screen.press("u")
+  expect screen.app.scheme().rates == before
+}
+
+test "a bad fee or tax sets neither, and leaves the cursor in the field to mend" {
+  var screen = Driver(living_room())
+  screen.press("f100.01\r8.125\r")
+  expect screen.says(Problem.bad_percent.message) and screen.session.focused_name() == "Fee"
+  screen.press(clear_field + "12\r\r")
+  expect screen.says(Problem.bad_percent.message) and screen.session.focused_name() == "Tax"
+  expect screen.app.scheme().rates == Rates {}
+  screen.press(backspace + "\r")
+  expect screen.app.scheme().rates == Rates { fee: 12, tax: 8.12 }
 }

@@ -25,10 +25,10 @@ const help = """
                                           o  make it optional, or required
   The session                             t  turn package into group, or back
     b  set the budget                     d  delete
-    u  undo
-    s  look at the selection sheet      Rearranging
-    q  finish, and print the sheet        K J  move up or down (or Shift ↑ ↓)
-                                          > <  move in or out (or Shift → ←)
+    f  set the fee and tax
+    u  undo                             Rearranging
+    s  look at the selection sheet        K J  move up or down (or Shift ↑ ↓)
+    q  finish, and print the sheet        > <  move in or out (or Shift → ←)
                                           m    pick it up, or put it down
 
   ( ) is an option, and exactly one in its group must be picked.
@@ -129,6 +129,7 @@ fn outline_keys(edit app: App) {
   if ui.is_pressed(:char('x')) { app.ask_quantity() }
   if ui.is_pressed(:char('%')) { app.ask_discount() }
   if ui.is_pressed(:char('b'), help: "budget") { app.form = Form.for_budget(app.scheme().budget) }
+  if ui.is_pressed(:char('f')) { app.form = Form.for_rates(app.scheme().rates) }
   if ui.is_pressed(:char('d')) or ui.is_pressed(:delete) { app.run(:remove) }
   if ui.is_pressed(:char('o')) { app.run(:toggle_extra) }
   if ui.is_pressed(:char('t')) { app.run(:toggle_kind) }

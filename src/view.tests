@@ -1,8 +1,13 @@
+import ./charges { Rates }
 import ./driver { Driver, escape, left, right }
+import ./model { finishes, range_of }
 import ./money { Money, Price }
 import ./outline { Node }
-import ./samples { SmallAmount, extra, group, item, living_room, package, room }
-import ./scheme { max_nesting }
+import ./rows { rows_of }
+import ./samples {
+  Sketch, SmallAmount, example_room, extra, group, item, living_room, package, room, sketched,
+}
+import ./scheme { Scheme, max_nesting }
 
 test "each branch shows its cheapest and dearest outcome" {
   screen = Driver(living_room(), 3000)
@@ -165,4 +170,44 @@ test "the bar shows the agreed, cheapest and dearest totals, and the budget, to 
   var cells = ("█".repeat(agreed) + "▒".repeat(undecided) + "░".repeat(optional)).char_list()
   cells[budget] = '┃'
   expect Driver(root, Price(Money(budget))).lines()[1].char_list() == cells
+}
+
+test "the bar includes the fee and tax" {
+  root = room([item("Paint", 2), group("Rug", [item("Jute", 3)]), extra(item("Lamp", 4))])
+  screen = Driver(root, 77, rates: Rates { fee: 100, tax: 50 })
+  expect screen.lines()[1] == "█".repeat(6) + "▒".repeat(9) + "░".repeat(12) + " ┃"
+}
+
+test "the totals and the dimming include the fee and tax, and the figures beside rows don't" {
+  var screen = Driver(example_room(), 6500, (80, 40))
+  screen.press("f12\r8.25\r")
+  expect screen.shows("Agreed 1,030.54  ▒ At least 4,182.78  ░ At most 12,754.45")
+  expect screen.line("Living room") == "▾ Living room 3,450.00 10,520.00"
+  expect screen.dimmed() == "Leather corner sofa, Hand-knotted silk"
+  expect screen.line("Leather").ends_with("over by 956.26")
+  expect screen.line("silk").ends_with("over by 204.57")
+  screen.press("b6,704.57\r")
+  expect screen.dimmed() == "Leather corner sofa"
+  screen.press("b6,704.56\r")
+  expect screen.line("silk").ends_with("over by 0.01")
+  screen.press("uuu")
+  expect screen.shows("Agreed 850.00") and screen.dimmed() == "" and not screen.shows("fee")
+}
+
+test "a row is within a budget of just what the client would pay, and not a cent less" (
+  sketch: Sketch,
+  rates: Rates,
+) {
+  root = sketched(sketch)
+  for row in rows_of(root) {
+    (least, _) = range_of(finishes(root, rates, row.id))
+    expect Scheme { root, budget: Price(least), rates }.excess_with(row.route) is none
+    short = Price.of(least - 0.01) else continue
+    expect Scheme { root, budget: short, rates }.excess_with(row.route) == 0.01
+  }
+}
+
+test "an excess isn't cut off where the fee and tax make it longer than any row's figure" {
+  screen = Driver(room([item("Piano", 999_999)]), 1, rates: Rates { fee: 12 })
+  expect screen.line("Piano").ends_with("over by 1,119,997.88")
 }
