@@ -1,5 +1,5 @@
-// What an item costs.
-import ./money { Money, Price, parse_price }
+// What an item costs, given its quantity and discount, and how those are typed and shown.
+import ./money { Money, Price, parse_price, shown }
 import ./outcomes { item_cents }
 
 pub type Count = Decimal(2)
@@ -42,4 +42,11 @@ pub fn Lot.cost(self, discount: Percent?) -> Money {
   charged: Rate = 100 - (discount else 0)
   @price.mul_div(@quantity.units * charged.units, 100 * 100_00, :half_up)
     else panic("a lot costs no more than a price may be")
+}
+
+// How the cost comes about, or none if there's no more to it than the price.
+pub fn Lot.working(self, discount: Percent?) -> Text? {
+  if @quantity == 1 and discount is none { return none }
+  reduction = if discount is some(percent) { ", less {briefly(percent)}%" } else { "" }
+  "{briefly(@quantity)} × {shown(@price)}{reduction}"
 }

@@ -2,6 +2,7 @@
 import sockets { FakeSignals }
 import system { FakeDisk, FakeEnv, FakeLog, FakeStdin, FakeStdout }
 import unix { FakeTerminal }
+import ./driver { down, up }
 import ./samples { example_file }
 
 with Env = FakeEnv { vars: Map(), arguments: ["room.json"] },
@@ -62,4 +63,64 @@ test "--sheet needs a file, but no terminal" {
   expect main() == 1 and Stdout.out.is_empty()
   Fs.files["room.json"] = copy `{"name":"Den","contents":[]}`.bytes
   expect main() == 0 and Stdout.out.starts_with("SELECTION SHEET: Den")
+}
+
+test "a quantity, discount, fee or tax that breaks the rules is refused, with its place" {
+  run_as_written()
+  Env.arguments = ["room.json", "--sheet"]
+  (beside, field, place) = each(
+    (`"Seating",`, `"quantity": 2,`, "contents[1].quantity"),
+    (`"Jute",`, `"discount": 101,`, "contents[2].contents[0].discount"),
+    (`"budget": 6500,`, `"tax": -1,`, "tax"),
+    (`"budget": 6500,`, `"fee": 8.125,`, "fee"),
+    (`"budget": 6500,`, `"discount": 100.01,`, "discount"),
+    (`"budget": 6500,`, `"quantity": 1,`, "quantity"),
+  )
+  broken = example_file.replace(beside, "{beside} {field}")
+  Fs.files["room.json"] = broken
+  expect main() == 1 and Fs.files["room.json"] == broken
+  expect Log.lines.any(line => line.contains("\"{place}\": "))
+}
+
+test "the sheet gives the working and the bill, and is the same when printed from the saved file" {
+  run_as_written()
+  Fs.files["room.json"] = copy example_file
+  Stdin.after(1s, down.repeat(18) + "\r\r61.35\r" + "x14.5\r" + up + "%25\r" + "y")
+  Stdin.after(2s, "f12\r8.25\r" + up.repeat(14) + "y" + "q")
+  page = """
+    SELECTION SHEET: Living room
+
+      Paint and labour                           850.00
+      Seating
+        Linen three-seater                     1,900.00
+      Windows
+        Curtains
+          Lined linen (14.5 × 61.35, less 25%)   667.18
+          Brass pole (1 × 160.00, less 25%)      120.00
+
+      Subtotal                                 3,537.18
+      Fee                                        424.46
+      Tax                                        326.84
+      Total agreed                             4,288.48
+      Cheapest finish                          4,676.44
+      Dearest finish                           9,162.32
+      Budget                                   6,500.00
+
+      Totals include 12% fee and 8.25% tax, as do amounts over budget.
+      The figures beside items and open questions are before fee and tax.
+
+    OPEN QUESTIONS
+
+      1. Which one for Rug?
+           Jute                                  320.00
+           Wool kilim                            940.00
+           Hand-knotted silk                   2,400.00 (over budget by 698.24)
+      2. Include Reading corner?                 970.00
+      3. Include Antique mirror?                 650.00
+
+    """
+  expect main() == 0 and Stdout.out.ends_with(page)
+  Stdout.out.clear()
+  Env.arguments = ["room.json", "--sheet"]
+  expect main() == 0 and Stdout.out == page
 }

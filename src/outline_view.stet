@@ -2,6 +2,7 @@
 import extra/term_ui as ui
 import extra/tui { Frame, Run, Style, display_width, row_width }
 import ./app { App }
+import ./costs { briefly }
 import ./money { Money, shown }
 import ./outline { Answer, Node }
 import ./pricing { price_at }
@@ -169,6 +170,15 @@ fn kind_tag(node: Node) -> Text {
   }
 
   if node.children.is_empty() { " · no options yet" } else { " · pick one" }
+}
+
+// The quantity and discount behind the figures of the row under the cursor.
+pub fn working(root: Node, row: Row) {
+  if row.kind is :item(lot) {
+    if lot.working(row.discount) is some(sum) { ui.text("This is {sum}.") }
+  } else if root.at(row.route).discount is some(percent) {
+    ui.text("This has {briefly(percent)}% off.")
+  }
 }
 
 // What the row under the cursor would do to the budget.

@@ -1,5 +1,8 @@
 import extra/tui { display_width }
-import ./driver { Driver, down }
+import ./charges { Rates }
+import ./costs { Percent, Quantity }
+import ./driver { Driver, down, escape }
+import ./model { cost_of }
 import ./money { Price }
 import ./samples { SmallAmount, example_room, extra, group, item, package, room }
 import ./scheme { max_nesting }
@@ -26,6 +29,9 @@ data Setting {
   is_group: Bool,
   is_extra: Bool,
   price: Price,
+  quantity: Quantity?,
+  discount: Percent?,
+  rates: Rates?,
 }
 
 type Depth = Int where 1 <= it <= max_nesting
@@ -34,12 +40,19 @@ type WordSize = Int where 1 <= it <= 90
 
 // A screen with the cursor on a row that has this name.
 fn screen_on(name: Str, setting: Setting, size: (Int, Int) = (80, 24)) -> Driver {
-  named = if setting.is_group { group(name, []) } else { item(name, 7) }
+  var named = if setting.is_group {
+    group(name, [])
+  } else {
+    item(name, 7, setting.quantity else 1)
+  }
+
+  named.discount = setting.discount
   var nest = if setting.is_extra { extra(named) } else { named }
   for _ in 1..setting.depth { nest = package("Box", [nest]) }
   above = List.filled(3 * setting.rows_above, item("Tile", 1))
   below = List.filled(if setting.is_crowded { 30 } else { 0 }, item("Tile", 1))
-  var screen = Driver(room([item("Piano", setting.price)] + above + [nest] + below), 5, size)
+  root = room([item("Piano", setting.price)] + above + [nest] + below)
+  var screen = Driver(root, 5, size, setting.rates else Rates {})
 
   // Only the last step is taken by a key, which is much quicker.
   rows = screen.app.visible_rows()
@@ -70,7 +83,20 @@ fn Driver.cursor_line(self) -> Text { ui.highlighted_text(@frame) }
 
 fn expect_the_rest_in_view(screen: Driver, setting: Setting) {
   expect ["Agreed", "At least", "At most", "Budget 5.00"].all(total => screen.shows(total))
-  expect screen.cursor_line().contains(if setting.is_group { " 0.00 " } else { " 7.00 " })
+  root = screen.app.scheme().root
+  expect screen.cursor_line()
+    .contains(" {shown(cost_of(root, root.at(screen.app.current().route)))} ")
+  expect screen.shows("before fee and tax.") == (screen.app.scheme().rates != Rates {})
+  if setting.discount is some(percent) {
+    expect screen.shows(
+      if setting.is_group { "{briefly(percent)}% off" } else { "7.00, less {briefly(percent)}%" }
+    )
+  }
+
+  if setting.quantity is some(quantity) and quantity != 1 and not setting.is_group {
+    expect screen.shows("{briefly(quantity)} × 7.00")
+  }
+
   expect screen.shows("cheapest finish is") and screen.shows("q finish")
 }
 
@@ -123,4 +149,22 @@ test "on a screen of any usual width, a name is given below the rows only if its
     name = name_of(columns, 9, is_wide)
     expect screen_on(name, setting, (width, 24)).times_shown(name) == 1
   }
+}
+
+test "the working is given for the cursor's row, and Enter still shows the price of one" {
+  var screen = Driver(example_room(), 6500)
+  screen.go_to("Lined linen")
+  expect not screen.shows("×")
+  screen.press("\r\r61.35\r" + "x14.5\r")
+  expect screen.shows("This is 14.5 × 61.35.")
+  screen.go_to("Curtains")
+  screen.press("%25\r")
+  expect screen.shows("This has 25% off.") and screen.cursor_line().contains(" 787.18 ")
+  screen.press(down)
+  expect screen.shows("14.5 × 61.35, less 25%") and screen.cursor_line().contains(" 667.18 ")
+  screen.press("\r")
+  expect screen.says("Amount 61.35")
+  screen.press(escape)
+  screen.press(down + each("", "c", "m"))
+  expect screen.shows("1 × 160.00, less 25%") and screen.cursor_line().contains(" 120.00 ")
 }

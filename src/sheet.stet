@@ -77,8 +77,10 @@ fn is_decision(row: Row) -> Bool {
 }
 
 fn selection_line(row: Row) -> Line {
-  amount: Money? = if row.kind is :item(lot) { lot.cost(row.discount) } else { none }
-  Line { label: "{"  ".repeat(row.route.size)}{row.name}", amount }
+  label = "{"  ".repeat(row.route.size)}{row.name}"
+  :item(lot) = row.kind else return Line { label }
+  working = if lot.working(row.discount) is some(sum) { " ({sum})" } else { "" }
+  Line { label: label + working, amount: lot.cost(row.discount) }
 }
 
 fn bill_lines(scheme: Scheme) -> List<Line> {

@@ -3,7 +3,7 @@ import ./charges { Rates }
 import ./driver { Driver, escape }
 import ./model {
   agreed_items, agreed_nodes, agreed_subtotal, all_nodes, branch_completions, completions, cost_of,
-  fee_and_tax, finishes, range_of, with_charges,
+  discount_on, fee_and_tax, finishes, range_of, with_charges,
 }
 import ./money { Money, Price }
 import ./samples {
@@ -81,7 +81,14 @@ fn paragraphs(scheme: Scheme) -> List<List<Text>> {
 }
 
 fn name_and_cost(root: Node, node: Node) -> Text {
-  if node.kind is :item(_) { "{node.name} {shown(cost_of(root, node))}" } else { node.name }
+  :item(lot) = node.kind else return node.name
+  product = "{lot.quantity.text().without_trailing_zeros()} × {shown(lot.price)}"
+  working = match discount_on(root, node) {
+    some(percent) => " ({product}, less {percent.text().without_trailing_zeros()}%)"
+    none => if lot.quantity == 1 { "" } else { " ({product})" }
+  }
+
+  "{node.name}{working} {shown(cost_of(root, node))}"
 }
 
 test "the printed selection and totals are the model's" (

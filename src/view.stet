@@ -7,7 +7,7 @@ import ./edits { parent_at }
 import ./form { Form }
 import ./history { History }
 import ./outline_view
-import ./rows { row_with_id }
+import ./rows { Row, row_with_id }
 import ./sheet
 
 // Any wider, and the eye loses its way from a name to its price.
@@ -84,8 +84,10 @@ fn show_outline(edit app: App) {
 }
 
 fn footer(app: App) {
+  row = app.current()
+  outline_view.working(app.scheme().root, row)
   save_warning(app)
-  status_line(app)
+  status_line(app, row)
 
   // A dialog lists its own keys.
   if app.form is none and app.history.held is none { ui.key_help() } else { ui.label("") }
@@ -97,15 +99,15 @@ fn save_warning(app: App) {
   }
 }
 
-fn status_line(app: App) {
+fn status_line(app: App, row: Row) {
   if not app.notice.is_empty() { return ui.text(app.notice, style: Style { color: :yellow }) }
   root = app.scheme().root
   if root.children.is_empty() {
     return ui.text("Press a to add an item, p for a package or g for a pick-one group.")
   }
 
-  id = app.carried else return outline_view.detail(app.scheme(), app.current())
-  position = if app.place() is :after(_) { ", after “{app.current().name}”" } else { "" }
+  id = app.carried else return outline_view.detail(app.scheme(), row)
+  position = if app.place() is :after(_) { ", after “{row.name}”" } else { "" }
   question =
     "Move “{row_with_id(root, id).name}” into “{parent_at(root, app.place()).name}”{position}?"
   ui.text(question, style: Style { color: :cyan, bold: true })
