@@ -5,7 +5,7 @@ import ./app { App }
 import ./costs { briefly }
 import ./money { Money, shown }
 import ./outline { Answer, Node }
-import ./pricing { price_at }
+import ./pricing { price_at, price_of }
 import ./rows { Role, Row }
 import ./scheme { Scheme }
 
@@ -81,9 +81,10 @@ pub fn outline(edit app: App, width: Size, height: Size) {
     ui.TableColumn { title: "Dearest", width: :fixed(amount_width), align: :right },
     ui.TableColumn { title: "", width: :fixed(note_width) },
   ]
+  baseline = price_of(app.scheme().root, :cheapest)
   moved_to = ui.table_list("outline", columns, rows.size, app.position(), (position, column) => {
     row = rows[position]
-    cell(app, row, Column.all[column], indent: min(step * row.route.size, max_indent))
+    cell(app, row, Column.all[column], baseline, indent: min(step * row.route.size, max_indent))
   })
 
   current = rows[moved_to]
@@ -113,9 +114,11 @@ fn sum_of_costs(node: Node) -> Money {
   }
 }
 
-fn cell(app: App, row: Row, column: Column, indent: Int) {
+fn cell(app: App, row: Row, column: Column, baseline: Money, indent: Int) {
+  proved require baseline == price_of(app.scheme().root, :cheapest)
+
   root = app.scheme().root
-  excess = app.scheme().excess_with(row.route)
+  excess = app.scheme().excess_with(row.route, baseline)
 
   // Nothing else in the outline is dim, so that dimming has one meaning.
   base = Style { dim: excess is not none }

@@ -70,7 +70,7 @@ pub fn price_of(node: Node, extreme: Extreme, around: Percent? = none) -> Money 
 }
 
 // What one part adds to the price of its package.
-fn share_of(part: Node, extreme: Extreme, around: Percent?) -> Money {
+inline fn share_of(part: Node, extreme: Extreme, around: Percent?) -> Money {
   claim result.units == cost(best_share(part, extreme, around))
 
   is_undecided = part.is_extra and part.answer == :open
@@ -89,7 +89,17 @@ pub fn price_at(root: Node, route: [Int], extreme: Extreme, around: Percent? = n
 
 // The cost of the cheapest way to complete the scheme with the node at the end of the route. If
 // that node was passed over or turned down, this is what it would cost to change to it.
-pub fn cheapest_with(root: Node, route: [Int], around: Percent? = none) -> Money {
+//
+// `baseline` is the root's own cheapest figure. A caller that prices many routes passes it, so that
+// the whole outline isn't gone through for each.
+pub fn cheapest_with(
+  root: Node,
+  route: [Int],
+  around: Percent? = none,
+  baseline: Money? = none,
+) -> Money {
+  proved require baseline is none or baseline == price_of(root, :cheapest, around)
+
   claim if is_route(root, route) { is_least_with(root, route, result.units, around) } by {
     best_with_is_least(root, route, around)
   }
@@ -100,5 +110,6 @@ pub fn cheapest_with(root: Node, route: [Int], around: Percent? = none) -> Money
   discount = root.discount else around
   on_route = cheapest_with(root.children[step], route[1..], discount)
   if root.kind is :group { return on_route }
-  price_of(root, :cheapest, around) - share_of(root.children[step], :cheapest, discount) + on_route
+  whole = baseline else price_of(root, :cheapest, around)
+  whole - share_of(root.children[step], :cheapest, discount) + on_route
 }

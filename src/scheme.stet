@@ -41,14 +41,18 @@ pub fn Scheme.finish(self, extreme: Extreme) -> Money {
 }
 
 // The least that the client could pay to complete the scheme with the node at the end of the route.
-pub fn Scheme.finish_with(self, route: [Int]) -> Money {
+pub fn Scheme.finish_with(self, route: [Int], baseline: Money? = none) -> Money {
+  proved require baseline is none or baseline == price_of(@root, :cheapest)
+
   claim if is_route(@root, route) { is_least_paid_with(@root, @rates, route, result.units) }
 
-  @rates.bill(cheapest_with(@root, route)).total
+  @rates.bill(cheapest_with(@root, route, baseline: baseline)).total
 }
 
 // How far the node at the end of the route is out of reach. Nothing is, until there's a budget.
-pub fn Scheme.excess_with(self, route: [Int]) -> Money? {
+pub fn Scheme.excess_with(self, route: [Int], baseline: Money? = none) -> Money? {
+  proved require baseline is none or baseline == price_of(@root, :cheapest)
+
   // It dims exactly when every way of completing the scheme with it exceeds the budget.
   claim if is_route(@root, route) {
     (result is not none)
@@ -65,7 +69,7 @@ pub fn Scheme.excess_with(self, route: [Int]) -> Money? {
   }
 
   budget = try @budget
-  total = @finish_with(route)
+  total = @finish_with(route, baseline)
   if total > budget { total - budget } else { none }
 }
 

@@ -8,7 +8,7 @@ import ./outcomes {
   Outcome, agreed_cents, agreed_share, completes, cost, discount_taken, total_cents,
 }
 import ./outline { Node, node_at }
-import ./pricing { price_at }
+import ./pricing { price_at, price_of }
 import ./rows { Row, one_step_further, role_of, rows_of }
 import ./scheme { Scheme }
 import ./standings { is_rejected, is_row_of, row_at }
@@ -176,18 +176,19 @@ fn open_questions(root: Node) -> List<Question> {
 
 fn question_lines(scheme: Scheme) -> List<Line> {
   var lines = List<Line>()
+  baseline = price_of(scheme.root, :cheapest)
   for index, question in open_questions(scheme.root) {
     match question {
       :whether(row) => {
         label = "  {index + 1}. Include {row.name}{condition(scheme.root, row.parent_route())}?"
-        lines.push(priced(label, scheme, row.route))
+        lines.push(priced(label, scheme, row.route, baseline))
       }
       :which(row) => {
         lines.push(Line {
           label: "  {index + 1}. Which one for {row.name}{condition(scheme.root, row.route)}?",
         })
 
-        lines.append(option_lines(scheme, row))
+        lines.append(option_lines(scheme, row, baseline))
       }
     }
   }
@@ -195,7 +196,9 @@ fn question_lines(scheme: Scheme) -> List<Line> {
   if lines.is_empty() { [Line { label: "  None. Everything is settled." }] } else { lines }
 }
 
-fn option_lines(scheme: Scheme, group: Row) -> List<Line> {
+fn option_lines(scheme: Scheme, group: Row, baseline: Money) -> List<Line> {
+  proved require baseline == price_of(scheme.root, :cheapest)
+
   options = scheme.root.at(group.route).children
   if options.is_empty() {
     return [Line { label: "       It has no options yet, so it isn't priced." }]
@@ -204,7 +207,7 @@ fn option_lines(scheme: Scheme, group: Row) -> List<Line> {
   var lines = List<Line>()
   for index, option in options {
     if option.answer == :open {
-      lines.push(priced("       {option.name}", scheme, copy group.route + [index]))
+      lines.push(priced("       {option.name}", scheme, copy group.route + [index], baseline))
     }
   }
 
@@ -222,12 +225,17 @@ fn condition(root: Node, route: [Int]) -> Text {
   ""
 }
 
-fn priced(take label: Text, scheme: Scheme, route: [Int]) -> Line {
+fn priced(take label: Text, scheme: Scheme, route: [Int], baseline: Money) -> Line {
+  proved require baseline == price_of(scheme.root, :cheapest)
+
   cheapest = price_at(scheme.root, route, :cheapest)
   dearest = price_at(scheme.root, route, :dearest)
   var notes = List<Text>()
   if dearest != cheapest { notes.push("to {shown(dearest)}") }
-  if scheme.excess_with(route) is some(excess) { notes.push("(over budget by {shown(excess)})") }
+  if scheme.excess_with(route, baseline) is some(excess) {
+    notes.push("(over budget by {shown(excess)})")
+  }
+
   Line { label, amount: cheapest, note: notes.join(" ") }
 }
 
