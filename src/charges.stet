@@ -16,9 +16,18 @@ pub fn Rates.bill(self, subtotal: Money) -> Bill {
   claim result.tax.units == tax_cents(self, subtotal.units)
   claim result.total.units == total_cents(self, subtotal.units)
 
+  // The client is never charged for what isn't set, even a cent of rounding.
+  claim (@fee > 0 or result.fee == 0) and (@tax > 0 or result.tax == 0)
+
   fee = percent_of(subtotal, @fee)
   tax = percent_of(subtotal + fee, @tax)
   Bill { subtotal, fee, tax, total: subtotal + fee + tax }
+}
+
+// Rounding never makes a cheaper selection cost more, so the cheapest one before the fee and tax is
+// still the cheapest with them.
+pub proof fn order_is_kept(rates: Rates, lower: Int, higher: Int) {
+  claim if lower <= higher { total_cents(rates, lower) <= total_cents(rates, higher) }
 }
 
 fn percent_of(amount: Money, percent: Percent) -> Money {

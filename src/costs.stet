@@ -37,6 +37,9 @@ pub fn is_within_limit(price: Price, quantity: Quantity) -> Bool {
 pub fn Lot.cost(self, discount: Percent?) -> Money {
   claim result.units == item_cents(self, discount)
 
+  // No discount makes an item dearer, or pays the client to take it.
+  claim 0 <= result.units <= item_cents(self, none)
+
   // Each frame prices the whole outline many times, so the usual case is spared a division.
   if @quantity == 1 and discount is none { return @price }
   charged: Rate = 100 - (discount else 0)

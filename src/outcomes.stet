@@ -4,7 +4,7 @@
 // `around` is the discount of the nearest branch around a node that has one. The room has none.
 import ./charges { Rates }
 import ./costs { Lot, Percent }
-import ./outline { Kind, Node }
+import ./outline { Kind, Node, node_at }
 
 // One way of settling every open question in a branch.
 pub spec type Outcome =
@@ -60,6 +60,8 @@ pub spec fn discount_taken(node: Node, around: Percent?) -> Percent? {
 
 // The discount that's taken by the node at the end of the route.
 pub spec fn discount_at(node: Node, route: [Int], around: Percent?) -> Percent? {
+  claim discount_taken(node_at(node, route), result) == result
+
   taken = discount_taken(node, around)
   if route.size == 0 or not 0 <= route[0] < node.children.size { return taken }
   discount_at(node.children[route[0]], route[1..], taken)

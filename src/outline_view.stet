@@ -5,7 +5,7 @@ import ./app { App }
 import ./costs { briefly }
 import ./money { Money, shown }
 import ./outline { Answer, Node }
-import ./pricing { price_at, price_of }
+import ./pricing { is_baseline, price_at, price_of }
 import ./rows { Role, Row }
 import ./scheme { Scheme }
 
@@ -115,7 +115,7 @@ fn sum_of_costs(node: Node) -> Money {
 }
 
 fn cell(app: App, row: Row, column: Column, baseline: Money, indent: Int) {
-  proved require baseline == price_of(app.scheme().root, :cheapest)
+  proved require is_baseline(baseline, app.scheme().root, none)
 
   root = app.scheme().root
   excess = app.scheme().excess_with(row.route, baseline)

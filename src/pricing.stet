@@ -87,6 +87,15 @@ pub fn price_at(root: Node, route: [Int], extreme: Extreme, around: Percent? = n
   price_at(root.children[step], route[1..], extreme, discount)
 }
 
+// If there's an amount, it's the branch's cheapest figure.
+pub spec fn is_baseline(amount: Money?, node: Node, around: Percent?) -> Bool {
+  if amount is some(cheapest) {
+    cheapest.units == cost(best_outcome(node, :cheapest, around))
+  } else {
+    true
+  }
+}
+
 // The cost of the cheapest way to complete the scheme with the node at the end of the route. If
 // that node was passed over or turned down, this is what it would cost to change to it.
 //
@@ -98,13 +107,12 @@ pub fn cheapest_with(
   around: Percent? = none,
   baseline: Money? = none,
 ) -> Money {
-  proved require baseline is none or baseline == price_of(root, :cheapest, around)
+  proved require is_baseline(baseline, root, around)
 
+  claim if is_route(root, route) { result.units == cost(best_with(root, route, around)) }
   claim if is_route(root, route) { is_least_with(root, route, result.units, around) } by {
     best_with_is_least(root, route, around)
   }
-
-  claim if is_route(root, route) { result.units == cost(best_with(root, route, around)) }
 
   [step, ..] = route else return price_of(root, :cheapest, around)
   discount = root.discount else around

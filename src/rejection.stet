@@ -28,8 +28,12 @@ pub proof fn rejected_items_never_count(a: Node, b: Node, rates: Rates, extreme:
   claim price_of(a, extreme) == price_of(b, extreme)
 
   // So do the fee and the tax.
-  claim Scheme { root: a, rates }.agreed() == Scheme { root: b, rates }.agreed()
-  claim Scheme { root: a, rates }.finish(extreme) == Scheme { root: b, rates }.finish(extreme)
+  spec first = Scheme { root: a, rates }
+  spec second = Scheme { root: b, rates }
+  claim first.agreed() == second.agreed()
+  claim if first.finish(extreme) returns total {
+    if second.finish(extreme) returns other { total == other }
+  }
 
   same_agreed(a, b, none)
   prove every outcome: Outcome { completes(a, outcome, none) == completes(b, outcome, none) } by {

@@ -5,7 +5,7 @@ import ./outcomes {
   Outcome, agreed_cents, completes, completes_with, is_least_paid_with, is_route, paid, total_cents,
 }
 import ./outline { Name, Node }
-import ./pricing { Extreme, cheapest_with, is_as_good, price_of }
+import ./pricing { Extreme, cheapest_with, is_as_good, is_baseline, price_of }
 import ./rows { agreed_subtotal, role_of }
 import ./well_formed { is_consistent, is_well_formed, nests_within }
 
@@ -22,7 +22,9 @@ pub fn Scheme.empty() -> Scheme {
 
 // What the client has committed to pay so far.
 pub fn Scheme.agreed(self) -> Bill {
-  claim result.total.units == total_cents(@rates, agreed_cents(@root, none))
+  spec subtotal = agreed_cents(@root, none)
+  claim result.subtotal.units == subtotal and result.total.units == total_cents(@rates, subtotal)
+  claim result.total == result.subtotal + result.fee + result.tax
 
   @rates.bill(agreed_subtotal(@root))
 }
@@ -42,7 +44,7 @@ pub fn Scheme.finish(self, extreme: Extreme) -> Money {
 
 // The least that the client could pay to complete the scheme with the node at the end of the route.
 pub fn Scheme.finish_with(self, route: [Int], baseline: Money? = none) -> Money {
-  proved require baseline is none or baseline == price_of(@root, :cheapest)
+  proved require is_baseline(baseline, @root, none)
 
   claim if is_route(@root, route) { is_least_paid_with(@root, @rates, route, result.units) }
 
@@ -51,7 +53,7 @@ pub fn Scheme.finish_with(self, route: [Int], baseline: Money? = none) -> Money 
 
 // How far the node at the end of the route is out of reach. Nothing is, until there's a budget.
 pub fn Scheme.excess_with(self, route: [Int], baseline: Money? = none) -> Money? {
-  proved require baseline is none or baseline == price_of(@root, :cheapest)
+  proved require is_baseline(baseline, @root, none)
 
   // It dims exactly when every way of completing the scheme with it exceeds the budget.
   claim if is_route(@root, route) {

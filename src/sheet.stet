@@ -8,7 +8,7 @@ import ./outcomes {
   Outcome, agreed_cents, agreed_share, completes, cost, discount_taken, total_cents,
 }
 import ./outline { Node, node_at }
-import ./pricing { price_at, price_of }
+import ./pricing { is_baseline, price_at, price_of }
 import ./rows { Row, one_step_further, role_of, rows_of }
 import ./scheme { Scheme }
 import ./standings { is_rejected, is_row_of, row_at }
@@ -197,7 +197,7 @@ fn question_lines(scheme: Scheme) -> List<Line> {
 }
 
 fn option_lines(scheme: Scheme, group: Row, baseline: Money) -> List<Line> {
-  proved require baseline == price_of(scheme.root, :cheapest)
+  proved require is_baseline(baseline, scheme.root, none)
 
   options = scheme.root.at(group.route).children
   if options.is_empty() {
@@ -226,7 +226,7 @@ fn condition(root: Node, route: [Int]) -> Text {
 }
 
 fn priced(take label: Text, scheme: Scheme, route: [Int], baseline: Money) -> Line {
-  proved require baseline == price_of(scheme.root, :cheapest)
+  proved require is_baseline(baseline, scheme.root, none)
 
   cheapest = price_at(scheme.root, route, :cheapest)
   dearest = price_at(scheme.root, route, :dearest)

@@ -14,9 +14,24 @@ pub proof fn one_step_further(root: Node, route: [Int], index: Int) {
       and is_left_out(root, further) == (is_left_out(root, route) or is_rejected(parent, index))
       and is_agreed(root, further) == (is_agreed(root, route) and is_agreed(parent, [index]))
       and is_in_chosen(root, further) == (is_in_chosen(root, route) or child.answer == :yes)
+      and discount_at(root, further, none) == discount_taken(child, discount_at(root, route, none))
   }
 
+  discount_further(root, route, index, none)
   if route.size > 0 { one_step_further(root.children[route[0]], route[1..], index) }
+}
+
+proof fn discount_further(root: Node, route: [Int], index: Int, around: Percent?) {
+  require is_route(root, route)
+
+  claim if node_at(root, route).children.get(index) is some(child) {
+    discount_at(root, route + [index], around)
+      == discount_taken(child, discount_at(root, route, around))
+  }
+
+  if route.size > 0 {
+    discount_further(root.children[route[0]], route[1..], index, discount_taken(root, around))
+  }
 }
 
 // A route that leads somewhere also leads to each node on the way.
