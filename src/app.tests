@@ -93,6 +93,10 @@ fn begin(edit screen: Driver, step: Step) {
     expect lot.price == amount
   }
 
+  if step.action is :reprice | :set_quantity | :set_discount | :clear_discount | :set_rates {
+    expect screen.app.history.held is none
+  }
+
   if screen.app.carried is not none {
     if step.folds_while_carrying { screen.press(left + left) }
     go_to_row(edit screen, step.destination)

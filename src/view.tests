@@ -112,6 +112,7 @@ test "an empty room says how to begin, and the keys fit on a small screen" {
   expect screen.shows("Press a to add an item") and screen.shows("? keys  q finish")
   screen.press("?")
   expect help.lines().all(line => screen.shows(line))
+  expect screen.shows(each("x  set an item's quantity", "%  set a discount", "f  set the fee"))
 }
 
 test "a folded group shows its pick" {

@@ -48,7 +48,10 @@ def press(keys, expected):
 press(b"", b"Hotel")
 press(b"\x1b[F", b"Option 1999.3")
 press(b"y", b"This undoes a choice")
-press(b"\rq", b"OPEN QUESTIONS")
+press(b"\rx0.5\r", "0.5 ×".encode())
+press(b"\x1b[H%10\r", b"10% off")
+press(b"f100\r100\r", b"100% fee and 100% tax")
+press(b"q", b"OPEN QUESTIONS")
 try:
     while os.read(keyboard, 1 << 16):
         pass
@@ -59,3 +62,8 @@ assert session.wait() == 0
 with open("large.json") as file:
     last = json.load(file)["contents"][-1]["contents"]
 assert [option.get("answer") for option in last] == [None, None, None, "yes"], last
+
+# Half of the groups have a pick, one of them halved. 10% comes off, and the fee and tax each double it.
+cents = (PRICE * 100 * GROUPS // 2 - PRICE * 50) * 9 // 10 * 4
+sheet = subprocess.run([program, "large.json", "--sheet"], capture_output=True, check=True, text=True).stdout
+assert f"Total agreed {cents // 100:,}.{cents % 100:02}" in " ".join(sheet.split())
