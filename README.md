@@ -15,12 +15,17 @@ Changes are saved in the file as they're made. Name a file that doesn't exist to
 | `y` or Space, `n`, `c` | Choose, reject, or clear the client's answer |
 | `a`, `e`, `p`, `g` | Add an item, an optional extra, a package or a pick-one group |
 | Enter, `d` | Change a name or price; delete |
+| `x`, `%`, `f` | Set an item's quantity, any row's discount, or the fee and tax |
 | `o`, `t` | Make a row optional or required; turn a package into a group or back |
 | `K` `J`, `>` `<`, or Shift and an arrow | Move a row up, down, in or out |
 | `m` | Pick a row up, and put it down anywhere |
 | `b`, `u`, `s`, `?`, `q` | Budget, undo, look at the sheet, list the keys, finish |
 
-A number typed straight into a price or the budget replaces it. Enter alone keeps it, Backspace edits it, and Ctrl-U clears it. A blank budget is no budget.
+A number typed straight into a price, a quantity, a percentage or the budget replaces it. Enter alone keeps it, Backspace edits it, and Ctrl-U clears it. A blank quantity is 1, and a blank budget, discount, fee or tax is none.
+
+An item costs its price times its quantity, less its discount, rounded once to the cent. It takes its own discount, or else that of the nearest branch around it that has one, so 0 keeps it at full price. The fee is a percentage of the subtotal, and the tax of the subtotal plus the fee. The totals and the dimming include both, and the figures beside rows don't. The working for a quantity or a discount is below the outline while the cursor is on its row, and on the sheet.
+
+In the file, these are the numbers `quantity` on an item, `discount` on any row, and `fee` and `tax` beside `budget`. A file that has any of them can't be opened by a version of the program from before they were added.
 
 `( )` marks an option and `[ ]` an extra. A dim row is out of reach, and a struck one is left out. If the name on the cursor's row is cut short, it's given whole below the outline.
 
@@ -29,29 +34,31 @@ A number typed straight into a price or the budget replaces it. Enter alone keep
 - On a very small screen, such as 30 by 14, the totals and the keys can leave no room for rows.
 - A warning about thousands of rows can be slow to open and to scroll.
 - No price is negative, and an outline nests at most 40 levels deep.
+- The program panics if all of an outline's items together, with fee and tax, come to more than about 92,000 times the highest price. With a fee and tax of 100% each, that takes over 23,000 items at that price.
 
 ## What's proved
 A proof covers the calls that return, so none of these rules out a panic.
 
-- **Dimming.** A row is found to be out of reach exactly when there's a budget, and every way of completing the scheme with it costs more. Its "over by" amount is just what the cheapest of those ways exceeds the budget by. src/outcomes.stet says what completing a scheme means.
-- **Ranges.** A branch's cheapest and dearest figures are each the cost of a real outcome, and no outcome falls outside them.
-- **Rejected packages.** Nothing inside a rejected package, or an option that was passed over, has any effect on the agreed, cheapest or dearest total.
-- **Rows.** Every node of the outline has a row, with the right answer and standing (agreed, undecided or left out). No way of completing the scheme buys a row that's left out. src/standings.stet defines these.
+- **Costs.** An item's cost, the fee and the tax follow the rules above to the cent, with halves rounding up. No discount makes an item dearer or its cost negative, and a charge that isn't set is 0.
+- **Dimming.** A row is found to be out of reach exactly when there's a budget, and every way of completing the scheme with it costs more, with discounts, fee and tax. Its "over by" amount is just what the cheapest of those ways exceeds the budget by. src/outcomes.stet says what completing a scheme means.
+- **Ranges.** A branch's cheapest and dearest figures are each the cost of a real outcome, and no outcome falls outside them. That takes in the discount of a branch around it, and holds for the cheapest and dearest finishes with fee and tax too.
+- **Rejected packages.** Nothing inside a rejected package, or an option that was passed over, has any effect on the agreed subtotal, fee, tax or total, or on the cheapest or dearest finish.
+- **Rows.** Every node of the outline has a row, with the right answer, discount and standing (agreed, undecided or left out). No way of completing the scheme buys a row that's left out. src/standings.stet defines these.
 - **Warnings.** A change or an undo is held, with the scheme untouched, exactly when it would change the yes or no on a row that stays, remove something chosen or stop it from counting, leave it agreed but no longer chosen, or bring back something left out. Otherwise it takes effect at once. "Something chosen" is a row that the client said yes to, or an agreed part of one. The reason that's found for each row is true, and a row that would be agreed but no longer chosen is given that reason. A held change lists just the rows that it would do that to, and the headlines picked for its warning include each of them, or a branch that it's in. It goes through only once Enter is pressed in the warning. Undo goes back to the version before the last change that hasn't been undone.
 - **What's chosen stays chosen.** Over any number of changes and undos, an agreed row that the client said yes to, or an agreed part of one, stays that way unless a held change listed it and was confirmed. So a chosen item stays in the selection until then. Canceling a held change leaves the scheme and its undo history as they were.
 - **A well-formed outline.** In a file that opens, and after any answer, edit, move or undo, no group has two picks or all of its options ruled out, no required part has an answer, no two rows share an id, and nothing nests more than 40 deep. A move neither loses nor repeats a row. src/well_formed.stet has the rules.
-- **The sheet.** The selection has every agreed item and every choice that counts, has nothing that isn't agreed, and adds up to the total. The open questions are exactly the unanswered extras and the groups with no pick, apart from those that are left out. If there are none, every way of completing the scheme costs the agreed total.
+- **The sheet.** The selection has every agreed item and every choice that counts, has nothing that isn't agreed, and adds up to the subtotal. The lines for the subtotal, fee and tax add up to Total agreed, which is the figure that is worked out for the screen's Agreed. The open questions are exactly the unanswered extras and the groups with no pick, apart from those that are left out. If there are none, every way of completing the scheme costs the agreed total.
 - **Saving.** Only one function writes files, and a scheme counts as saved only once that write has succeeded.
 
 ## What's only tested
-- That the screen draws those results on the right rows, and shows the warning in the right words. Generated sessions are played through the real keys, changing prices and the budget as well as the outline. The dimming, the marks and strikes, the figures beside each row, the totals above them and the line below are compared with a model that lists every completion.
-- That the cursor's whole name is on the screen, with the totals, its row and its cheapest finish, for generated names, depths and prices.
+- That the screen draws those results on the right rows, and shows the warning in the right words. Generated sessions are played through the real keys, changing prices, quantities, discounts, the fee, the tax and the budget as well as the outline. The dimming, the marks and strikes, the figures beside each row, the totals above them and the line below are compared with a model that lists every completion.
+- That the cursor's whole name is on the screen, with the totals, the rates, its row, its working and its cheapest finish, for generated names, depths and prices.
 - That an edit does what was asked, such as putting a row in the right place, that it changes nothing else, and that a fair move or addition is accepted. Each answer, edit and move is tried on every row of generated outlines.
-- That a number typed straight away replaces a price or a budget, and that other keys edit it.
-- Turning the sheet's lines and questions into text, with their order, numbers and figures. The printed page is compared with the same model.
-- That a scheme reads back as it was saved, and that a file which can't be understood, or which another program has changed, is never overwritten. That a field which isn't known is named. That a session's work ends up in the file or is printed, and that `q` prints the sheet either way. Saving is tried through kills, power cuts, a full disk and two sessions on one file.
+- That a number typed straight away replaces the old one, and that other keys edit it. That a bad entry is refused with its form left open, and that a quantity, a discount, the fee or the tax is set without asking.
+- Turning the sheet's lines and questions into text, with their order, numbers, figures and working. The printed page is compared with the same model.
+- That a scheme reads back as it was saved, and that a file which can't be understood, or which another program has changed, is never overwritten. That a field which isn't known, or a number that breaks a limit, is named with its place. That a session's work ends up in the file or is printed, and that `q` prints the sheet either way. Saving is tried through kills, power cuts, a full disk and two sessions on one file.
 - That no key makes the program panic.
 - Speed: a script runs the built program on 10,000 rows.
 
 ## What's checked at run time
-Names and amounts are checked as they're typed or read, and a file's answers and depth as it's opened. Each change is also checked again for the answers and the depth, though it's proved to pass.
+Names, amounts, quantities, percentages and the limit on price times quantity are checked as they're typed or read, and a file's answers and depth as it's opened. Each change is also checked again for the answers and the depth, though it's proved to pass.
