@@ -1,7 +1,7 @@
 # Notes
 
 ## Open questions about the spec
-None.
+- What should a copy of a group's pick be? A copy starts out like its original, but rule 5 forbids two picks. For now the original stays the pick, and the copy starts unanswered, so it's left out until the client switches to it.
 
 ## Rules that must always hold
 1. An option dims exactly when even the cheapest way of completing the scheme with it, with discounts, fee and tax, exceeds the budget.
@@ -13,6 +13,8 @@ None.
 7. A session's work is never lost without a word, and a file that can't be understood is never overwritten.
 8. A row is *chosen* if it's agreed, and the client said yes to it or to something that it's inside. However many changes it takes, a chosen item never leaves the selection sheet unless a warning has named it, or a branch that it's in, and that was confirmed.
 9. A warning that's canceled changes nothing.
+10. A new copy has the same cheapest and dearest figures as its original.
+11. Changing a name, price, quantity or discount in a copy never changes the original's, nor the other way round.
 
 ## Other rules
 - An option that the client has passed over or turned down is priced as a switch to it. The answers that stand in its way are set aside, and all the others hold. So a passed-over sofa stays bright for as long as the client could afford to switch.
@@ -33,9 +35,12 @@ None.
 - An option loses its answer when it leaves its group, and so does anything that enters one. An extra keeps its answer from package to package. Turning a package into a group, or back, clears the answers directly in it.
 - An extra that becomes an option is an extra again once it's back in a package.
 - A change or an undo that would leave a chosen row agreed but no longer chosen asks first, and says that the row would still be bought. Once that's confirmed, it's an ordinary required part, which can be deleted without asking. A row that's still chosen after a move isn't asked about for this reason.
-- Changing a price, a quantity, a discount, the fee or the tax, adding to a chosen package, and deleting something rejected undo no choice, so they don't ask.
+- Changing a price, a quantity, a discount, the fee or the tax, adding to a chosen package, copying a row, and deleting something rejected undo no choice, so they don't ask.
 - A warning lists what the client said yes to first, and scrolls if it's long.
 - A new or carried row goes at the end of the branch under the cursor if that's unfolded, and otherwise just after the cursor.
+- A copy goes just after its original, in the same branch, with " (copy)" added to its name alone. It's unfolded throughout, and takes the cursor. The room can't be copied, and nothing can while a row is carried.
+- Each row of a copy keeps its kind, price, quantity, own discount, whether it's optional, and its answer. So a copy of a ruled-out option is ruled out. Only a copy of a group's pick loses its own answer, and it keeps those inside it.
+- A copy is one step to undo. If it's chosen, or has a yes inside it, that undo asks first, like any other that removes a choice.
 - The sheet lists each agreed item with its cost, and each chosen package or group that counts, even if nothing in it is settled yet.
 - The outline cuts a long name short, and gives it again below the rows while the cursor is on it. Warnings and the sheet give it whole, and a line that's too long for the sheet's column of amounts has its amount just after it.
 - A notice, or the question about a carried row, takes the place of the line about the cheapest finish. The cursor's whole name and its working stay.
