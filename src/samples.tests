@@ -92,5 +92,10 @@ fn add_row(edit parent: Node, row: SketchRow, name: Str, depth: Int) {
   }
 
   answer: Answer = if can_answer { row.answer } else { :open }
-  parent.children.push(Node { ..node(name, kind, []), is_extra: row.is_extra, answer })
+  parent.children.push(Node {
+    ..node(name, kind, []),
+    is_extra: row.is_extra,
+    answer,
+    discount: row.discount,
+  })
 }
