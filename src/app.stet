@@ -1,5 +1,6 @@
 // The state of the interface, and what the designer can do to it. It knows nothing of the screen.
 import ./answers
+import ./copies
 import ./edits { Place }
 import ./form { Addition, Form, Mistake }
 import ./history { History }
@@ -133,6 +134,20 @@ pub fn App.put_down(edit self) {
   @propose(changed)
   (@carried, @cursor) = (none, id)
   @unfold_to(@current())
+}
+
+pub fn App.copy_row(edit self) {
+  row = @current()
+  changed = copies.duplicate(@scheme().root, row) catch refusal {
+    @notice = refusal.message
+    return
+  }
+
+  // Its ids may have belonged to folded branches that are now gone.
+  variant = changed.at(copies.route_of_copy(row))
+  for inner in rows_of(variant) { _ = @folded.swap_remove(inner.id) }
+  @propose(changed)
+  @cursor = variant.id
 }
 
 pub fn App.start_adding(edit self, addition: Addition) {

@@ -90,7 +90,7 @@ pub fn insert(take root: Node, place: Place, node: Node) -> Node {
   root
 }
 
-fn add_child(edit parent: Node, index: Int, child: Node) {
+pub fn add_child(edit parent: Node, index: Int, child: Node) {
   proved require is_consistent(parent) and is_consistent(child) and parent.kind is not :item(_)
   proved require child.answer == :open or (child.is_extra and parent.kind is :package)
 

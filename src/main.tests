@@ -124,3 +124,24 @@ test "the sheet gives the working and the bill, and is the same when printed fro
   Env.arguments = ["room.json", "--sheet"]
   expect main() == 0 and Stdout.out == page
 }
+
+test "a copy is saved, and is on the sheet like any other row" {
+  run_as_written()
+  Fs.files["room.json"] = copy example_file
+  Stdin.after(1s, down.repeat(23) + "yvq")
+  selection = """
+    SELECTION SHEET: Living room
+
+      Paint and labour                          850.00
+      Antique mirror                            650.00
+      Antique mirror (copy)                     650.00
+
+      Total agreed                            2,150.00
+    """
+  expect main() == 0
+  session = copy Stdout.out
+  Stdout.out.clear()
+  Env.arguments = ["room.json", "--sheet"]
+  expect main() == 0 and session.ends_with(Stdout.out)
+  expect Stdout.out.starts_with(selection)
+}

@@ -19,20 +19,20 @@ const help = """
     n         reject                      e  add an optional extra
     c         clear the answer            p  add a package
                                           g  add a pick-one group
-  Getting around                          Enter  change the name or price
-    ↑ ↓       go to a row                 x  set an item's quantity
-    ← →       fold or unfold              %  set a discount
-                                          o  make it optional, or required
-  The session                             t  turn package into group, or back
-    b  set the budget                     d  delete
-    f  set the fee and tax
-    u  undo                             Rearranging
-    s  look at the selection sheet        K J  move up or down (or Shift ↑ ↓)
-    q  finish, and print the sheet        > <  move in or out (or Shift → ←)
+  Getting around                          v  copy it, with all that's in it
+    ↑ ↓       go to a row                 Enter  change the name or price
+    ← →       fold or unfold              x  set an item's quantity
+                                          %  set a discount
+  The session                             o  make it optional, or required
+    b  set the budget                     t  turn package into group, or back
+    f  set the fee and tax                d  delete
+    u  undo
+    s  look at the selection sheet      Rearranging
+    q  finish, and print the sheet        K J  move up or down (or Shift ↑ ↓)
+                                          > <  move in or out (or Shift → ←)
                                           m    pick it up, or put it down
 
-  ( ) is an option, and exactly one in its group must be picked.
-  [ ] is an optional extra.
+  ( ) is an option: pick exactly one in its group. [ ] is an optional extra.
   A dim row is out of reach: even the cheapest finish with it is over budget.
   A new or carried row goes into the branch under the cursor if that's
   unfolded, and otherwise just after the cursor.
@@ -127,6 +127,7 @@ fn outline_keys(edit app: App) {
   if ui.is_pressed(:char('e')) { app.start_adding(:extra) }
   if ui.is_pressed(:char('p')) { app.start_adding(:package) }
   if ui.is_pressed(:char('g')) { app.start_adding(:group) }
+  if ui.is_pressed(:char('v')) { app.copy_row() }
   if ui.is_pressed(:enter) { app.form = Form.to_revise(app.current()) }
   if ui.is_pressed(:char('x')) { app.ask_quantity() }
   if ui.is_pressed(:char('%')) { app.ask_discount() }

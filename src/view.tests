@@ -113,6 +113,7 @@ test "an empty room says how to begin, and the keys fit on a small screen" {
   screen.press("?")
   expect help.lines().all(line => screen.shows(line))
   expect screen.shows(each("x  set an item's quantity", "%  set a discount", "f  set the fee"))
+  expect screen.shows("v  copy it")
 }
 
 test "a folded group shows its pick" {
