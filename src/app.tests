@@ -8,7 +8,7 @@ import ./model {
   is_settled, node_with_id, parent_of, range_of, with_charges,
 }
 import ./money { Money, Price, shown }
-import ./outline { Answer }
+import ./outline { Answer, Name }
 import ./samples {
   Sketch, SmallAmount, SmallQuantity, chosen, extra, group, item, living_room, package, room,
   sketched,
@@ -22,6 +22,7 @@ table Action     | key: Str | fields: Str {
   reject         | "n"      | ""
   reopen         | "c"      | ""
   remove         | "d"      | ""
+  copy_row       | "v"      | ""
   toggle_extra   | "o"      | ""
   toggle_kind    | "t"      | ""
   move_up        | "K"      | ""
@@ -97,11 +98,23 @@ fn begin(edit screen: Driver, step: Step) {
     expect screen.app.history.held is none
   }
 
+  if step.action == :copy_row { expect screen.app.history.held is none }
   if screen.app.carried is not none {
     if step.folds_while_carrying { screen.press(left + left) }
     go_to_row(edit screen, step.destination)
     screen.press("m")
   }
+}
+
+// As many rows as a sketch and ten additions can make. Copies of copies could outgrow both the
+// screen and the model, which lists every completion.
+const max_rows = 23
+
+fn is_too_large_a_copy(screen: Driver, step: Step, steps_after: Int) -> Bool {
+  if step.action != :copy_row { return false }
+  (root, rows) = (screen.app.scheme().root, screen.app.visible_rows())
+  original = root.at(rows[step.row % rows.size].route)
+  all_nodes(root).size + all_nodes(original).size + steps_after > max_rows
 }
 
 // Calls `check` with the outline before each step, and whether the step's warning was accepted.
@@ -113,7 +126,8 @@ fn play(
   check: fn(Node, Driver, Bool),
 ) {
   var screen = Driver(sketched(sketch), budget, (100, 30), rates else Rates {})
-  for step in steps {
+  for at, step in steps {
+    if is_too_large_a_copy(screen, step, steps.size - at - 1) { continue }
     before = copy screen.app.scheme()
     begin(edit screen, step)
     is_warned = screen.shows("This undoes a choice")
@@ -195,7 +209,27 @@ fn expect_only_what_was_asked(step: Step, target: Node, before: Node, after: Nod
   }
 }
 
+fn without_ids(node: Node) -> Node {
+  Node { ..node, id: 0, children: node.children.map(child => without_ids(child)) }
+}
+
+fn expect_copy(target: Node, before: Node, after: Node) {
+  (parent, index) = place_of(after, target.id) else {
+    expect after == before
+    return
+  }
+
+  made = parent.children[index + 1]
+  expect all_nodes(after).filter(node => node_with_id(before, node.id) is none) == all_nodes(made)
+  is_pick = parent.kind is :group and target.answer == :yes
+  answer: Answer = if is_pick { :open } else { target.answer }
+  expect without_ids(made)
+    == without_ids(Node { ..target, name: Name("{target.name} (copy)"), answer })
+  expect range_of(branch_completions(after, made)) == range_of(branch_completions(before, target))
+}
+
 fn expect_addition(step: Step, target: Node, before: Node, after: Node) {
+  if step.action == :copy_row { return expect_copy(target, before, after) }
   added = all_nodes(after).filter(node => node_with_id(before, node.id) is none)
   (home, index) = place_at(target, before)
   new = match step.action {
@@ -288,6 +322,33 @@ test "a step does what was asked in the living room" {
     destination: 5,
     goes_ahead: true,
   })
+}
+
+// Copies a row, and then revises each row of the copy and of the original, in the same session.
+fn revise_copy_and_original(root: Node, drawn: Step) {
+  var screen = Driver(root)
+  begin(edit screen, Step { ..drawn, action: :copy_row })
+  (parent, index) = place_of(screen.app.scheme().root, screen.app.cursor) else return
+  (original, made) = (parent.children[index - 1], parent.children[index])
+  for row, target in all_nodes(screen.app.scheme().root) {
+    is_in_copy = node_with_id(made, target.id) is not none
+    if not is_in_copy and node_with_id(original, target.id) is none { continue }
+    other = if is_in_copy { original.id } else { made.id }
+    for action in [Action.rename, :reprice, :set_quantity, :set_discount, :clear_discount] {
+      untouched = node_with_id(screen.app.scheme().root, other) else panic("it's there")
+      begin(edit screen, Step { ..drawn, row: u8(row), action })
+      expect node_with_id(screen.app.scheme().root, other) == untouched
+    }
+  }
+}
+
+test "revising a copy never changes its original, nor the other way round" (
+  sketch: Sketch,
+  drawn: Step,
+) {
+  set_time_limit(120s)
+  revise_copy_and_original(sketched(sketch), drawn)
+  revise_copy_and_original(living_room(), drawn)
 }
 
 test "no choice is undone without a warning" (sketch: Sketch, steps: Steps) {

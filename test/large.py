@@ -51,6 +51,7 @@ press(b"y", b"This undoes a choice")
 press(b"\rx0.5\r", "0.5 ×".encode())
 press(b"\x1b[H%10\r", b"10% off")
 press(b"f100\r100\r", b"100% fee and 100% tax")
+press(b"\x1b[Bv", b"(copy)")
 press(b"q", b"OPEN QUESTIONS")
 try:
     while os.read(keyboard, 1 << 16):
@@ -60,7 +61,9 @@ except OSError:
 
 assert session.wait() == 0
 with open("large.json") as file:
-    last = json.load(file)["contents"][-1]["contents"]
+    groups = json.load(file)["contents"]
+assert groups[:2] == [group(0), {**group(0), "name": "Group 0 (copy)"}], groups[:2]
+last = groups[-1]["contents"]
 assert [option.get("answer") for option in last] == [None, None, None, "yes"], last
 
 # Half of the groups have a pick, one of them halved. 10% comes off, and the fee and tax each double it.
