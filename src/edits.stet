@@ -92,7 +92,9 @@ pub fn insert(take root: Node, place: Place, node: Node) -> Node {
 
 pub fn add_child(edit parent: Node, index: Int, child: Node) {
   proved require is_consistent(parent) and is_consistent(child) and parent.kind is not :item(_)
-  proved require child.answer == :open or (child.is_extra and parent.kind is :package)
+  proved require child.answer == :open
+    or (child.is_extra and parent.kind is :package)
+    or (child.answer == :no and parent.kind is :group and parent.children.size > 0)
 
   claim parent == Node { ..old parent, children: parent.children } and is_consistent(parent)
   claim every levels: Int {
@@ -163,11 +165,31 @@ fn reopen_children(edit branch: Node) {
   for edit child in branch.children { child.answer = :open }
 }
 
+// Unless it's the revised row, the row at `other` keeps its name, price, quantity and own discount.
+// So revising a copy never changes its original, nor the other way round, wherever they now are.
+spec fn is_spared(before: Node, after: Node, revised: [Int], other: [Int]) -> Bool {
+  (was, now) = (node_at(before, other), node_at(after, other))
+  other == revised or not is_route(before, other) or now == Node { ..was, children: now.children }
+}
+
+proof fn revising(root: Node, route: [Int], revised: Node, other: [Int]) {
+  require is_route(root, route) and revised.children == node_at(root, route).children
+
+  claim is_spared(root, replaced(root, route, revised), route, other)
+
+  if route.size > 0 and other.size > 0 and route[0] == other[0] {
+    revising(root.children[route[0]], route[1..], revised, other[1..])
+  }
+}
+
 // Only an item is given a price and a quantity.
 pub fn revise(take root: Node, row: Row, name: Name, lot: Lot?) -> Node {
   proved require is_well_formed(root) and is_row_of(root, row)
 
   claim is_well_formed(result) and has_same_ids(result, old root)
+  claim every other: List<Int> { is_spared(old root, result, row.route, other) } by {
+    revising(old root, row.route, node_at(result, row.route), other)
+  }
 
   proof editing(root, row.route)
   root.change_at(row.route, node => {
@@ -182,6 +204,10 @@ pub fn set_discount(take root: Node, row: Row, discount: Percent?) -> Node {
   proved require is_well_formed(root) and is_row_of(root, row)
 
   claim is_well_formed(result) and has_same_ids(result, old root)
+  claim every other: List<Int> { is_spared(old root, result, row.route, other) } by {
+    revising(old root, row.route, node_at(result, row.route), other)
+  }
+
   claim result == replaced(old root, row.route, Node { ..node_at(old root, row.route), discount })
 
   proof editing(root, row.route)

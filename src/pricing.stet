@@ -82,6 +82,16 @@ inline fn share_of(part: Node, extreme: Extreme, around: Percent?) -> Money {
 pub fn price_at(root: Node, route: [Int], extreme: Extreme, around: Percent? = none) -> Money {
   claim result == price_of(node_at(root, route), extreme, discount_at(root, route, around))
 
+  spec branch = node_at(root, route)
+  spec taken = discount_at(root, route, around)
+  claim any outcome: Outcome {
+    completes(branch, outcome, taken) and cost(outcome) == result.units
+  }
+
+  claim every outcome: Outcome {
+    if completes(branch, outcome, taken) { is_as_good(result.units, cost(outcome), extreme) }
+  }
+
   discount = root.discount else around
   [step, ..] = route else return price_of(root, extreme, discount)
   price_at(root.children[step], route[1..], extreme, discount)
