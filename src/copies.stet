@@ -98,9 +98,7 @@ pub proof fn copy_costs_the_same(root: Node, row: Row, extreme: Extreme) {
     one_step_further(after, route, index + 1)
     prove route + [index] == row.route
     prove after == replaced(root, route, node_at(after, route))
-    prove discount_at(after, route, none) == discount_at(root, route, none)
     prove node_at(after, route).children[index] == node_at(root, row.route)
-    prove node_at(after, row.route) == node_at(root, row.route)
     prove discount_at(after, row.route, none) == discount_at(root, row.route, none)
     like_figures(after, route_of_copy(row), root, row.route, extreme)
   }
