@@ -14,6 +14,7 @@ Changes are saved in the file as they're made. Name a file that doesn't exist to
 | ↑ ↓, ← → | Go to a row; fold or unfold a branch |
 | `y` or Space, `n`, `c` | Choose, reject, or clear the client's answer |
 | `a`, `e`, `p`, `g` | Add an item, an optional extra, a package or a pick-one group |
+| `v` | Copy a row, with everything in it |
 | Enter, `d` | Change a name or price; delete |
 | `x`, `%`, `f` | Set an item's quantity, any row's discount, or the fee and tax |
 | `o`, `t` | Make a row optional or required; turn a package into a group or back |
@@ -26,6 +27,8 @@ A number typed straight into a price, a quantity, a percentage or the budget rep
 An item costs its price times its quantity, less its discount, rounded once to the cent. It takes its own discount, or else that of the nearest branch around it that has one, so 0 keeps it at full price. The fee is a percentage of the subtotal, and the tax of the subtotal plus the fee. The totals and the dimming include both, and the figures beside rows don't. The working for a quantity or a discount is below the outline while the cursor is on its row, and on the sheet.
 
 In the file, these are the numbers `quantity` on an item, `discount` on any row, and `fee` and `tax` beside `budget`. A file that has any of them can't be opened by a version of the program from before they were added.
+
+A copy goes just after its original, with " (copy)" added to its name, and the client's answers come along. A group has only one pick, so a copy of that pick starts unanswered, and is left out until the client switches to it.
 
 `( )` marks an option and `[ ]` an extra. A dim row is out of reach, and a struck one is left out. If the name on the cursor's row is cut short, it's given whole below the outline.
 
@@ -46,7 +49,8 @@ A proof covers the calls that return, so none of these rules out a panic.
 - **Rows.** Every node of the outline has a row, with the right answer, discount and standing (agreed, undecided or left out). No way of completing the scheme buys a row that's left out. src/standings.stet defines these.
 - **Warnings.** A change or an undo is held, with the scheme untouched, exactly when it would change the yes or no on a row that stays, remove something chosen or stop it from counting, leave it agreed but no longer chosen, or bring back something left out. Otherwise it takes effect at once. "Something chosen" is a row that the client said yes to, or an agreed part of one. The reason that's found for each row is true, and a row that would be agreed but no longer chosen is given that reason. A held change lists just the rows that it would do that to, and the headlines picked for its warning include each of them, or a branch that it's in. It goes through only once Enter is pressed in the warning. Undo goes back to the version before the last change that hasn't been undone.
 - **What's chosen stays chosen.** Over any number of changes and undos, an agreed row that the client said yes to, or an agreed part of one, stays that way unless a held change listed it and was confirmed. So a chosen item stays in the selection until then. Canceling a held change leaves the scheme and its undo history as they were.
-- **A well-formed outline.** In a file that opens, and after any answer, edit, move or undo, no group has two picks or all of its options ruled out, no required part has an answer, no two rows share an id, and nothing nests more than 40 deep. A move neither loses nor repeats a row. src/well_formed.stet has the rules.
+- **Copies.** Any row but the room can be copied. The copy comes just after its original, and nothing else in the outline changes. It's the same throughout, apart from " (copy)" on its name, and its own answer if the original is a group's pick. It has the original's cheapest and dearest figures. Changing a row's name, price, quantity or own discount changes no other row's, so a copy and its original are revised apart.
+- **A well-formed outline.** In a file that opens, and after any answer, edit, copy, move or undo, no group has two picks or all of its options ruled out, no required part has an answer, no two rows share an id, and nothing nests more than 40 deep. A move neither loses nor repeats a row. src/well_formed.stet has the rules.
 - **The sheet.** The selection has every agreed item and every choice that counts, has nothing that isn't agreed, and adds up to the subtotal. The lines for the subtotal, fee and tax add up to Total agreed, which is the figure that is worked out for the screen's Agreed. The open questions are exactly the unanswered extras and the groups with no pick, apart from those that are left out. If there are none, every way of completing the scheme costs the agreed total.
 - **Saving.** Only one function writes files, and a scheme counts as saved only once that write has succeeded.
 
@@ -54,6 +58,7 @@ A proof covers the calls that return, so none of these rules out a panic.
 - That the screen draws those results on the right rows, and shows the warning in the right words. Generated sessions are played through the real keys, changing prices, quantities, discounts, the fee, the tax and the budget as well as the outline. The dimming, the marks and strikes, the figures beside each row, the totals above them and the line below are compared with a model that lists every completion.
 - That the cursor's whole name is on the screen, with the totals, the rates, its row, its working and its cheapest finish, for generated names, depths and prices.
 - That an edit does what was asked, such as putting a row in the right place, that it changes nothing else, and that a fair move or addition is accepted. Each answer, edit and move is tried on every row of generated outlines.
+- That `v` and the forms act on the cursor's row, and that a copy is made without asking, is unfolded, and takes the cursor.
 - That a number typed straight away replaces the old one, and that other keys edit it. That a bad entry is refused with its form left open, and that a quantity, a discount, the fee or the tax is set without asking.
 - Turning the sheet's lines and questions into text, with their order, numbers, figures and working. The printed page is compared with the same model.
 - That a scheme reads back as it was saved, and that a file which can't be understood, or which another program has changed, is never overwritten. That a field which isn't known, or a number that breaks a limit, is named with its place. That a session's work ends up in the file or is printed, and that `q` prints the sheet either way. Saving is tried through kills, power cuts, a full disk and two sessions on one file.
