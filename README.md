@@ -40,19 +40,30 @@ A copy goes just after its original, with " (copy)" added to its name, and the c
 - The program panics if all of an outline's items together, with fee and tax, come to more than about 92,000 times the highest price. With a fee and tax of 100% each, that takes over 23,000 items at that price.
 
 ## What's proved
-A proof covers the calls that return, so none of these rules out a panic.
+The proofs cover what the program works out. That the keys do the right thing, and that the screen and the printed sheet show those results, is only tested. No proof rules out a panic.
+
+To *complete* a scheme is to settle every open question, keeping the client's answers. A package or group with nothing in it counts as free. A row is *agreed* if it, and each branch that it's in, is required or has the client's yes. It's *left out* if it, or a branch that it's in, was rejected or passed over. It's *chosen* if the client said yes to it, or it's an agreed part of something that they said yes to.
 
 - **Costs.** An item's cost, the fee and the tax follow the rules above to the cent, with halves rounding up. No discount makes an item dearer or its cost negative, and a charge that isn't set is 0.
-- **Dimming.** A row is found to be out of reach exactly when there's a budget, and every way of completing the scheme with it costs more, with discounts, fee and tax. Its "over by" amount is just what the cheapest of those ways exceeds the budget by. src/outcomes.stet says what completing a scheme means.
-- **Ranges.** A branch's cheapest and dearest figures are each the cost of a real outcome, and no outcome falls outside them. That takes in the discount of a branch around it, and holds for the cheapest and dearest finishes with fee and tax too.
-- **Rejected packages.** Nothing inside a rejected package, or an option that was passed over, has any effect on the agreed subtotal, fee, tax or total, or on the cheapest or dearest finish.
-- **Rows.** Every node of the outline has a row, with the right answer, discount and standing (agreed, undecided or left out). No way of completing the scheme buys a row that's left out. src/standings.stet defines these.
-- **Warnings.** A change or an undo is held, with the scheme untouched, exactly when it would change the yes or no on a row that stays, remove something chosen or stop it from counting, leave it agreed but no longer chosen, or bring back something left out. Otherwise it takes effect at once. "Something chosen" is a row that the client said yes to, or an agreed part of one. The reason that's found for each row is true, and a row that would be agreed but no longer chosen is given that reason. A held change lists just the rows that it would do that to, and the headlines picked for its warning include each of them, or a branch that it's in. It goes through only once Enter is pressed in the warning. Undo goes back to the version before the last change that hasn't been undone.
-- **What's chosen stays chosen.** Over any number of changes and undos, an agreed row that the client said yes to, or an agreed part of one, stays that way unless a held change listed it and was confirmed. So a chosen item stays in the selection until then. Canceling a held change leaves the scheme and its undo history as they were.
-- **Copies.** Any row but the room can be copied. The copy comes just after its original, and nothing else in the outline changes. It's the same throughout, apart from " (copy)" on its name, and its own answer if the original is a group's pick. It has the original's cheapest and dearest figures. Changing a row's name, price, quantity or own discount changes no other row's, so a copy and its original are revised apart.
-- **A well-formed outline.** In a file that opens, and after any answer, edit, copy, move or undo, no group has two picks or all of its options ruled out, no required part has an answer, no two rows share an id, and nothing nests more than 40 deep. A move neither loses nor repeats a row. src/well_formed.stet has the rules.
-- **The sheet.** The selection has every agreed item and every choice that counts, has nothing that isn't agreed, and adds up to the subtotal. The lines for the subtotal, fee and tax add up to Total agreed, which is the figure that is worked out for the screen's Agreed. The open questions are exactly the unanswered extras and the groups with no pick, apart from those that are left out. If there are none, every way of completing the scheme costs the agreed total.
-- **Saving.** Only one function writes files, and a scheme counts as saved only once that write has succeeded.
+- **Dimming.** A row is out of reach exactly when there's a budget, and even the cheapest way of completing the scheme with that row costs more, with discounts, fee and tax. "Over by" is the difference. A row that's left out is priced as if the client switched to it.
+- **Ranges.** A branch's cheapest and dearest figures can each be reached, and no way of completing it falls outside them. They take in the discount of a branch around it. The same holds for At least and At most, with fee and tax.
+- **Rejected packages.** Nothing inside a branch that's left out affects the agreed subtotal, fee, tax or total, or At least or At most.
+- **Rows.** Everything in the outline has a row, with the right answer and discount, and is rightly found to be agreed, undecided or left out. No way of completing the scheme buys a row that's left out.
+- **Warnings.** A change or an undo waits for Enter in a warning exactly when it would do one of these:
+  - clear or reverse a yes or a no, on a row that stays
+  - remove a chosen row, or stop it from counting
+  - leave a chosen row agreed, but no longer chosen
+  - bring back a row that's left out
+
+  Just those rows are picked for the warning, though a branch may stand for the unanswered rows in it, and the reason that's found for each is true. Canceling leaves the scheme and what can be undone as they were.
+- **What's chosen stays chosen.** Over any number of changes and undos, a row that's chosen and agreed stays so, until a warning about it or its branch is confirmed. Its cost isn't protected: a new price, quantity or discount, or a move under another discount, changes that without asking.
+- **Undo** goes back to the version before the last change that hasn't been undone.
+- **Copies.** Any row but the room can be copied. The copy comes just after its original, and nothing else in the outline changes. It's the same throughout, except that its name ends in " (copy)", and a copy of a group's pick is unanswered. It has the original's cheapest and dearest figures. Changing one row's name, price, quantity or own discount changes no other row's, so a copy and its original are revised apart.
+- **A well-formed outline.** In a file that opens, and after any change or undo, no group has two picks or all of its options ruled out, no required part has an answer, and nothing nests more than 40 deep. A move neither loses nor repeats a row.
+- **The sheet.** The selection has every agreed item and agreed choice, has nothing that isn't agreed, and adds up to the subtotal. The subtotal, fee and tax add up to Total agreed, which is the screen's Agreed. The open questions are exactly the unanswered extras and the groups with no pick, apart from those that are left out. If there are none, Total agreed is the final cost. Which options are listed under a question, and the amount on each item's line, are only tested.
+- **Saving.** Saving is the only thing that writes a file, and it succeeds only if the write does. That the file then holds your scheme, and that you're told when a save fails, are only tested.
+
+src/outcomes.stet, src/standings.stet and src/well_formed.stet define these terms exactly.
 
 ## What's only tested
 - That the screen draws those results on the right rows, and shows the warning in the right words. Generated sessions are played through the real keys, changing prices, quantities, discounts, the fee, the tax and the budget as well as the outline. The dimming, the marks and strikes, the figures beside each row, the totals above them and the line below are compared with a model that lists every completion.
