@@ -17,3 +17,25 @@ Each of these was seen. Those that name the example's rows start from the living
 6. **Deleting something rejected can ask, though NOTES.md says that it doesn't.** Choose Brass, reject Velvet set and delete it: the warning names Brass. Asking is the safer way and agrees with README.md, so it may be the note that needs mending.
 
 Two of README.md's limits were tried, and are unlikely to hurt anyone. A warning about 10,000 rows takes under a second to open, and about half a second a line to scroll. `--sheet` panics on 23,100 items at the highest price with a fee and tax of 100%.
+
+## 2027-01-08, second review, at b87d167
+**One very small bug, in an error message.** No wrong figure or lost work was found. This review looked where the first didn't:
+- 300 random schemes with quantities, discounts, a fee and tax, and a budget within a cent of some outcome. For all 1,932 rows, the figures, "over by", dimming and strikes on a real terminal matched a model that lists every outcome. So did each item's and option's amounts on the sheet.
+- What the warnings say, against what then happens. Answers inside a package that's undecided again, and keys typed after a notice.
+- `NO_COLOR`, other terminal types, the C locale, a dim row under the cursor, long names in forms and moves, and amounts pasted with line breaks, tabs or invisible characters.
+- Files with a byte-order mark, in UTF-16, with very long names, from a pipe, or with a bad field up to 40 levels down. A file that's changed and put back during a session. Saving while keys keep coming, and while a form or a page is open.
+
+### Bug
+1. **An unknown field beside `budget` isn't named if its name ends in three dots, or is about 110 characters or more.** Open `{"name":"Room","todo...":"ask","contents":[]}`. NOTES.md says that the message gives the field's place and name, as it does for such a field on an item. It says `"*": isn't known to this version of the program`. The file is still refused, so nothing is lost.
+
+### For the owner to decide
+Each of these was seen, starting from the living room. The first review's six are still open.
+1. **A warning doesn't say that a row would be bought.** Choose Linen three-seater, and press `<` on Leather corner sofa. It says that the sofa "would be back in play". In fact it becomes a required part, and Agreed goes from 2,750.00 to 7,350.00. If it was ruled out, the warning says only that it "would no longer be rejected". With no answers, nothing asks: `t` on Seating takes Agreed from 850.00 to 10,150.00. Should a change say so when it commits the client to more?
+2. **The sheet can price in answers that it doesn't show.** Choose Brass and Footstool, clear Velvet set with `c`, and confirm. The warning says that both "would no longer count", but they're kept. The sheet offers Velvet set at 3,400.00, and not from 2,800.00, and mentions neither Legs, Brass nor Footstool. Should it list what's already answered inside an open option?
+3. **The sheet can be out of date without a word.** Open the scheme, and change Paint and labour to 1,850 in the file with an editor. Press `q`, having changed nothing in the session. The sheet says 850.00, and the exit code is 0.
+4. **When a form doesn't open, the name that's typed for it runs as commands.** Press `e` on Rug, which gives a notice, and type on with "Bed". The `d` deletes Rug and its options without asking, and that's saved. `u` brings them back, if it's noticed before the session ends.
+5. **NOTES.md says that the contents of a dim package dim too, and all rows when the budget can't be met. Some don't.** Set a budget of 4,400, and choose Brass. The room and Velvet set dim, but Oak and Linen three-seater stay bright, since switching to either fits. That follows NOTES.md's rule for passed-over options, so it's probably that sentence that needs mending.
+
+Very large outlines are slow, though no room is likely to be so large. With 10,000 rows and discounts, each letter typed in a form takes about 0.2 s. `--sheet` takes 1 to 2 s, but 40 s if they're all 35 levels down, and 32 s for 50,000 rows.
+
+Not tried: a read-only file, as a user other than root. The library's documentation says that the save is refused.
