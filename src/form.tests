@@ -254,3 +254,22 @@ test "a bad fee or tax sets neither, and leaves the cursor in the field to mend"
   screen.press(backspace + "\r")
   expect screen.app.scheme().rates == Rates { fee: 12, tax: 8.12 }
 }
+
+test "a refused form gives its reason until Esc, and what's typed for it does nothing" {
+  (keys, reason) = each(
+    ("eUnderlay", "An option can't be optional."),
+    ("eAntique runner\r300\r", "An option can't be optional."),
+    ("x2 yards\r", "Only an item has a quantity."),
+  )
+  var screen = Driver(example_room(), 6500)
+  screen.go_to("Rug")
+  screen.press(keys)
+  expect screen.app.scheme().root == example_room() and not screen.session.has_quit()
+  expect screen.shows(reason) and screen.shows("Esc closes this.")
+  screen.press(escape)
+  expect screen.app.current().name == "Rug" and not screen.shows(reason)
+  screen.press("u")
+  expect screen.shows("There's nothing to undo.")
+  screen.press(down + "y")
+  expect screen.shows("Agreed 1,170.00")
+}

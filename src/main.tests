@@ -28,6 +28,14 @@ test "Ctrl-C isn't a success" {
   expect main() == 130
 }
 
+test "Ctrl-C exits after a refused form, and what was typed for it isn't saved" {
+  run_as_written()
+  Fs.files["room.json"] = copy example_file
+  Stdin.after(1s, down.repeat(11) + "eAntique runner\r300\r")
+  Stdin.after(5s, "\x03")
+  expect main() == 130 and Fs.files["room.json"] == example_file
+}
+
 test "the terminal is put back after SIGTERM" {
   run_as_written()  // If the signal were lost, the program would rightly keep running.
   Signals.after(1s, :term)
