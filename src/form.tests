@@ -1,6 +1,6 @@
 import ./driver { Driver, down, escape, left, right, up }
 import ./money { Price, shown }
-import ./samples { example_room, extra, group, item, living_room, package, room }
+import ./samples { Sketch, example_room, extra, group, item, living_room, package, room, sketched }
 import ./scheme { Scheme, max_nesting }
 
 const clear_field = "\x15"
@@ -272,4 +272,58 @@ test "a refused form gives its reason until Esc, and what's typed for it does no
   expect screen.shows("There's nothing to undo.")
   screen.press(down + "y")
   expect screen.shows("Agreed 1,170.00")
+}
+
+type Letter = u8 where ' ' <= it <= '~'
+type Stroke = letter(Letter) | paste(List<Letter>) | enter | other(u8)
+
+fn Stroke.keys(self) -> Text {
+  // The last four are Delete, End, Shift and Down, and a click on the first row.
+  others = ["\t", backspace, up, down, left, "\x1b[3~", "\x1b[F", "\x1b[1;2B", "\x1b[<0;3;4M"]
+  match self {
+    :letter(letter) => "{Char(letter)}"
+    :paste(letters) => "\x1b[200~{letters.map(letter => "{Char(letter)}").join("")}\r\x1b[201~"
+    :enter => "\r"
+    :other(number) => others[number % others.size]
+  }
+}
+
+// Types without looking at the screen, and then presses Esc. Only an open form is spared Enter.
+fn expect_typing_is_harmless(edit screen: Driver, strokes: [Stroke]) {
+  (before, shown_before) = (copy screen.app, screen.frame.text())
+  for stroke in strokes {
+    if stroke is :enter and before.form is not none { continue }
+    screen.press(stroke.keys())
+    expect screen.app.history == before.history and not screen.session.has_quit()
+    if before.form is none { expect screen.frame.text() == shown_before }
+  }
+
+  expect screen.shows(if before.form is none { "Esc closes this." } else { "Esc to cancel." })
+  screen.press(escape)
+  expect screen.app.history == before.history and screen.app.cursor == before.cursor
+  expect screen.shows("q finish") and not screen.shows("Esc closes this.")
+}
+
+test "after any form's key, on any row, typing changes nothing until a form is submitted" (
+  sketch: Sketch,
+  row: u8,
+  is_folded: Bool,
+  strokes: List<Stroke>,
+) {
+  for key in ["a", "e", "p", "g", "\r", "x", "%", "b", "f"] {
+    var screen = Driver(sketched(sketch))
+    screen.press(down.repeat(row % (sketch.size + 1)) + (if is_folded { left } else { "" }) + key)
+    expect_typing_is_harmless(edit screen, strokes)
+  }
+}
+
+test "after a form is refused for nesting too deep, typing changes nothing until Esc" (
+  strokes: List<Stroke>,
+) {
+  var nest = package("Innermost", [])
+  for _ in 1..max_nesting { nest = package("Box", [nest]) }
+  var screen = Driver(room([nest]))
+  screen.press("\x1b[F" + each("eLamp\r5\r", "pBox\r"))
+  expect screen.shows("more than 40 levels")
+  expect_typing_is_harmless(edit screen, strokes)
 }
