@@ -15,12 +15,13 @@
 9. A warning that's canceled changes nothing.
 10. A new copy has the same cheapest and dearest figures as its original.
 11. Changing a name, price, quantity or discount in a copy never changes the original's, nor the other way round.
+12. Nothing that's typed after a refused form, before Esc, changes the scheme.
 
 ## Other rules
 - An option that the client has passed over or turned down is priced as a switch to it. The answers that stand in its way are set aside, and all the others hold. So a passed-over sofa stays bright for as long as the client could afford to switch.
 - A "move" is any change to the scheme, so switching a pick, deleting a row and undo ask first too.
 - A group with no options costs nothing, says so, and is listed as an open question.
-- The whole screen may fade behind a form or a warning, including options that are within reach.
+- The whole screen may fade behind a form, its refusal or a warning, including options that are within reach.
 - Choosing a row also chooses every option and extra that it's inside, so the price shown for it is the price that results.
 - A required part can't be rejected until it's made optional. An option can't be optional: a group that may go without needs a "None" at 0, or is itself made optional.
 - Every row dims by the same rule, so the contents of a dim package dim too, and all rows do when the budget can't be met. Spending the budget exactly is within reach. With no budget, nothing dims.
@@ -47,6 +48,7 @@
 - Amounts have no currency, have two decimal places, and run from 0 to 999,999,999,999.99. They're typed as digits, with a comma only between thousands and at most two digits after the dot, so 12,50 and 2.500 are both refused.
 - Quantities run from 0.01 to 9,999.99, and percentages from 0 to 100. They're typed as amounts are, and a percentage may end in `%`. Price times quantity, before any rounding or discount, can't exceed the highest amount.
 - A refused entry says why, and leaves its form open with the cursor in the field to mend.
+- When `e` or `x` is refused, the reason takes the form's place, and says that Esc closes it. So does the refusal of a new row that would nest too deep. Until then, other keys, pastes and clicks do nothing, though Ctrl-C still exits. Any other notice lasts until the next key.
 - The form for a discount opens with the row's own, so it's blank for a row that only takes a branch's.
 - In a field that opens with a number, a number that's typed or pasted straight away replaces it. Going from field to field doesn't change that, but after any other key in that field, typing edits the number.
 - An outline nests at most 40 levels deep, so that its file can always be read back.

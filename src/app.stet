@@ -30,6 +30,8 @@ pub data App {
   // The row that has been picked up to be moved. Until it's put down, nothing else can change.
   carried: Id? = none,
   form: Form? = none,
+  // Why a form was refused. It takes the form's place until it's closed.
+  form_refusal: edits.Refusal? = none,
   // Text that's shown in place of the outline.
   page: Text? = none,
   save_problem: Text? = none,
@@ -44,6 +46,10 @@ pub fn App.new(take start: Scheme) -> App {
 }
 
 pub fn App.scheme(self) -> read Scheme { @history.current.value }
+
+pub fn App.has_dialog(self) -> Bool {
+  @form is not none or @form_refusal is not none or @history.held is not none
+}
 
 // The rows that aren't inside a folded branch.
 pub fn App.visible_rows(self) -> List<Row> {
@@ -153,7 +159,7 @@ pub fn App.copy_row(edit self) {
 pub fn App.start_adding(edit self, addition: Addition) {
   parent = edits.parent_at(@scheme().root, @place())
   if addition == :extra and parent.kind is :group {
-    @notice = edits.Refusal.in_group.message
+    @form_refusal = :in_group
   } else {
     @form = Form.to_add(addition, parent.name)
   }
@@ -164,7 +170,7 @@ pub fn App.ask_quantity(edit self) {
   if row.kind is :item(lot) {
     @form = Form.for_quantity(row.name, lot.quantity)
   } else {
-    @notice = edits.Refusal.not_an_item.message
+    @form_refusal = :not_an_item
   }
 }
 
@@ -177,7 +183,7 @@ pub fn App.submit(edit self) {
   typed = @form.take() else return
   @carry_out(typed) catch e {
     match e {
-      edits.Refusal(refusal) => @notice = refusal.message
+      edits.Refusal(refusal) => @form_refusal = refusal
       Mistake(mistake) => @form = Form { ..typed, mistake }
     }
   }

@@ -72,3 +72,14 @@ fn field(edit entry: Entry) -> Bool {
 
   is_entered
 }
+
+// This is a dialog and not a notice, so that what's typed for the form can't run as commands.
+pub fn form_refusal(edit app: App) {
+  refusal = app.form_refusal else return
+  ui.dialog("refusal", "That can't be done here", width: dialog_width, () => {
+    ui.text(refusal.message, style: Style { color: :yellow })
+    ui.label("")
+    ui.label("Esc closes this.")
+    if ui.is_pressed(:escape) { app.form_refusal = none }
+  })
+}

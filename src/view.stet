@@ -80,6 +80,7 @@ fn show_outline(edit app: App) {
   if ui.is_pressed(:right) { app.unfold() }
   if app.carried is none { outline_keys(edit app) } else { carrying_keys(edit app) }
   dialogs.form(edit app)
+  dialogs.form_refusal(edit app)
   if app.history.held is some(change) { dialogs.warning(edit app, change.losses) }
 }
 
@@ -90,7 +91,7 @@ fn footer(app: App) {
   status_line(app, row)
 
   // A dialog lists its own keys.
-  if app.form is none and app.history.held is none { ui.key_help() } else { ui.label("") }
+  if app.has_dialog() { ui.label("") } else { ui.key_help() }
 }
 
 fn save_warning(app: App) {
