@@ -102,3 +102,30 @@ test "a choice that becomes a required part is said to be still bought" {
     "“Reading corner” would no longer be the client's choice. It would still be bought."
   )
 }
+
+test "a warning says that a row which was left out would be bought, and what Agreed would be" {
+  var screen = having_chosen(["Linen three-seater"])
+  screen.go_to("Leather corner sofa")
+  screen.press("<")
+  expect screen.says(
+    "“Leather corner sofa” was left out, and would be back in play. It would be bought."
+  )
+  expect screen.says("Agreed would go from 2,750.00 to 7,350.00.")
+  screen.press(escape)
+  screen.go_to("Linen three-seater")
+  screen.press("c")
+  expect screen.says("Agreed would go from 2,750.00 to 850.00.")
+  expect not screen.says("It would be bought.")
+}
+
+test "a warning's figures include the fee and tax, and aren't given if Agreed stays" {
+  var screen = having_chosen([])
+  screen.go_to("Antique mirror")
+  screen.press("f10\r20\r" + "no")
+  expect screen.says("“Antique mirror” would no longer be rejected. It would be bought.")
+  expect screen.says("Agreed would go from 1,122.00 to 1,980.00.")
+  screen.press(escape)
+  screen.press("c")
+  expect screen.says("“Antique mirror” would no longer be rejected.")
+  expect not screen.says("It would be bought.") and not screen.says("Agreed would")
+}
