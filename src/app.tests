@@ -4,8 +4,8 @@ import ./choices { headlines }
 import ./costs { Lot, Percent }
 import ./driver { Driver, down, escape, left }
 import ./model {
-  agreed_items, agreed_subtotal, all_nodes, branch_completions, chosen_items, completions, finishes,
-  is_settled, node_with_id, parent_of, range_of, with_charges,
+  agreed_items, agreed_nodes, agreed_subtotal, all_nodes, branch_completions, chosen_items,
+  completions, finishes, is_settled, node_with_id, parent_of, range_of, with_charges,
 }
 import ./money { Money, Price, shown }
 import ./outline { Answer, Name }
@@ -117,6 +117,28 @@ fn is_too_large_a_copy(screen: Driver, step: Step, steps_after: Int) -> Bool {
   all_nodes(root).size + all_nodes(original).size + steps_after > max_rows
 }
 
+fn model_agreed(scheme: Scheme) -> Text {
+  shown(with_charges(agreed_subtotal(scheme.root), scheme.rates))
+}
+
+// Confirms the open warning, which has to have said what that buys, and what it does to Agreed.
+fn confirm_as_warned(edit screen: Driver) {
+  warned = copy screen
+  change = warned.app.history.held else panic("a warning is open")
+  screen.press("\r")
+  (before, after) = (warned.app.scheme(), screen.app.scheme())
+  (was, now) = (model_agreed(before), model_agreed(after))
+  expect warned.says("Agreed would") == (was != now)
+  if was != now { expect warned.says("Agreed would go from {was} to {now}.") }
+
+  (ways, agreed) = (completions(before.root), agreed_nodes(after.root))
+  for loss in headlines(change.losses) {
+    was_left_out = not ways.any(way => way.bought.has(loss.row.id))
+    is_bought = was_left_out and agreed.any(node => node.id == loss.row.id)
+    expect warned.says("{loss}") and "{loss}".ends_with(". It would be bought.") == is_bought
+  }
+}
+
 // Calls `check` with the outline before each step, and whether the step's warning was accepted.
 fn play(
   sketch: Sketch,
@@ -137,7 +159,12 @@ fn play(
       expect headlines(change.losses).all(loss => screen.says("{loss}"))
     }
 
-    screen.press(if is_warned and step.goes_ahead { "\r" } else { escape })
+    if is_warned and step.goes_ahead {
+      confirm_as_warned(edit screen)
+    } else {
+      screen.press(escape)
+    }
+
     expect screen.app.history.held is none
     if is_warned { expect (screen.app.scheme() != before) == step.goes_ahead }
     if step.action is not :set_budget | :clear_budget | :undo {
@@ -383,7 +410,7 @@ fn expect_chosen_or_named(edit screen: Driver, step: Step) {
   var named = List<Node>()
   if screen.app.history.held is not none {
     named = all_nodes(before).filter(node => screen.says("“{node.name}”"))
-    screen.press("\r")
+    confirm_as_warned(edit screen)
   }
 
   still_chosen = chosen_items(screen.app.scheme().root).map(node => node.id)

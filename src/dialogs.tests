@@ -24,7 +24,7 @@ type Count = Int where 0 <= it <= 40
 type Columns = Int where 60 <= it <= 120
 type Rows = Int where 10 <= it <= 40
 
-test "a warning of any length opens on the pick, keeps its keys in view, and can all be read" (
+test "a warning of any length opens on the pick, keeps its figures and keys in view, and can all be read" (
   ruled_out: Count,
   passed_over: Count,
   columns: Columns,
@@ -38,6 +38,10 @@ test "a warning of any length opens on the pick, keeps its keys in view, and can
   var seen = ""
   for _ in 0..=ruled_out + passed_over {
     expect screen.shows("enter go ahead") and screen.shows("escape leave it as it is")
+    if ruled_out + passed_over > 0 {
+      expect screen.shows("Agreed would go from 20.00 to {20 + 10 * (ruled_out + passed_over)}.00.")
+    }
+
     seen.add(screen.frame.text())
     screen.press(down)
   }
