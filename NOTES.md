@@ -16,6 +16,7 @@
 10. A new copy has the same cheapest and dearest figures as its original.
 11. Changing a name, price, quantity or discount in a copy never changes the original's, nor the other way round.
 12. Nothing that's typed after a refused form, before Esc, changes the scheme.
+13. If confirming a warning changes Agreed, the warning gave both figures exactly.
 
 ## Other rules
 - An option that the client has passed over or turned down is priced as a switch to it. The answers that stand in its way are set aside, and all the others hold. So a passed-over sofa stays bright for as long as the client could afford to switch.
@@ -37,7 +38,8 @@
 - An extra that becomes an option is an extra again once it's back in a package.
 - A change or an undo that would leave a chosen row agreed but no longer chosen asks first, and says that the row would still be bought. Once that's confirmed, it's an ordinary required part, which can be deleted without asking. A row that's still chosen after a move isn't asked about for this reason.
 - Changing a price, a quantity, a discount, the fee or the tax, adding to a chosen package, copying a row, and deleting something rejected undo no choice, so they don't ask.
-- A warning lists what the client said yes to first, and scrolls if it's long.
+- A warning lists what the client said yes to first, and scrolls if it's long. A line about a row that was left out, and would become agreed, ends in "It would be bought."
+- A warning whose change would alter Agreed gives both figures, with fee and tax, below its list, where they stay while that scrolls. No change asks just because it alters Agreed.
 - A new or carried row goes at the end of the branch under the cursor if that's unfolded, and otherwise just after the cursor.
 - A copy goes just after its original, in the same branch, with " (copy)" added to its name alone. It's unfolded throughout, and takes the cursor. The room can't be copied, and nothing can while a row is carried.
 - Each row of a copy keeps its kind, price, quantity, own discount, whether it's optional, and its answer. So a copy of a ruled-out option is ruled out. Only a copy of a group's pick loses its own answer, and it keeps those inside it.

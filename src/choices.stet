@@ -12,7 +12,12 @@ pub type Fate =
   | only_bought   // It was chosen, and would still be agreed, but no longer as a choice.
   | brought_back  // It was left out, and would be in play again.
 
-pub data Loss { row: Row, fate: Fate }
+pub data Loss {
+  row: Row,
+  fate: Fate,
+  // Whether the row was left out, and would be agreed.
+  is_purchase: Bool,
+}
 
 // What the client has been promised about one row, given what becomes of it.
 spec fn is_honored(before: Row, after: Row?) -> Bool {
@@ -94,12 +99,21 @@ spec fn has_true_fate(loss: Loss, after: Node) -> Bool {
   }
 }
 
+spec fn has_agreed_row(root: Node, id: Id) -> Bool {
+  any row: Row {
+    is_row_of(root, row) and row.id == id and row.standing == :agreed
+  }
+}
+
 pub fn losses(before: Node, after: Node) -> List<Loss> {
   proved require has_unique_ids(after)
 
   claim are_losses(result, before, after)
   claim result.is_empty() == keeps_choices(before, after)
   claim every loss in result { has_true_fate(loss, after) }
+  claim every loss in result {
+    loss.is_purchase == (loss.row.standing == :left_out and has_agreed_row(after, loss.row.id))
+  }
 
   (rows, later_rows) = (rows_of(before), rows_of(after))
   var found = List<Loss>()
@@ -108,7 +122,9 @@ pub fn losses(before: Node, after: Node) -> List<Loss> {
 
     later = later_rows.first_where(each => each.id == row.id)
     prove is_undone(row, after) == not is_honored(row, later) by { one_row_per_id(after) }
-    if fate_of(row, later) is some(fate) { found.push(Loss { row, fate }) }
+    fate = fate_of(row, later) else continue
+    is_purchase = row.standing == :left_out and later?.standing == :agreed
+    found.push(Loss { row, fate, is_purchase })
   }
 
   found
@@ -152,7 +168,7 @@ pub fn headlines(all: [Loss]) -> List<Loss> {
 pub Loss is Shown {
   fn text(self) -> Text {
     name = "“{@row.name}”"
-    match @fate {
+    reason: Text = match @fate {
       :removed => "{name} was chosen, and would be removed."
       :answer_lost if @row.answer == :yes => "{name} would no longer be the client's choice."
       :answer_lost => "{name} would no longer be rejected."
@@ -162,5 +178,7 @@ pub Loss is Shown {
       :only_bought => "{name} would still be bought, but no longer be part of the client's choice."
       :brought_back => "{name} was left out, and would be back in play."
     }
+
+    if @is_purchase { "{reason} It would be bought." } else { reason }
   }
 }

@@ -2,23 +2,29 @@
 import extra/term_ui as ui
 import extra/tui { Style }
 import ./app { App }
-import ./choices { Loss, headlines }
+import ./choices { headlines }
 import ./form as forms { Entry }
-import ./history { History }
+import ./history { HeldChange, History }
+import ./money { shown }
 
 const dialog_width: ui.Length = :fixed(72)
 
 // Enter confirms, and not y, so that pressing y twice can't undo a choice unread.
-pub fn warning(edit app: App, losses: [Loss]) {
+pub fn warning(edit app: App, change: HeldChange) {
   claim before History.confirm(_) { last ui.is_pressed(key) returned true and key == :enter }
 
   ui.dialog("warning", "This undoes a choice of the client's", width: dialog_width, () => {
-    // A long list scrolls above the keys, so what the client said yes to comes first.
-    listed =
-      headlines(losses).sorted_by(loss => (loss.row.answer != :yes, loss.row.answer == :open))
+    // A long list scrolls above the rest, so what the client said yes to comes first.
+    listed = headlines(change.losses)
+      .sorted_by(loss => (loss.row.answer != :yes, loss.row.answer == :open))
     ui.scroll_list("losses", listed.size, height: :fit, position => {
       ui.text("{listed[position]}", style: Style { color: :yellow })
     })
+
+    if change.agreed_before != change.agreed_after {
+      (before, after) = (shown(change.agreed_before), shown(change.agreed_after))
+      ui.text("Agreed would go from {before} to {after}.", style: Style { bold: true })
+    }
 
     ui.label("")
     if ui.is_pressed(:enter, help: "go ahead") { app.confirm() }

@@ -43,7 +43,7 @@ test "a warning of any length opens on the pick, keeps its figures and keys in v
     }
 
     seen.add(screen.frame.text())
-    screen.press(down)
+    screen.press(down + down)  // A row may take two lines.
   }
 
   for number in 0..ruled_out + passed_over { expect seen.contains("“Swatch {number}”") }

@@ -1,10 +1,19 @@
 // The scheme as it stands, and its earlier versions. Other modules can change it only by proposing
 // a new version, and one that undoes a client's choice is held until it's confirmed.
 import ./choices { Loss, are_losses, keeps_choices, losses }
+import ./money { Money }
+import ./outcomes { agreed_cents, total_cents }
 import ./scheme { Scheme }
 import ./well_formed { is_well_formed }
 
-pub type HeldChange { draft: Frozen<Scheme>, is_undo: Bool, pub readonly losses: List<Loss> }
+pub type HeldChange {
+  draft: Frozen<Scheme>,
+  is_undo: Bool,
+  pub readonly losses: List<Loss>,
+  // These include the fee and tax.
+  pub readonly agreed_before: Money,
+  pub readonly agreed_after: Money,
+}
 
 pub type History {
   pub readonly current: Frozen<Scheme>,
@@ -20,12 +29,18 @@ pub type History {
     not change.losses.is_empty() and are_losses(change.losses, @current.root, change.draft.root)
   }
 
+  claim if @held is some(change) { gives_figures(change, @current, change.draft) }
   claim if @held is some(change) and change.is_undo { @earlier.last() == change.draft }
 
   // Nothing else can undo a choice, including a method that's added later.
   claim every method except [confirm, apply] {
     @current == old @current or keeps_choices(old @current.root, @current.root)
   }
+
+spec fn gives_figures(change: HeldChange, before: Frozen<Scheme>, after: Frozen<Scheme>) -> Bool {
+  change.agreed_before.units == total_cents(before.rates, agreed_cents(before.root, none))
+    and change.agreed_after.units == total_cents(after.rates, agreed_cents(after.root, none))
+}
 
 // The earlier versions, once the draft has taken the current one's place.
 spec fn earlier_after(before: History, draft: Frozen<Scheme>, is_undo: Bool) -> [Frozen<Scheme>] {
@@ -88,7 +103,13 @@ fn History.offer(edit self, take draft: Frozen<Scheme>, is_undo: Bool) {
   if lost.is_empty() {
     @apply(draft, is_undo)
   } else {
-    @held = HeldChange { draft, is_undo, losses: lost }
+    @held = HeldChange {
+      draft,
+      is_undo,
+      losses: lost,
+      agreed_before: @current.agreed().total,
+      agreed_after: draft.agreed().total,
+    }
   }
 }
 
@@ -97,6 +118,9 @@ pub fn History.confirm(edit self) {
     some(change) => is_applied(old self, self, change.draft, change.is_undo)
     none => self == old self
   }
+
+  // Confirming never moves Agreed except from and to the figures that the warning had.
+  claim if old @held is some(change) { gives_figures(change, old @current, @current) }
 
   change = @held.take() else return
   @apply(change.draft, change.is_undo)

@@ -40,10 +40,12 @@ test "taking a part out of a choice is held, though it's still bought" {
 }
 
 test "bringing back what was left out is held" {
-  expected = "“Lamp” was left out, and would be back in play."
+  expected = "“Lamp” was left out, and would be back in play. It would be bought."
   expect warning([rejected(set([lamp()]))], [rejected(set([])), lamp()]) == expected
   expect warning([seating([chosen(sofa()), lamp()])], [seating([chosen(sofa())]), lamp()])
     == expected
+  expect warning([rejected(set([lamp()]))], [rejected(set([])), extra(lamp())])
+    == "“Lamp” was left out, and would be back in play."
 }
 
 test "a branch is named without all that's in it" {

@@ -81,7 +81,7 @@ fn show_outline(edit app: App) {
   if app.carried is none { outline_keys(edit app) } else { carrying_keys(edit app) }
   dialogs.form(edit app)
   dialogs.form_refusal(edit app)
-  if app.history.held is some(change) { dialogs.warning(edit app, change.losses) }
+  if app.history.held is some(change) { dialogs.warning(edit app, change) }
 }
 
 fn footer(app: App) {
