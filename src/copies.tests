@@ -4,11 +4,6 @@ import ./scheme { max_nesting }
 
 fn example() -> Driver { Driver(example_room(), 6500, (80, 50)) }
 
-fn Driver.press_on(edit self, name: Str, keys: Str) {
-  @go_to(name)
-  @press(keys)
-}
-
 // The lines of the screen, starting with the first that has this text.
 fn Driver.lines_from(self, text: Str, count: Size) -> List<Text> {
   start = @lines().find(@line(text)) else panic("it's one of the lines")

@@ -48,6 +48,11 @@ pub fn Driver.go_to(edit self, name: Str) {
   @press("\x1b[H" + down.repeat(position))
 }
 
+pub fn Driver.press_on(edit self, name: Str, keys: Str) {
+  @go_to(name)
+  @press(keys)
+}
+
 pub fn Driver.shows(self, text: Str) -> Bool { @frame.text().contains(text) }
 
 // Whether the open dialog has this text, however its lines are broken.

@@ -7,7 +7,8 @@ import ./model {
 }
 import ./money { Money, Price }
 import ./samples {
-  Sketch, SmallAmount, chosen, extra, group, item, living_room, package, rejected, room, sketched,
+  Sketch, SmallAmount, chosen, example_room, extra, group, item, living_room, package, rejected,
+  room, sketched,
 }
 
 test "the sheet lists what's agreed, and then what's still open" {
@@ -240,4 +241,37 @@ test "the sheet and the screen give just the rates that are set, and say what's 
   screen.press("s")
   expect screen.shows("Totals include {said}, as do amounts over budget.")
   expect screen.shows("The figures beside items and open questions are before fee and tax.")
+}
+
+fn with_modular_set() -> Driver {
+  var screen = Driver(example_room(), 6500)
+  screen.press_on("Leather corner sofa", "pModular set\r")
+  screen
+}
+
+fn Driver.questions(self) -> List<Text> {
+  paragraphs(@app.scheme()).last() else panic("the sheet ends with its questions")
+}
+
+test "an empty package says so, and is an open question until it's left out" {
+  var screen = with_modular_set()
+  expect screen.line("Modular set").contains("nothing in it yet")
+  expect screen.shows("At least 1,550.00")
+  numbered = screen.questions().filter(line => line.contains("?"))
+  expect numbered.size == 8 and numbered[3] == "4. What goes in Modular set?"
+  screen.press_on("Linen three-seater", "y")
+  expect not written(screen.app.scheme()).contains("Modular set")
+  expect screen.line("Modular set").contains("nothing in it yet")
+}
+
+test "a chosen package isn't settled until there's something in it" {
+  var screen = with_modular_set()
+  for name in ["Modular set", "Jute", "Roller blinds"] { screen.press_on(name, "y") }
+  for name in ["Reading corner", "Antique mirror"] { screen.press_on(name, "n") }
+  expect paragraphs(screen.app.scheme())[2][0] == "Total agreed 1,550.00"
+  expect screen.questions()
+    == ["1. What goes in Modular set?", "It has nothing in it yet, so it isn't priced."]
+  screen.press_on("Modular set", "aSofa\r2,000\r")
+  expect paragraphs(screen.app.scheme())[2][0] == "Total agreed 3,550.00"
+  expect screen.questions() == ["None. Everything is settled."]
 }
