@@ -5,13 +5,13 @@ import extra/tui { display_width }
 import ./costs { Percent }
 import ./money { Money, shown }
 import ./outcomes {
-  Outcome, agreed_cents, agreed_share, completes, cost, discount_taken, total_cents,
+  Outcome, agreed_cents, agreed_share, completes, cost, discount_taken, is_route, total_cents,
 }
 import ./outline { Node, node_at }
 import ./pricing { is_baseline, price_at, price_of }
 import ./rows { Row, one_step_further, role_of, rows_of }
 import ./scheme { Scheme }
-import ./standings { is_rejected, is_row_of, row_at }
+import ./standings { includes, is_rejected, is_row_of, left_out_is_never_bought, row_at }
 import ./well_formed { children_fit, editing, is_well_formed }
 
 // The column of amounts has to fit on a screen of 80.
@@ -146,6 +146,12 @@ spec fn is_open(root: Node, question: Question) -> Bool {
   }
 }
 
+// The route leads to a branch, other than the room, that has nothing in it.
+spec fn is_hollow(root: Node, route: [Int]) -> Bool {
+  node = node_at(root, route)
+  route.size > 0 and is_route(root, route) and node.kind is not :item(_) and node.children.size == 0
+}
+
 fn open_questions(root: Node) -> List<Question> {
   claim every question: Question { result.has(question) == is_open(root, question) }
 
@@ -156,6 +162,16 @@ fn open_questions(root: Node) -> List<Question> {
     }
   } by {
     settled_costs_what_is_agreed(root, outcome)
+  }
+
+  // Nor can they end up buying a package or a group that has nothing in it.
+  claim every outcome: Outcome, route: List<Int> {
+    if result.is_empty() and completes(root, outcome, none) and is_hollow(root, route) {
+      not includes(outcome, route)
+    }
+  } by {
+    left_out_is_never_bought(root, route, outcome, none)
+    prove if is_route(root, route) { is_row_of(root, row_at(root, route)) }
   }
 
   var questions = List<Question>()

@@ -155,6 +155,14 @@ test "the printed questions are the model's" (sketch: Sketch, budget: SmallAmoun
       )
     }
 
+    if node.kind is :package and node.children.is_empty() and node != root {
+      number += 1
+      outside = around.filter(outer => outer != node)
+      condition = if outside.last() is some(outer) { " (with {outer.name})" } else { "" }
+      expected.push("{number}. What goes in {node.name}{condition}?")
+      expected.push("It has nothing in it yet, so it isn't priced.")
+    }
+
     if node.kind is :group and node.children.all(option => option.answer != :yes) {
       number += 1
       condition = if around.last() is some(outer) { " (with {outer.name})" } else { "" }
