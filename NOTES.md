@@ -17,11 +17,13 @@
 11. Changing a name, price, quantity or discount in a copy never changes the original's, nor the other way round.
 12. Nothing that's typed after a refused form, before Esc, changes the scheme.
 13. If confirming a warning changes Agreed, the warning gave both figures exactly.
+14. The sheet never says that everything is settled while an empty package or group still counts. The room itself is exempt.
 
 ## Other rules
 - An option that the client has passed over or turned down is priced as a switch to it. The answers that stand in its way are set aside, and all the others hold. So a passed-over sofa stays bright for as long as the client could afford to switch.
 - A "move" is any change to the scheme, so switching a pick, deleting a row and undo ask first too.
 - A group with no options costs nothing, says so, and is listed as an open question.
+- An empty package costs nothing, and its row says "nothing in it yet". That's after its name if it fits, and otherwise at the end of the row, in place of "left out" or "over by". Unless the package is left out, the sheet asks "What goes in …?", in outline order, after its own "Include" question, and with "(with …)" as for an extra. None of this applies to the room.
 - The whole screen may fade behind a form, its refusal or a warning, including options that are within reach.
 - Choosing a row also chooses every option and extra that it's inside, so the price shown for it is the price that results.
 - A required part can't be rejected until it's made optional. An option can't be optional: a group that may go without needs a "None" at 0, or is itself made optional.

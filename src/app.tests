@@ -517,11 +517,16 @@ test "a row shows the client's answer, and is struck exactly when no completion 
   })
 }
 
-// The figures and the note that the model gives for the end of a node's line.
-fn figures_for(scheme: Scheme, node: Node) -> Text {
+// The figures and the note that the model gives for the end of a node's line. An empty package has
+// to say so there, unless it has after its name.
+fn figures_for(scheme: Scheme, node: Node, is_tagged_empty: Bool) -> Text {
   (cheapest, dearest) = range_of(branch_completions(scheme.root, node))
   (least, _) = range_of(finishes(scheme.root, scheme.rates, node.id))
-  note = if scheme.budget is some(limit) and least > limit {
+  is_empty = node.kind is :package and node.children.is_empty() and node != scheme.root
+  expect is_empty or not is_tagged_empty
+  note = if is_empty and not is_tagged_empty {
+    " nothing in it yet"
+  } else if scheme.budget is some(limit) and least > limit {
     " over by {shown(least - limit)}"
   } else if not completions(scheme.root).any(way => way.bought.has(node.id)) {
     " left out"
@@ -546,7 +551,8 @@ test "the figures beside each row are the model's" (
     for position, row in screen.app.visible_rows() {
       node = node_with_id(scheme.root, row.id) else panic("it's there")
       expect lines[position].contains(node.name)
-      expect lines[position].ends_with(figures_for(scheme, node))
+      is_tagged_empty = lines[position].contains("{node.name} · nothing in it yet ")
+      expect lines[position].ends_with(figures_for(scheme, node, is_tagged_empty))
     }
   })
 }

@@ -12,6 +12,7 @@ import ./scheme { Scheme }
 const min_name_width = 24
 const min_indent_width = 8
 const table_margins = 6  // The padding, the gaps between the columns, and the scrollbar.
+const empty_note = "nothing in it yet"
 const agreed_style = Style { color: :green }
 const over_style = Style { color: :red }
 
@@ -60,6 +61,11 @@ fn cells(amount: Money, whole: Money, width: Size) -> Int {
 
 type Column = name | cheapest | dearest | note
 
+// `step` is the indentation for each level.
+data Layout { step: Int, max_indent: Int, name_width: Int, has_notes: Bool }
+
+fn Layout.indent(self, row: Row) -> Int { min(@step * row.route.size, @max_indent) }
+
 // On a narrow screen the notes give way to the names, and so does the indentation of a deep
 // outline. If the cursor's name is still cut short, it's given whole below the rows.
 pub fn outline(edit app: App, width: Size, height: Size) {
@@ -67,14 +73,20 @@ pub fn outline(edit app: App, width: Size, height: Size) {
   most = sum_of_costs(app.scheme().root)
   amount_width = max(shown(most).size, "Cheapest".size)
   excess_width = max(shown(app.scheme().rates.bill(most).total).size, amount_width)
-  full_note_width = excess_width + "over by ".size
+  has_empty = rows.any(row => row.is_empty_package(app.scheme().root))
+  full_note_width = max(excess_width + "over by ".size, if has_empty { empty_note.size } else { 0 })
   leftover = width - 2 * amount_width - min_name_width
   deepest = rows.map(row => row.route.size).max() else panic("the root is a row")
   has_notes = leftover >= full_note_width + max(deepest, min_indent_width)
   note_width = if has_notes { full_note_width } else { 0 }
   spare_width = leftover - note_width
-  step = (spare_width / max(deepest, 1)).clamp(1, 4)
-  max_indent = max(spare_width, min_indent_width)
+  layout = Layout {
+    step: (spare_width / max(deepest, 1)).clamp(1, 4),
+    max_indent: max(spare_width, min_indent_width),
+    name_width: width - table_margins - 2 * amount_width - note_width,
+    has_notes,
+  }
+
   columns = [
     ui.TableColumn { title: "" },
     ui.TableColumn { title: "Cheapest", width: :fixed(amount_width), align: :right },
@@ -84,25 +96,34 @@ pub fn outline(edit app: App, width: Size, height: Size) {
   baseline = price_of(app.scheme().root, :cheapest)
   moved_to = ui.table_list("outline", columns, rows.size, app.position(), (position, column) => {
     row = rows[position]
-    cell(app, row, Column.all[column], baseline, indent: min(step * row.route.size, max_indent))
+    cell(app, row, Column.all[column], baseline, layout)
   })
 
   current = rows[moved_to]
   app.cursor = current.id
   ui.separator()
-  name_width = width - table_margins - 2 * amount_width - note_width
-  if is_name_cut(app, current, name_width - min(step * current.route.size, max_indent)) {
+  if is_name_cut(app, current, layout) {
     // The rows keep at least half of what the headings and the separator leave.
     ui.column(height: :at_most(max(height - 2, 0) / 2), () => ui.text(current.name))
   }
 }
 
-// `width` is the room after the row's indentation.
-fn is_name_cut(app: App, row: Row, width: Int) -> Bool {
-  spare = width - display_width(marks(app, row) + row.name)
+fn room_after_name(app: App, row: Row, layout: Layout) -> Int {
+  layout.name_width - layout.indent(row) - display_width(marks(app, row) + row.name)
+}
 
-  // If a group's tag doesn't fit, the ellipsis needs a column.
-  spare < 0 or (spare == 0 and row.kind is :group)
+fn is_name_cut(app: App, row: Row, layout: Layout) -> Bool {
+  spare = room_after_name(app, row, layout)
+
+  // If a tag doesn't fit, the ellipsis needs a column.
+  spare < 0 or (spare == 0 and not tag(app, row, layout).is_empty())
+}
+
+// An empty package says so in its note, if that won't fit after its name.
+fn has_empty_note(app: App, row: Row, layout: Layout) -> Bool {
+  row.is_empty_package(app.scheme().root)
+    and layout.has_notes
+    and room_after_name(app, row, layout) < display_width(" · {empty_note}")
 }
 
 // No figure beside a row can be larger than this.
@@ -114,7 +135,7 @@ fn sum_of_costs(node: Node) -> Money {
   }
 }
 
-fn cell(app: App, row: Row, column: Column, baseline: Money, indent: Int) {
+fn cell(app: App, row: Row, column: Column, baseline: Money, layout: Layout) {
   proved require is_baseline(baseline, app.scheme().root, none)
 
   root = app.scheme().root
@@ -122,6 +143,7 @@ fn cell(app: App, row: Row, column: Column, baseline: Money, indent: Int) {
 
   // Nothing else in the outline is dim, so that dimming has one meaning.
   base = Style { dim: excess is not none }
+  tag_style = Style { ..base, color: :cyan }
   style = Style {
     ..base,
     strike: row.standing == :left_out,
@@ -131,15 +153,17 @@ fn cell(app: App, row: Row, column: Column, baseline: Money, indent: Int) {
   match column {
     :name => ui.styled_text(
       runs: [
-        Run { text: " ".repeat(indent) + marks(app, row), style: base },
+        Run { text: " ".repeat(layout.indent(row)) + marks(app, row), style: base },
         Run { text: row.name, style },
-        Run { text: kind_tag(root.at(row.route)), style: Style { ..base, color: :cyan } },
+        Run { text: tag(app, row, layout), style: tag_style },
       ],
       wraps: false,
     )
     :cheapest => ui.label(shown(price_at(root, row.route, :cheapest)), style: style, align: :right)
     :dearest => ui.label(shown(price_at(root, row.route, :dearest)), style: style, align: :right)
-    :note => if excess is some(amount) {
+    :note => if has_empty_note(app, row, layout) {
+      ui.label(empty_note, style: tag_style)
+    } else if excess is some(amount) {
       ui.label("over by {shown(amount)}", style: Style { ..over_style, dim: true })
     } else if row.standing == :left_out {
       ui.label("left out")
@@ -166,7 +190,11 @@ table answer_mark(role: Role, answer: Answer) -> Str {
   :extra  | :no   => "[×] "
 }
 
-fn kind_tag(node: Node) -> Text {
+// What comes after a row's name.
+fn tag(app: App, row: Row, layout: Layout) -> Text {
+  if has_empty_note(app, row, layout) { return "" }
+  if row.is_empty_package(app.scheme().root) { return " · {empty_note}" }
+  node = app.scheme().root.at(row.route)
   if node.kind is not :group { return "" }
   if node.children.first_where(option => option.answer == :yes) is some(pick) {
     return " · {pick.name}"

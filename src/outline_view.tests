@@ -4,7 +4,7 @@ import ./costs { Percent, Quantity }
 import ./driver { Driver, down, escape }
 import ./model { cost_of }
 import ./money { Price }
-import ./samples { SmallAmount, example_room, extra, group, item, package, room }
+import ./samples { SmallAmount, example_room, extra, group, item, package, rejected, room }
 import ./scheme { max_nesting }
 
 const clear_field = "\x15"
@@ -167,4 +167,22 @@ test "the working is given for the cursor's row, and Enter still shows the price
   screen.press(escape)
   screen.press(down + each("", "c", "m"))
   expect screen.shows("1 × 160.00, less 25%") and screen.cursor_line().contains(" 120.00 ")
+}
+
+test "on 80 columns, an empty package's row says so once, whatever its name and its note" {
+  (price, budget): (Price, Price?) = each((1, none), (9000, none), (9000, 5))
+  is_left_out = each(false, true)
+  for columns in 1..60 {
+    name = name_of(columns, 9, false)
+    empty = extra(package(name, []))
+    set = package("Set", [if is_left_out { rejected(empty) } else { empty }])
+    var screen = Driver(room([item("Piano", price), set]), budget)
+    screen.press("\x1b[F")
+    expect screen.cursor_line().count("nothing in it yet") == 1
+    expect screen.times_shown("nothing") == 1 and screen.times_shown(name) == 1
+  }
+}
+
+test "an empty room isn't said to have nothing in it yet" {
+  expect Driver(room([])).line("Room") == "▾ Room 0.00 0.00"
 }

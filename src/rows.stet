@@ -44,6 +44,11 @@ pub fn Row.is_within(self, other: Row) -> Bool {
   @route.first_items(other.route.size) == other.route
 }
 
+// The room itself doesn't count as one.
+pub fn Row.is_empty_package(self, root: Node) -> Bool {
+  @kind is :package and not @route.is_empty() and root.at(@route).children.is_empty()
+}
+
 pub fn Row.agreed_price(self) -> Money {
   if @standing == :agreed and @kind is :item(lot) { lot.cost(@discount) } else { 0 }
 }

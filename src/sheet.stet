@@ -20,7 +20,7 @@ const max_width = 76
 // The amounts are set in one column, except on a line that's too long for it.
 data Line { label: Text = "", amount: Money? = none, note: Text = "" }
 
-type Question = whether(Row) | which(Row)
+type Question = whether(Row) | which(Row) | what(Row)
 
 pub fn written(scheme: Scheme) -> Text {
   proved require is_well_formed(scheme.root)
@@ -143,6 +143,10 @@ spec fn is_open(root: Node, question: Question) -> Bool {
       and row.standing != :left_out
       and row.kind is :group
       and every option in node_at(root, row.route).children { option.answer != :yes }
+    :what(row) => is_row_of(root, row)
+      and row.standing != :left_out
+      and row.kind is :package
+      and is_hollow(root, row.route)
   }
 }
 
@@ -180,11 +184,13 @@ fn open_questions(root: Node) -> List<Question> {
     invariant every done in rows[..at] {
       (not is_open(root, :whether(done)) or questions.has(:whether(done)))
         and (not is_open(root, :which(done)) or questions.has(:which(done)))
+        and (not is_open(root, :what(done)) or questions.has(:what(done)))
     }
 
     if row.standing == :left_out { continue }
     if row.role == :extra and row.answer == :open { questions.push(:whether(row)) }
     if row.kind is :group and not root.at(row.route).has_pick() { questions.push(:which(row)) }
+    if row.is_empty_package(root) { questions.push(:what(row)) }
   }
 
   questions
@@ -206,6 +212,12 @@ fn question_lines(scheme: Scheme) -> List<Line> {
 
         lines.append(option_lines(scheme, row, baseline))
       }
+      :what(row) => lines.append([
+        Line {
+          label: "  {index + 1}. What goes in {row.name}{condition(scheme.root, row.parent_route())}?",
+        },
+        Line { label: "       It has nothing in it yet, so it isn't priced." },
+      ])
     }
   }
 

@@ -191,6 +191,7 @@ test "answering just the open questions settles everything" (sketch: Sketch) {
       :whether(row) => row.route
       :which(row) => row.route
         + [root.at(row.route).children.find_where(option => option.answer != :no) else continue]
+      :what(_) => continue
     }
 
     root.change_at(route, node => node.answer = :yes)
