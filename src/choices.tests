@@ -129,3 +129,14 @@ test "a warning's figures include the fee and tax, and aren't given if Agreed st
   expect screen.says("“Antique mirror” would no longer be rejected.")
   expect not screen.says("It would be bought.") and not screen.says("Agreed would")
 }
+
+test "a warning about a row whose name is repeated gives its path, as it is before the change" {
+  var screen = having_chosen(["Brass"])
+  screen.press_on("Velvet set", "vd")
+  expect screen.says(
+    "“Seating / Velvet set (copy) / Legs / Brass” was chosen, and would be removed."
+  )
+  expect not screen.says("Agreed") and screen.shows("Agreed 3,830.00")
+  screen.press("\r")
+  expect screen.shows("Agreed 3,830.00")
+}

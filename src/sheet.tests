@@ -284,3 +284,16 @@ test "a chosen package isn't settled until there's something in it" {
   expect paragraphs(screen.app.scheme())[2][0] == "Total agreed 3,550.00"
   expect screen.questions() == ["None. Everything is settled."]
 }
+
+test "a question about a row whose name is repeated gives its path" {
+  var screen = Driver(example_room())
+  screen.press_on("Seating", "v")
+  lines = screen.questions()
+  expect lines[0] == "1. Which one for Seating?"
+  question = each(
+    "2. Which one for Seating / Velvet set / Legs (with Velvet set)?",
+    "5. Which one for Seating (copy) / Velvet set / Legs (with Velvet set)?",
+  )
+  expect lines.find(question) is some(at) and lines[at + 1..at + 3] == ["Oak 0.00", "Brass 180.00"]
+  expect lines.has("6. Include Seating (copy) / Velvet set / Footstool (with Velvet set)? 420.00")
+}
