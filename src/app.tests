@@ -4,14 +4,14 @@ import ./choices { headlines }
 import ./costs { Lot, Percent }
 import ./driver { Driver, down, escape, left }
 import ./model {
-  agreed_items, agreed_nodes, agreed_subtotal, all_nodes, branch_completions, chosen_items,
+  agreed_items, agreed_nodes, agreed_subtotal, all_nodes, branch_completions, called, chosen_items,
   completions, finishes, is_settled, node_with_id, parent_of, range_of, with_charges,
 }
 import ./money { Money, Price, shown }
 import ./outline { Answer, Name }
 import ./samples {
   Sketch, SmallAmount, SmallQuantity, chosen, extra, group, item, living_room, package, room,
-  sketched,
+  sketched, with_namesakes,
 }
 import ./scheme_file
 
@@ -121,7 +121,8 @@ fn model_agreed(scheme: Scheme) -> Text {
   shown(with_charges(agreed_subtotal(scheme.root), scheme.rates))
 }
 
-// Confirms the open warning, which has to have said what that buys, and what it does to Agreed.
+// Confirms the open warning, which has to have said just which rows it's about, which of them would
+// be bought, and what Agreed would be.
 fn confirm_as_warned(edit screen: Driver) {
   warned = copy screen
   change = warned.app.history.held else panic("a warning is open")
@@ -136,6 +137,8 @@ fn confirm_as_warned(edit screen: Driver) {
     was_left_out = not ways.any(way => way.bought.has(loss.row.id))
     is_bought = was_left_out and agreed.any(node => node.id == loss.row.id)
     expect warned.says("{loss}") and "{loss}".ends_with(". It would be bought.") == is_bought
+    named = node_with_id(before.root, loss.row.id) else panic("it was there")
+    expect "{loss}".starts_with("“{called(before.root, named)}” ")
   }
 }
 
@@ -409,7 +412,7 @@ fn expect_chosen_or_named(edit screen: Driver, step: Step) {
   begin(edit screen, step)
   var named = List<Node>()
   if screen.app.history.held is not none {
-    named = all_nodes(before).filter(node => screen.says("“{node.name}”"))
+    named = all_nodes(before).filter(node => screen.says("“{called(before, node)}”"))
     confirm_as_warned(edit screen)
   }
 
@@ -457,6 +460,16 @@ test "chosen items stay chosen, or are named, in nested packages" {
     chosen(extra(package("Corner", [item("Lamp", 5)]))),
   ])
   follow_chosen_items(root, u8(each(0, 4, 9)))
+}
+
+test "every warning tells rows with one name apart" (sketch: Sketch, names: List<u8>, drawn: Step) {
+  root = with_namesakes(sketched(sketch), names)
+  for row in 0..all_nodes(root).size {
+    for action in [Action.choose, :reopen, :remove, :toggle_kind, :move_out, drawn.action] {
+      var screen = Driver(root, none, (80, 40))
+      expect_chosen_or_named(edit screen, Step { ..drawn, row: u8(row), action })
+    }
+  }
 }
 
 // The rates have a line of their own, above the rows.

@@ -81,6 +81,13 @@ pub fn parent_of(root: Node, id: Id) -> Node? {
   all_nodes(root).first_where(node => node.children.any(child => child.id == id))
 }
 
+// What a question or a warning calls a node: its name, or its path if another has that name.
+pub fn called(root: Node, node: Node) -> Text {
+  nodes = all_nodes(root)
+  if nodes.all(other => other.id == node.id or other.name != node.name) { return node.name }
+  nodes[1..].filter(outer => holds(outer, node.id)).map(outer => Text(outer.name)).join(" / ")
+}
+
 // The cheapest and the dearest total.
 pub fn range_of(ways: [Completion]) -> (Money, Money) {
   totals = ways.map(way => way.total).sorted()

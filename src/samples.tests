@@ -99,3 +99,17 @@ fn add_row(edit parent: Node, row: SketchRow, name: Str, depth: Int) {
     discount: row.discount,
   })
 }
+
+// Gives rows some of the same few names, of which one is the room's, and two differ only in case.
+pub fn with_namesakes(take branch: Node, draws: [u8]) -> Node {
+  names = ["Legs", "legs", "Room"]
+  for edit child in branch.children {
+    if draws.get(Int(child.id) - 1) is some(draw) and names.get(draw % 4) is some(name) {
+      child.name = Name(name)
+    }
+
+    child = with_namesakes(child, draws)
+  }
+
+  branch
+}

@@ -2,13 +2,13 @@ import ./answers { choose }
 import ./charges { Rates }
 import ./driver { Driver, escape }
 import ./model {
-  agreed_items, agreed_nodes, agreed_subtotal, all_nodes, branch_completions, completions, cost_of,
-  discount_on, fee_and_tax, finishes, range_of, with_charges,
+  agreed_items, agreed_nodes, agreed_subtotal, all_nodes, branch_completions, called, completions,
+  cost_of, discount_on, fee_and_tax, finishes, range_of, with_charges,
 }
 import ./money { Money, Price }
 import ./samples {
   Sketch, SmallAmount, chosen, example_room, extra, group, item, living_room, package, rejected,
-  room, sketched,
+  room, sketched, with_namesakes,
 }
 
 test "the sheet lists what's agreed, and then what's still open" {
@@ -132,8 +132,14 @@ fn model_figures(root: Node, node: Node, limit: Money, rates: Rates) -> Text {
   "{shown(cheapest)}{upper}{excess}"
 }
 
-test "the printed questions are the model's" (sketch: Sketch, budget: SmallAmount, charged: Rates) {
-  (root, limit, rates) = (sketched(sketch), Price(Money(budget)), each(Rates {}, charged))
+test "the printed questions are the model's" (
+  sketch: Sketch,
+  names: List<u8>,
+  budget: SmallAmount,
+  charged: Rates,
+) {
+  root = with_namesakes(sketched(sketch), names)
+  (limit, rates) = (Price(Money(budget)), each(Rates {}, charged))
   in_play = all_nodes(root).filter(node => completions(root).any(way => way.bought.has(node.id)))
   extras = in_play
     .filter(node => node.kind is :package)
@@ -151,7 +157,7 @@ test "the printed questions are the model's" (sketch: Sketch, budget: SmallAmoun
       number += 1
       condition = if around.size > 1 { " (with {around[around.size - 2].name})" } else { "" }
       expected.push(
-        "{number}. Include {node.name}{condition}? {model_figures(root, node, limit, rates)}"
+        "{number}. Include {called(root, node)}{condition}? {model_figures(root, node, limit, rates)}"
       )
     }
 
@@ -159,14 +165,14 @@ test "the printed questions are the model's" (sketch: Sketch, budget: SmallAmoun
       number += 1
       outside = around.filter(outer => outer != node)
       condition = if outside.last() is some(outer) { " (with {outer.name})" } else { "" }
-      expected.push("{number}. What goes in {node.name}{condition}?")
+      expected.push("{number}. What goes in {called(root, node)}{condition}?")
       expected.push("It has nothing in it yet, so it isn't priced.")
     }
 
     if node.kind is :group and node.children.all(option => option.answer != :yes) {
       number += 1
       condition = if around.last() is some(outer) { " (with {outer.name})" } else { "" }
-      expected.push("{number}. Which one for {node.name}{condition}?")
+      expected.push("{number}. Which one for {called(root, node)}{condition}?")
       if node.children.is_empty() { expected.push("It has no options yet, so it isn't priced.") }
       for option in node.children.filter(each => in_play.has(each)) {
         expected.push("{option.name} {model_figures(root, option, limit, rates)}")
