@@ -47,6 +47,7 @@
 - Each row of a copy keeps its kind, price, quantity, own discount, whether it's optional, and its answer. So a copy of a ruled-out option is ruled out. Only a copy of a group's pick loses its own answer, and it keeps those inside it.
 - A copy is one step to undo. If it's chosen, or has a yes inside it, that undo asks first, like any other that removes a choice.
 - The sheet lists each agreed item with its cost, and each chosen package or group that counts, even if nothing in it is settled yet.
+- An open question or a warning's line gives a row's path, as in "Seating / Velvet set / Legs", if any other row has exactly its name. The other row may be the room, or be left out. A path leaves out the room. A warning goes by the outline before the change. "(with …)", the options under a question and the selection give just the name.
 - The outline cuts a long name short, and gives it again below the rows while the cursor is on it. Warnings and the sheet give it whole, and a line that's too long for the sheet's column of amounts has its amount just after it.
 - A notice, or the question about a carried row, takes the place of the line about the cheapest finish. The cursor's whole name and its working stay.
 - Amounts have no currency, have two decimal places, and run from 0 to 999,999,999,999.99. They're typed as digits, with a comma only between thousands and at most two digits after the dot, so 12,50 and 2.500 are both refused.

@@ -1,5 +1,6 @@
 // Finds the client's choices that a change to the outline would undo. It compares the outline
 // before and after, so it needn't know what the change was.
+import ./labels { label_of, repeated_names }
 import ./outline { Id, Node }
 import ./rows { Row, one_row_per_id, rows_of }
 import ./standings { is_row_of }
@@ -14,6 +15,8 @@ pub type Fate =
 
 pub data Loss {
   row: Row,
+  // What the row is called, in the outline before the change.
+  label: Text,
   fate: Fate,
   // Whether the row was left out, and would be agreed.
   is_purchase: Bool,
@@ -116,6 +119,7 @@ pub fn losses(before: Node, after: Node) -> List<Loss> {
   }
 
   (rows, later_rows) = (rows_of(before), rows_of(after))
+  repeated = repeated_names(before)
   var found = List<Loss>()
   for row in rows {
     invariant every loss in found { is_row_of(before, loss.row) and is_undone(loss.row, after) }
@@ -124,7 +128,7 @@ pub fn losses(before: Node, after: Node) -> List<Loss> {
     prove is_undone(row, after) == not is_honored(row, later) by { one_row_per_id(after) }
     fate = fate_of(row, later) else continue
     is_purchase = row.standing == :left_out and later?.standing == :agreed
-    found.push(Loss { row, fate, is_purchase })
+    found.push(Loss { row, label: label_of(before, row, repeated), fate, is_purchase })
   }
 
   found
@@ -167,7 +171,7 @@ pub fn headlines(all: [Loss]) -> List<Loss> {
 
 pub Loss is Shown {
   fn text(self) -> Text {
-    name = "“{@row.name}”"
+    name = "“{@label}”"
     reason: Text = match @fate {
       :removed => "{name} was chosen, and would be removed."
       :answer_lost if @row.answer == :yes => "{name} would no longer be the client's choice."

@@ -3,6 +3,7 @@ part proofs/sheet
 
 import extra/tui { display_width }
 import ./costs { Percent }
+import ./labels { label_of, repeated_names }
 import ./money { Money, shown }
 import ./outcomes {
   Outcome, agreed_cents, agreed_share, completes, cost, discount_taken, is_route, total_cents,
@@ -199,29 +200,29 @@ fn open_questions(root: Node) -> List<Question> {
 fn question_lines(scheme: Scheme) -> List<Line> {
   var lines = List<Line>()
   baseline = price_of(scheme.root, :cheapest)
+  repeated = repeated_names(scheme.root)
   for index, question in open_questions(scheme.root) {
+    label = "  {index + 1}. {worded(question, scheme.root, repeated)}"
     match question {
-      :whether(row) => {
-        label = "  {index + 1}. Include {row.name}{condition(scheme.root, row.parent_route())}?"
-        lines.push(priced(label, scheme, row.route, baseline))
-      }
-      :which(row) => {
-        lines.push(Line {
-          label: "  {index + 1}. Which one for {row.name}{condition(scheme.root, row.route)}?",
-        })
-
-        lines.append(option_lines(scheme, row, baseline))
-      }
-      :what(row) => lines.append([
-        Line {
-          label: "  {index + 1}. What goes in {row.name}{condition(scheme.root, row.parent_route())}?",
-        },
+      :whether(row) => lines.push(priced(label, scheme, row.route, baseline))
+      :which(row) => lines.append([Line { label }] + option_lines(scheme, row, baseline))
+      :what(_) => lines.append([
+        Line { label },
         Line { label: "       It has nothing in it yet, so it isn't priced." },
       ])
     }
   }
 
   if lines.is_empty() { [Line { label: "  None. Everything is settled." }] } else { lines }
+}
+
+fn worded(question: Question, root: Node, repeated: Set<Text>) -> Text {
+  match question {
+    :whether(row) => "Include {label_of(root, row, repeated)}{condition(root, row.parent_route())}?"
+    :which(row) => "Which one for {label_of(root, row, repeated)}{condition(root, row.route)}?"
+    :what(row) =>
+      "What goes in {label_of(root, row, repeated)}{condition(root, row.parent_route())}?"
+  }
 }
 
 fn option_lines(scheme: Scheme, group: Row, baseline: Money) -> List<Line> {
