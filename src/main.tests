@@ -64,6 +64,15 @@ test "a misspelt field is named, with its place" {
   expect Log.lines.any(line => line.contains("contents[0].extar"))
 }
 
+test "an unknown field of the room is named, even if it's long or ends in dots" {
+  run_as_written()
+  field = each("todo...", "x".repeat(120))
+  file = (`{"name":"Room","` + field + `":"ask","contents":[]}`).into_bytes()
+  Fs.files["room.json"] = file
+  expect main() == 1 and Fs.files["room.json"] == file
+  expect Log.lines.any(line => line.contains("\"{field}\": "))
+}
+
 test "--sheet needs a file, but no terminal" {
   run_as_written()
   Terminal.attached = false
