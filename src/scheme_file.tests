@@ -59,6 +59,28 @@ test "an unknown field of the room is named, and a name can't send codes to the 
     and not said.char_list().any(char => char.is_unsafe_to_print())
 }
 
+type Length = Int where 0 <= it <= 300
+type Depth = Int where 0 <= it <= max_nesting
+
+test "an unknown field of any length is named whole, on the room or on any row" (
+  length: Length,
+  depth: Depth,
+) {
+  // It begins as a known field does.
+  field = "n" + each("x", "é", ".").repeat(length) + each("", "...")
+  var inside = `"name":"Box","contents":[],` + "\"{field}\":1", place = field
+  for _ in 0..each(0, depth) {
+    inside = `"name":"Box","contents":[{"type":"package",` + inside + "}]"
+    place = "contents[0].{place}"
+  }
+
+  expect refusal("\{{inside}}").starts_with("\"{place}\": isn't known")
+}
+
+test "an unknown field is named even if it's there twice" {
+  expect refusal(`{"name":"Room","todo...":1,"todo...":2,"contents":[]}`).starts_with(`"todo...": `)
+}
+
 test "answers that can't all have been given are refused" {
   (jute, wool) = (item("Jute", 300), item("Wool", 900))
   expect read_back(room([group("Rug", [chosen(jute), chosen(wool)])])) fails Flaw {
