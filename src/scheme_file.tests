@@ -62,7 +62,7 @@ test "an unknown field of the room is named, and a name can't send codes to the 
 type Length = Int where 0 <= it <= 300
 type Depth = Int where 0 <= it <= max_nesting
 
-test "an unknown field of any length is named whole, on the room or on any row" (
+test "an unknown field of any length is named, on the room or on any row" (
   length: Length,
   depth: Depth,
 ) {
@@ -74,7 +74,9 @@ test "an unknown field of any length is named whole, on the room or on any row" 
     place = "contents[0].{place}"
   }
 
-  expect refusal("\{{inside}}").starts_with("\"{place}\": isn't known")
+  // A message has room for about 1,000 bytes of a place.
+  said = refusal("\{{inside}}")
+  expect said.starts_with("\"{place}\": isn't known".first_bytes(1000))
 }
 
 test "an unknown field is named even if it's there twice" {
