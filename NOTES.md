@@ -1,7 +1,7 @@
 # Notes
 
 ## Open questions about the spec
-- What should a copy of a group's pick be? A copy starts out like its original, but rule 5 forbids two picks. For now the original stays the pick, and the copy starts unanswered, so it's left out until the client switches to it.
+- Should a form's key be refused while a row is carried? For now it does nothing and gives no reason, like most keys then, so rule 12 doesn't come into play. An `m` in a name that's typed next puts the row down.
 
 ## Rules that must always hold
 1. An option dims exactly when even the cheapest way of completing the scheme with it, with discounts, fee and tax, exceeds the budget.
@@ -27,7 +27,7 @@
 - The whole screen may fade behind a form, its refusal or a warning, including options that are within reach.
 - Choosing a row also chooses every option and extra that it's inside, so the price shown for it is the price that results.
 - A required part can't be rejected until it's made optional. An option can't be optional: a group that may go without needs a "None" at 0, or is itself made optional.
-- Every row dims by the same rule, so the contents of a dim package dim too, and all rows do when the budget can't be met. Spending the budget exactly is within reach. With no budget, nothing dims.
+- Every row dims by the same rule. So a row that's left out stays bright if switching to it fits, even inside a dim branch, or when the budget can't be met as things stand. Spending the budget exactly is within reach. With no budget, nothing dims.
 - The figures beside a row are what it costs if it's included, even while it's left out. They and the figures beside open questions are before fee and tax. Agreed, At least, At most, the bar, the finishes, what's left and "over by" include both. While either is set, the screen and the sheet say so, and give the rates.
 - An item costs its price times its quantity, less its discount, rounded once to the cent. Its price is always for one, before any discount.
 - An item takes its own discount, or else that of the nearest branch around it that has one, the room included. Discounts never combine. A row keeps its own quantity and discount through other edits and moves.
@@ -39,12 +39,13 @@
 - An option loses its answer when it leaves its group, and so does anything that enters one. An extra keeps its answer from package to package. Turning a package into a group, or back, clears the answers directly in it.
 - An extra that becomes an option is an extra again once it's back in a package.
 - A change or an undo that would leave a chosen row agreed but no longer chosen asks first, and says that the row would still be bought. Once that's confirmed, it's an ordinary required part, which can be deleted without asking. A row that's still chosen after a move isn't asked about for this reason.
-- Changing a price, a quantity, a discount, the fee or the tax, adding to a chosen package, copying a row, and deleting something rejected undo no choice, so they don't ask.
+- Changing a price, a quantity, a discount, the fee or the tax, adding to a chosen package, and copying a row undo no choice, so they don't ask. Nor does a move ask just because it changes which discount applies.
+- Deleting something rejected asks only if there's a yes inside it.
 - A warning lists what the client said yes to first, and scrolls if it's long. A line about a row that was left out, and would become agreed, ends in "It would be bought."
 - A warning whose change would alter Agreed gives both figures, with fee and tax, below its list, where they stay while that scrolls. No change asks just because it alters Agreed.
 - A new or carried row goes at the end of the branch under the cursor if that's unfolded, and otherwise just after the cursor.
 - A copy goes just after its original, in the same branch, with " (copy)" added to its name alone. It's unfolded throughout, and takes the cursor. The room can't be copied, and nothing can while a row is carried.
-- Each row of a copy keeps its kind, price, quantity, own discount, whether it's optional, and its answer. So a copy of a ruled-out option is ruled out. Only a copy of a group's pick loses its own answer, and it keeps those inside it.
+- Each row of a copy keeps its kind, price, quantity, own discount, whether it's optional, and its answer. So a copy of a ruled-out option is ruled out. Only a copy of a group's pick starts unanswered, and it keeps the answers inside it.
 - A copy is one step to undo. If it's chosen, or has a yes inside it, that undo asks first, like any other that removes a choice.
 - The sheet lists each agreed item with its cost, and each chosen package or group that counts, even if nothing in it is settled yet.
 - An open question or a warning's line gives a row's path, as in "Seating / Velvet set / Legs", if any other row has exactly its name. The other row may be the room, or be left out. A path leaves out the room. A warning goes by the outline before the change. "(with …)", the options under a question and the selection give just the name.

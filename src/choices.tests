@@ -140,3 +140,11 @@ test "a warning about a row whose name is repeated gives its path, as it is befo
   screen.press("\r")
   expect screen.shows("Agreed 3,830.00")
 }
+
+test "deleting something rejected asks only if there's a yes inside it" {
+  var screen = having_chosen(["Brass"])
+  screen.press_on("Reading corner", "nd")
+  expect not screen.is_asking() and not screen.shows("Reading corner")
+  screen.press_on("Velvet set", "n\rd")
+  expect screen.says("“Brass” was chosen, and would be removed.")
+}

@@ -63,6 +63,14 @@ test "options dim as choices use up the money" {
   expect screen.shows("Agreed 1,150.00")
 }
 
+test "a passed-over option stays bright inside a dim branch, if switching to it fits" {
+  var screen = Driver(example_room(), 4400, (80, 40))
+  screen.press_on("Brass", "y")
+  dimmed = screen.dimmed()
+  expect dimmed.contains("Seating, Velvet set, Velvet sofa, Legs, Brass")
+  expect not dimmed.contains("Oak") and not dimmed.contains("Linen three-seater")
+}
+
 test "choosing an extra picks the option that it's in" {
   var screen = Driver(living_room())
   screen.go_to("Footstool")
