@@ -52,6 +52,10 @@ press(b"\rx0.5\r", "0.5 ×".encode())
 press(b"\x1b[H%10\r", b"10% off")
 press(b"f100\r100\r", b"100% fee and 100% tax")
 press(b"\x1b[Bv", b"(copy)")
+press(b"x", b"Esc closes this.")
+press(b"2 yards\r\x1b", b"choose")
+press(b"\x1b[B" * 6 + b"c", b"Agreed would go from")
+press(b"\x1b", b"choose")
 press(b"q", b"OPEN QUESTIONS")
 try:
     while os.read(keyboard, 1 << 16):
@@ -70,3 +74,13 @@ assert [option.get("answer") for option in last] == [None, None, None, "yes"], l
 cents = (PRICE * 100 * GROUPS // 2 - PRICE * 50) * 9 // 10 * 4
 sheet = subprocess.run([program, "large.json", "--sheet"], capture_output=True, check=True, text=True).stdout
 assert f"Total agreed {cents // 100:,}.{cents % 100:02}" in " ".join(sheet.split())
+
+# Every name is repeated, and every package is an open question.
+with open("empty.json", "w") as file:
+    sets = [{"type": "package", "name": f"Set {n}", "contents": []} for n in range(4)]
+    json.dump({"name": "Hotel", "contents": [{**group(n), "contents": sets} for n in range(GROUPS)]}, file)
+
+started = time.monotonic()
+sheet = subprocess.run([program, "empty.json", "--sheet"], capture_output=True, check=True, text=True).stdout
+print(f"--sheet, with empty packages: {time.monotonic() - started:.2f} s")
+assert sheet.count("What goes in") == 4 * GROUPS and "10000. What goes in Group 1999 / Set 3?" in sheet
