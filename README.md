@@ -22,7 +22,7 @@ Changes are saved in the file as they're made. Name a file that doesn't exist to
 | `m` | Pick a row up, and put it down anywhere |
 | `b`, `u`, `s`, `?`, `q` | Budget, undo, look at the sheet, list the keys, finish |
 
-A number typed straight into a price, a quantity, a percentage or the budget replaces it. Enter alone keeps it, Backspace edits it, and Ctrl-U clears it. A blank quantity is 1, and a blank budget, discount, fee or tax is none.
+A number typed straight into a price, a quantity, a percentage or the budget replaces it. Enter alone keeps it, Backspace edits it, and Ctrl-U clears it. A blank quantity is 1, and a blank budget, discount, fee or tax is none. If `e` or `x` is refused, the reason stays until Esc, and nothing that's typed meanwhile has any effect.
 
 An item costs its price times its quantity, less its discount, rounded once to the cent. It takes its own discount, or else that of the nearest branch around it that has one, so 0 keeps it at full price. The fee is a percentage of the subtotal, and the tax of the subtotal plus the fee. The totals and the dimming include both, and the figures beside rows don't. The working for a quantity or a discount is below the outline while the cursor is on its row, and on the sheet.
 
@@ -30,11 +30,21 @@ In the file, these are the numbers `quantity` on an item, `discount` on any row,
 
 A copy goes just after its original, with " (copy)" added to its name, and the client's answers come along. A group has only one pick, so a copy of that pick starts unanswered, and is left out until the client switches to it.
 
+A change that undoes a client's choice asks first. The warning says if a row that was left out would be bought, and what Agreed would go from and to. In a warning or an open question, a row whose name is repeated is given by its path, as in "Seating / Velvet set / Legs".
+
+An empty package counts as 0.00, and says "nothing in it yet". It's an open question until it's filled or left out.
+
 `( )` marks an option and `[ ]` an extra. A dim row is out of reach, and a struck one is left out. If the name on the cursor's row is cut short, it's given whole below the outline.
 
 ## Limits
 - On a screen of 80 by 24, the cursor's name is shown whole if it's up to 150 columns wide. A longer name, or one on a smaller screen, may be cut.
 - On a very small screen, such as 30 by 14, the totals and the keys can leave no room for rows.
+- Where "nothing in it yet" doesn't fit after a name, it takes the place of "left out" or "over by". If the screen is too narrow for those notes, it may be cut.
+- Rows whose whole paths match read alike in warnings and open questions.
+- Closing the terminal while it says "Not saved" loses that work.
+- The closing sheet is the scheme on the screen, even if its file was edited elsewhere.
+- An open option's figures on the sheet count answers kept inside it, without listing them.
+- An unknown field's name may be cut short in the message if it's over 100 bytes long.
 - A warning about thousands of rows can be slow to open and to scroll.
 - No price is negative, and an outline nests at most 40 levels deep.
 - The program panics if all of an outline's items together, with fee and tax, come to more than about 92,000 times the highest price. With a fee and tax of 100% each, that takes over 23,000 items at that price.
@@ -55,18 +65,20 @@ To *complete* a scheme is to settle every open question, keeping the client's an
   - leave a chosen row agreed, but no longer chosen
   - bring back a row that's left out
 
-  Just those rows are picked for the warning, though a branch may stand for the unanswered rows in it, and the reason that's found for each is true. Canceling leaves the scheme and what can be undone as they were.
+  Just those rows are picked for the warning, though a branch may stand for the unanswered rows in it, and the reason that's found for each is true. A row is marked as one that would be bought exactly when it was left out and would be agreed. The warning's two figures are what Agreed is before and after confirming, with fee and tax. Canceling leaves the scheme and what can be undone as they were.
 - **What's chosen stays chosen.** Over any number of changes and undos, a row that's chosen and agreed stays so, until a warning about it or its branch is confirmed. Its cost isn't protected: a new price, quantity or discount, or a move under another discount, changes that without asking.
 - **Undo** goes back to the version before the last change that hasn't been undone.
 - **Copies.** Any row but the room can be copied. The copy comes just after its original, and nothing else in the outline changes. It's the same throughout, except that its name ends in " (copy)", and a copy of a group's pick is unanswered. It has the original's cheapest and dearest figures. Changing one row's name, price, quantity or own discount changes no other row's, so a copy and its original are revised apart.
 - **A well-formed outline.** In a file that opens, and after any change or undo, no group has two picks or all of its options ruled out, no required part has an answer, and nothing nests more than 40 deep. A move neither loses nor repeats a row.
-- **The sheet.** The selection has every agreed item and agreed choice, has nothing that isn't agreed, and adds up to the subtotal. The subtotal, fee and tax add up to Total agreed, which is the screen's Agreed. The open questions are exactly the unanswered extras and the groups with no pick, apart from those that are left out. If there are none, Total agreed is the final cost. Which options are listed under a question, and the amount on each item's line, are only tested.
+- **The sheet.** The selection has every agreed item and agreed choice, has nothing that isn't agreed, and adds up to the subtotal. The subtotal, fee and tax add up to Total agreed, which is the screen's Agreed. The open questions are exactly the unanswered extras, the groups with no pick and the empty packages, apart from the room and those that are left out. If there are none, Total agreed is the final cost, and no empty package or group in the room is bought. Which options are listed under a question, and the amount on each item's line, are only tested.
 - **Saving.** Saving is the only thing that writes a file, and it succeeds only if the write does. That the file then holds your scheme, and that you're told when a save fails, are only tested.
 
 src/outcomes.stet, src/standings.stet and src/well_formed.stet define these terms exactly.
 
 ## What's only tested
 - That the screen draws those results on the right rows, and shows the warning in the right words. Generated sessions are played through the real keys, changing prices, quantities, discounts, the fee, the tax and the budget as well as the outline. The dimming, the marks and strikes, the figures beside each row, the totals above them and the line below are compared with a model that lists every completion.
+- That a warning shows its figures, and keeps them in view while it scrolls. That warnings and questions give a path just where a name is repeated, and that an empty package's row says so.
+- That nothing typed after a refused form changes the scheme before Esc.
 - That the cursor's whole name is on the screen, with the totals, the rates, its row, its working and its cheapest finish, for generated names, depths and prices.
 - That an edit does what was asked, such as putting a row in the right place, that it changes nothing else, and that a fair move or addition is accepted. Each answer, edit and move is tried on every row of generated outlines.
 - That `v` and the forms act on the cursor's row, and that a copy is made without asking, is unfolded, and takes the cursor.
