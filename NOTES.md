@@ -1,8 +1,5 @@
 # Notes
 
-## Open questions about the spec
-- Should a form's key be refused while a row is carried? For now it does nothing and gives no reason, like most keys then, so rule 12 doesn't come into play. An `m` in a name that's typed next puts the row down.
-
 ## Rules that must always hold
 1. An option dims exactly when even the cheapest way of completing the scheme with it, with discounts, fee and tax, exceeds the budget.
 2. Nothing inside a rejected package affects the subtotal, the fee or the tax.

@@ -41,6 +41,7 @@ An empty package counts as 0.00, and says "nothing in it yet". It's an open ques
 - On a very small screen, such as 30 by 14, the totals and the keys can leave no room for rows.
 - Where "nothing in it yet" doesn't fit after a name, it takes the place of "left out" or "over by". If the screen is too narrow for those notes, it may be cut.
 - Rows whose whole paths match read alike in warnings and open questions.
+- While a row is carried, a form's key does nothing and gives no reason. So an `m` typed next, as part of a name, puts the row down.
 - Closing the terminal while it says "Not saved" loses that work.
 - The closing sheet is the scheme on the screen, even if its file was edited elsewhere.
 - An open option's figures on the sheet count answers kept inside it, without listing them.
