@@ -1,5 +1,5 @@
 import ./driver { Driver, left }
-import ./samples { chosen, group, item, living_room, rejected, room }
+import ./samples { chosen, example_room, group, item, living_room, rejected, room }
 
 test "deleting a row leaves the cursor on the one that takes its place, and can be undone" {
   var screen = Driver(living_room())
@@ -51,4 +51,12 @@ test "the room itself stays a package" {
   var screen = Driver(living_room())
   screen.press(each("d", "o", "t"))
   expect screen.shows("whole room") and screen.app.scheme().root == living_room()
+}
+
+test "the Delete key deletes a row, without asking if nothing in it is chosen" {
+  var screen = Driver(example_room(), 6500)
+  screen.press_on("Jute", "\x1b[3~")
+  expect not screen.shows("Jute") and screen.shows("At least 4,070.00")
+  screen.press("u")
+  expect screen.shows("Jute") and screen.shows("At least 3,450.00")
 }

@@ -162,3 +162,25 @@ test "a copy is saved, and is on the sheet like any other row" {
   expect main() == 0 and session.ends_with(Stdout.out)
   expect Stdout.out.starts_with(selection)
 }
+
+test "q finishes while the sheet is showing, and the room's new name is printed and saved" {
+  run_as_written()
+  Fs.files["room.json"] = copy example_file
+  Stdin.after(1s, "\r\x15Den\r" + "s")
+  Stdin.after(2s, "q")
+  expect main() == 0
+  saved = scheme_file.decode(Fs.files["room.json"])
+  page = sheet.written(saved)
+  expect saved.root.name == "Den"
+  expect Stdout.out.ends_with(page) and page.starts_with("SELECTION SHEET: Den\n")
+}
+
+test "a file with two picks in a group is refused, and no sheet is printed" {
+  run_as_written()
+  Env.arguments = ["room.json", "--sheet"]
+  Fs.files["room.json"] = example_file
+    .replace(`"Jute",`, `"Jute", "answer": "yes",`)
+    .replace(`"Wool kilim",`, `"Wool kilim", "answer": "yes",`)
+  expect main() == 1 and Stdout.out.is_empty()
+  expect Log.lines.any(line => line.ends_with(`"Rug" has more than one pick`))
+}

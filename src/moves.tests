@@ -3,7 +3,7 @@ import ./model { all_nodes }
 import ./outline { Id }
 import ./rows { row_with_id, rows_of }
 import ./samples {
-  Sketch, chosen, extra, group, item, living_room, package, rejected, room, sketched,
+  Sketch, chosen, example_room, extra, group, item, living_room, package, rejected, room, sketched,
 }
 
 fn names(screen: Driver) -> Text {
@@ -78,6 +78,31 @@ test "a branch can't be put inside itself, and Esc gives up the move" {
   expect screen.shows("inside itself") and screen.app.carried is not none
   screen.press(escape)
   expect screen.app.carried is none and screen.app.scheme().root == living_room()
+}
+
+test "while a row is carried, a form's key does nothing" {
+  var screen = Driver(example_room(), 6500)
+  screen.press_on("Antique mirror", "m")
+  screen.go_to("Rug")
+  for key in ["e", "x", "a", "b", "p", "g", "\r", "%", "f"] {
+    screen.press(key)
+    expect not screen.app.has_dialog() and screen.shows("Move “Antique mirror” into “Rug”?")
+  }
+
+  screen.press(escape)
+  screen.press("u")
+  expect screen.shows("There's nothing to undo.")
+}
+
+test "an extra is an option while it's in a group, and an extra again once it's out" {
+  var screen = Driver(example_room(), 6500)
+  screen.press_on("Antique mirror", "m")
+  screen.press_on("Rug", "m")
+  expect not screen.app.has_dialog()
+  expect screen.shows("( ) Antique mirror") and screen.shows("At most 9,870.00")
+  screen.press("<")
+  expect not screen.app.has_dialog() and screen.shows("Agreed 850.00")
+  expect screen.shows("[ ] Antique mirror") and screen.shows("At most 10,520.00")
 }
 
 test "a row can't go into an item" {

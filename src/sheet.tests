@@ -279,6 +279,15 @@ test "an empty package says so, and is an open question until it's left out" {
   expect screen.line("Modular set").contains("nothing in it yet")
 }
 
+test "an empty extra is asked about twice: whether to include it, and then what goes in it" {
+  var screen = Driver(example_room(), 6500)
+  screen.press_on("Footstool", "pCushions\r" + "o")
+  numbered = screen.questions().filter(line => line.contains("?"))
+  expect numbered.size == 9
+  expect numbered[3] == "4. Include Cushions (with Velvet set)? 0.00"
+  expect numbered[4] == "5. What goes in Cushions (with Velvet set)?"
+}
+
 test "a chosen package isn't settled until there's something in it" {
   var screen = with_modular_set()
   for name in ["Modular set", "Jute", "Roller blinds"] { screen.press_on(name, "y") }

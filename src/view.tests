@@ -115,6 +115,18 @@ test "an answer that can't be given says why, until the next key" {
   expect screen.shows("One option has to be picked") and screen.shows("( ) Wool")
 }
 
+test "a command that's refused says why, and leaves nothing to undo" {
+  var screen = Driver(example_room(), 6500)
+  screen.press_on("Paint and labour", "y")
+  expect screen.shows("That's always included. Choose an option or an extra.")
+  screen.press_on("Jute", "c")
+  expect screen.shows("The client hasn't answered that one.")
+  screen.press("t")
+  expect screen.shows("Only a package or a group can be turned into the other.")
+  screen.press("u")
+  expect screen.shows("There's nothing to undo.")
+}
+
 test "an empty room says how to begin, and the keys fit on a small screen" {
   var screen = Driver(room([]))
   expect screen.shows("Press a to add an item") and screen.shows("? keys  q finish")
