@@ -1,6 +1,11 @@
 import ./driver { Driver, down, escape, left }
-import ./samples { chosen, example_room, extra, group, item, package, rejected, room }
+import ./edit_model { place_of }
+import ./model { all_nodes, node_with_id }
+import ./samples {
+  Sketch, chosen, example_room, extra, group, item, living_room, package, rejected, room, sketched,
+}
 import ./scheme { max_nesting }
+import ./steps { Action, Step, begin }
 
 fn example() -> Driver { Driver(example_room(), 6500, (80, 50)) }
 
@@ -167,4 +172,31 @@ test "a row can be copied however deep the outline is" {
   var screen = Driver(room([nest]))
   screen.press_on(each("Box", "Cushion"), "v")
   expect screen.shows("Agreed 10.00")
+}
+
+// Copies a row, and then revises each row of the copy and of the original, in the same session.
+fn revise_copy_and_original(root: Node, drawn: Step) {
+  var screen = Driver(root)
+  begin(edit screen, Step { ..drawn, action: :copy_row })
+  (parent, index) = place_of(screen.app.scheme().root, screen.app.cursor) else return
+  (original, made) = (parent.children[index - 1], parent.children[index])
+  for row, target in all_nodes(screen.app.scheme().root) {
+    is_in_copy = node_with_id(made, target.id) is not none
+    if not is_in_copy and node_with_id(original, target.id) is none { continue }
+    other = if is_in_copy { original.id } else { made.id }
+    for action in [Action.rename, :reprice, :set_quantity, :set_discount, :clear_discount] {
+      untouched = node_with_id(screen.app.scheme().root, other) else panic("it's there")
+      begin(edit screen, Step { ..drawn, row: u8(row), action })
+      expect node_with_id(screen.app.scheme().root, other) == untouched
+    }
+  }
+}
+
+test "revising a copy never changes its original, nor the other way round" (
+  sketch: Sketch,
+  drawn: Step,
+) {
+  set_time_limit(120s)
+  revise_copy_and_original(sketched(sketch), drawn)
+  revise_copy_and_original(living_room(), drawn)
 }
