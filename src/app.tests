@@ -1,16 +1,16 @@
 // What holds of the scheme and the cursor after any step.
 import ./driver { Driver }
-import ./edit_model { expect_addition, expect_only_what_was_asked, expect_placement }
+import ./edit_model { expect_outline }
 import ./model { all_nodes }
 import ./samples { Sketch, living_room, sketched }
 import ./scheme_file
-import ./sessions { play }
-import ./steps { Action, Step, Steps, begin }
+import ./sessions { play, take_checked_step }
+import ./steps { Action, Step, Steps }
 
 // The outline after a step on one of its rows, with any warning accepted.
 fn after_step(before: Node, step: Step) -> Node {
   var screen = Driver(before)
-  begin(edit screen, step)
+  take_checked_step(edit screen, step)
   if screen.app.history.held is not none { screen.press("\r") }
   screen.app.scheme().root
 }
@@ -19,10 +19,7 @@ fn try_every_action_on_every_row(before: Node, drawn: Step) {
   for row, target in all_nodes(before) {
     for action in Action.all {
       step = Step { ..drawn, row: u8(row), action }
-      after = after_step(before, step)
-      expect_only_what_was_asked(step, target, before, after)
-      expect_addition(step, target, before, after)
-      expect_placement(step, target, before, after)
+      expect_outline(step, target, before, after_step(before, step))
     }
   }
 }

@@ -5,7 +5,8 @@ import ./samples {
   Sketch, chosen, example_room, extra, group, item, living_room, package, rejected, room, sketched,
 }
 import ./scheme { max_nesting }
-import ./steps { Action, Step, begin }
+import ./sessions { take_checked_step }
+import ./steps { Action, Step }
 
 fn example() -> Driver { Driver(example_room(), 6500, (80, 50)) }
 
@@ -177,7 +178,7 @@ test "a row can be copied however deep the outline is" {
 // Copies a row, and then revises each row of the copy and of the original, in the same session.
 fn revise_copy_and_original(root: Node, drawn: Step) {
   var screen = Driver(root)
-  begin(edit screen, Step { ..drawn, action: :copy_row })
+  take_checked_step(edit screen, Step { ..drawn, action: :copy_row })
   (parent, index) = place_of(screen.app.scheme().root, screen.app.cursor) else return
   (original, made) = (parent.children[index - 1], parent.children[index])
   for row, target in all_nodes(screen.app.scheme().root) {
@@ -186,7 +187,8 @@ fn revise_copy_and_original(root: Node, drawn: Step) {
     other = if is_in_copy { original.id } else { made.id }
     for action in [Action.rename, :reprice, :set_quantity, :set_discount, :clear_discount] {
       untouched = node_with_id(screen.app.scheme().root, other) else panic("it's there")
-      begin(edit screen, Step { ..drawn, row: u8(row), action })
+      take_checked_step(edit screen, Step { ..drawn, row: u8(row), action })
+      if screen.app.form_refusal is not none { screen.press(escape) }  // A branch has no quantity.
       expect node_with_id(screen.app.scheme().root, other) == untouched
     }
   }

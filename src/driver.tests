@@ -13,6 +13,7 @@ pub const down = "\x1b[B"
 pub const right = "\x1b[C"
 pub const left = "\x1b[D"
 pub const escape = "\x1b"
+pub const clear_field = "\x15"  // Ctrl-U
 
 pub data Driver { app: App, session: ui.Session, frame: Frame }
 

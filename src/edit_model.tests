@@ -4,9 +4,35 @@ import ./costs { Lot }
 import ./model { all_nodes, branch_completions, node_with_id, parent_of, range_of }
 import ./outline { Answer, Id, Name, Node }
 import ./samples { extra, group, item, package }
+import ./scheme { Scheme }
 import ./steps { Action, Step }
 
-// The answer that NOTES.md leaves on a node, once an action on the target has gone through.
+// Compares the outline before a step on the target with the one after it, when nothing is folded
+// and any warning is confirmed.
+pub fn expect_outline(step: Step, target: Node, before: Node, after: Node) {
+  expect_only_what_was_asked(step, target, before, after)
+  expect_addition(step, target, before, after)
+  expect_placement(step, target, before, after)
+}
+
+pub fn expect_budget_and_rates(step: Step, before: Scheme, after: Scheme) {
+  expected = match step.action {
+    :set_budget => Scheme { ..before, budget: step.price() }
+    :clear_budget => Scheme { ..before, budget: none }
+    :set_rates => Scheme { ..before, rates: step.rates }
+    :undo => return  // That depends on the steps before.
+    else => before
+  }
+
+  expect after.budget == expected.budget and after.rates == expected.rates
+}
+
+// These undo no choice, whatever row they're taken on.
+pub fn never_asks(action: Action) -> Bool {
+  action is :copy_row | :reprice | :set_quantity | :set_discount | :clear_discount | :set_rates
+}
+
+// The answer that the rules leave on a node, once an action on the target has gone through.
 fn answer_after(action: Action, target: Id, node: Node, before: Node, after: Node) -> Answer {
   parent = parent_of(before, node.id) else return :open
   is_option = parent.kind is :group
@@ -31,8 +57,8 @@ fn answer_after(action: Action, target: Id, node: Node, before: Node, after: Nod
   }
 }
 
-// What a step makes of the name, kind and optionality of the row that it's taken on.
-fn edited(step: Step, target: Node, parent: Node?) -> Node {
+// What a step makes of the row that it's taken on, apart from its answer and its place.
+pub fn edited(step: Step, target: Node, parent: Node?) -> Node {
   match (step.action, target.kind) {
     (:rename, _) => Node { ..target, name: "Renamed" }
     (:reprice, :item(lot)) => Node { ..target, kind: :item(Lot { ..lot, price: step.price() }) }
@@ -52,7 +78,7 @@ fn edited(step: Step, target: Node, parent: Node?) -> Node {
   }
 }
 
-pub fn expect_only_what_was_asked(step: Step, target: Node, before: Node, after: Node) {
+fn expect_only_what_was_asked(step: Step, target: Node, before: Node, after: Node) {
   is_removal = step.action == :remove and target.id != before.id
   for node in all_nodes(before) {
     found = node_with_id(after, node.id)
@@ -85,7 +111,7 @@ fn expect_copy(target: Node, before: Node, after: Node) {
   expect range_of(branch_completions(after, made)) == range_of(branch_completions(before, target))
 }
 
-pub fn expect_addition(step: Step, target: Node, before: Node, after: Node) {
+fn expect_addition(step: Step, target: Node, before: Node, after: Node) {
   if step.action == :copy_row { return expect_copy(target, before, after) }
   added = all_nodes(after).filter(node => node_with_id(before, node.id) is none)
   (home, index) = place_at(target, before)
@@ -119,7 +145,7 @@ fn place_at(cursor: Node, root: Node) -> (Id, Int) {
   (parent.id, index + 1)
 }
 
-pub fn expect_placement(step: Step, target: Node, before: Node, after: Node) {
+fn expect_placement(step: Step, target: Node, before: Node, after: Node) {
   (parent, index) = place_of(before, target.id) else return
   (new_parent, new_index) = place_of(after, target.id) else return
 

@@ -2,24 +2,29 @@
 import ./charges { Rates }
 import ./choices { headlines }
 import ./driver { Driver, escape }
+import ./edit_model { edited, expect_budget_and_rates, never_asks }
 import ./model {
-  agreed_nodes, agreed_subtotal, all_nodes, called, completions, node_with_id, with_charges,
+  agreed_nodes, agreed_subtotal, all_nodes, called, completions, node_with_id, parent_of,
+  with_charges,
 }
 import ./money { Price, shown }
 import ./outline { Node }
 import ./samples { Sketch, sketched }
 import ./scheme { Scheme }
-import ./steps { Step, Steps, begin }
+import ./steps { Step, Steps, take_step }
 
-// As many rows as a sketch and ten additions can make. Copies of copies could outgrow both the
-// screen and the model, which lists every completion.
-const max_rows = 23
-
-fn is_too_large_a_copy(screen: Driver, step: Step, steps_after: Int) -> Bool {
-  if step.action != :copy_row { return false }
-  (root, rows) = (screen.app.scheme().root, screen.app.visible_rows())
-  original = root.at(rows[step.row % rows.size].route)
-  all_nodes(root).size + all_nodes(original).size + steps_after > max_rows
+// Takes the step as far as its warning, and compares what it has done by then with the model.
+pub fn take_checked_step(edit screen: Driver, step: Step) {
+  (before, target) = (copy screen.app.scheme(), step.target(screen))
+  take_step(edit screen, step)
+  after = screen.app.scheme()
+  expect screen.app.form is none
+  expect_budget_and_rates(step, before, after)
+  if never_asks(step.action) {
+    expect screen.app.history.held is none
+    parent = parent_of(before.root, target.id)
+    expect node_with_id(after.root, target.id) == edited(step, target, parent)
+  }
 }
 
 fn model_agreed(scheme: Scheme) -> Text {
@@ -47,6 +52,16 @@ pub fn confirm_as_warned(edit screen: Driver) {
   }
 }
 
+// As many rows as a sketch and ten additions can make. Copies of copies could outgrow both the
+// screen and the model, which lists every completion.
+const max_rows = 23
+
+fn is_too_large_a_copy(screen: Driver, step: Step, steps_after: Int) -> Bool {
+  step.action == :copy_row
+    and all_nodes(screen.app.scheme().root).size + all_nodes(step.target(screen)).size + steps_after
+      > max_rows
+}
+
 // Calls `check` with the outline before each step, and whether the step's warning was accepted.
 pub fn play(
   sketch: Sketch,
@@ -59,7 +74,7 @@ pub fn play(
   for at, step in steps {
     if is_too_large_a_copy(screen, step, steps.size - at - 1) { continue }
     before = copy screen.app.scheme()
-    begin(edit screen, step)
+    take_checked_step(edit screen, step)
     is_warned = screen.shows("This undoes a choice")
     expect is_warned == (screen.app.history.held is not none)
     if screen.app.history.held is some(change) {
@@ -75,11 +90,7 @@ pub fn play(
 
     expect screen.app.history.held is none
     if is_warned { expect (screen.app.scheme() != before) == step.goes_ahead }
-    if step.action is not :set_budget | :clear_budget | :undo {
-      expect screen.app.scheme().budget == before.budget
-    }
-
-    if step.action is not :set_rates | :undo { expect screen.app.scheme().rates == before.rates }
+    expect_budget_and_rates(step, before, screen.app.scheme())
     check(before.root, screen, is_warned and step.goes_ahead)
   }
 }

@@ -3,8 +3,8 @@ import ./driver { Driver }
 import ./model { all_nodes, called, chosen_items, completions, is_settled, node_with_id }
 import ./outline { Node }
 import ./samples { Sketch, chosen, extra, group, item, package, room, sketched, with_namesakes }
-import ./sessions { confirm_as_warned, play }
-import ./steps { Action, Step, Steps, begin }
+import ./sessions { confirm_as_warned, play, take_checked_step }
+import ./steps { Action, Step, Steps }
 
 test "no choice is undone without a warning" (sketch: Sketch, steps: Steps) {
   play(sketch, none, none, steps, (before, screen, was_warned) => {
@@ -34,7 +34,7 @@ test "no choice is undone without a warning" (sketch: Sketch, steps: Steps) {
 // branch that it's in. Any later step could take such an item off the sheet without asking.
 fn expect_chosen_or_named(edit screen: Driver, step: Step) {
   before = copy screen.app.scheme().root
-  begin(edit screen, step)
+  take_checked_step(edit screen, step)
   var named = List<Node>()
   if screen.app.history.held is not none {
     named = all_nodes(before).filter(node => screen.says("“{called(before, node)}”"))
