@@ -6,19 +6,13 @@ const still_bought = "would still be bought, but no longer be part of the client
 
 fn having_chosen(names: [Str]) -> Driver {
   var screen = Driver(example_room(), 6500)
-  for name in names {
-    screen.go_to(name)
-    screen.press("y")
-  }
-
+  for name in names { screen.press_on(name, "y") }
   screen
 }
 
 fn Driver.carry(edit self, name: Str, destination: Str) {
-  @go_to(name)
-  @press("m")
-  @go_to(destination)
-  @press("m")
+  @press_on(name, "m")
+  @press_on(destination, "m")
 }
 
 fn Driver.is_asking(self) -> Bool { @shows("This undoes a choice") }
@@ -43,15 +37,13 @@ test "carrying a part out of a chosen package asks, and deleting it afterward do
 
 test "moving a part out of a package asks only if that was chosen" {
   var screen = having_chosen(["Reading corner"])
-  screen.go_to("Armchair")
-  screen.press("<")
+  screen.press_on("Armchair", "<")
   expect screen.says("“Armchair” {still_bought}")
   screen.press("\r")
   expect screen.parent_name() == "Living room" and screen.shows("Agreed 1,820.00")
 
   screen = having_chosen([])
-  screen.go_to("Armchair")
-  screen.press("<")
+  screen.press_on("Armchair", "<")
   expect not screen.is_asking() and screen.shows("Agreed 1,610.00")
 }
 
@@ -105,23 +97,20 @@ test "a choice that becomes a required part is said to be still bought" {
 
 test "a warning says that a row which was left out would be bought, and what Agreed would be" {
   var screen = having_chosen(["Linen three-seater"])
-  screen.go_to("Leather corner sofa")
-  screen.press("<")
+  screen.press_on("Leather corner sofa", "<")
   expect screen.says(
     "“Leather corner sofa” was left out, and would be back in play. It would be bought."
   )
   expect screen.says("Agreed would go from 2,750.00 to 7,350.00.")
   screen.press(escape)
-  screen.go_to("Linen three-seater")
-  screen.press("c")
+  screen.press_on("Linen three-seater", "c")
   expect screen.says("Agreed would go from 2,750.00 to 850.00.")
   expect not screen.says("It would be bought.")
 }
 
 test "a warning's figures include the fee and tax, and aren't given if Agreed stays" {
   var screen = having_chosen([])
-  screen.go_to("Antique mirror")
-  screen.press("f10\r20\r" + "no")
+  screen.press_on("Antique mirror", "f10\r20\r" + "no")
   expect screen.says("“Antique mirror” would no longer be rejected. It would be bought.")
   expect screen.says("Agreed would go from 1,122.00 to 1,980.00.")
   screen.press(escape)

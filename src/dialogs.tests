@@ -14,8 +14,7 @@ fn fabrics(ruled_out: Size, passed_over: Size) -> Node {
 
 test "a long warning still names the pick that would go, and says how to answer" {
   var screen = Driver(fabrics(25, 4))
-  screen.go_to("Fabric")
-  screen.press("t")
+  screen.press_on("Fabric", "t")
   expect screen.shows("“Velvet” would no longer be the client's choice.")
   expect screen.shows("enter go ahead") and screen.shows("escape leave it as it is")
 }
@@ -31,8 +30,7 @@ test "a warning of any length opens on the pick, keeps its figures and keys in v
   rows: Rows,
 ) {
   var screen = Driver(fabrics(ruled_out, passed_over), none, (columns, rows))
-  screen.go_to("Fabric")
-  screen.press("t")
+  screen.press_on("Fabric", "t")
   expect screen.shows("“Velvet” would no longer be the client's choice.")
 
   var seen = ""

@@ -3,8 +3,7 @@ import ./samples { chosen, example_room, group, item, living_room, rejected, roo
 
 test "deleting a row leaves the cursor on the one that takes its place, and can be undone" {
   var screen = Driver(living_room())
-  screen.go_to("Seating")
-  screen.press("d")
+  screen.press_on("Seating", "d")
   expect not screen.shows("Velvet") and screen.app.current().name == "Rug"
   screen.press("u")
   expect screen.app.scheme().root == living_room()
@@ -12,8 +11,7 @@ test "deleting a row leaves the cursor on the one that takes its place, and can 
 
 test "deleting a branch warns of a pick that's folded away inside it" {
   var screen = Driver(room([group("Rug", [chosen(item("Jute", 300))])]))
-  screen.go_to("Rug")
-  screen.press(left + "d")
+  screen.press_on("Rug", left + "d")
   expect screen.shows("“Jute” was chosen, and would be removed.")
   screen.press("\r")
   expect screen.app.scheme().root == room([]) and screen.app.current().name == "Room"
@@ -21,8 +19,7 @@ test "deleting a branch warns of a pick that's folded away inside it" {
 
 test "deleting the last option that's left warns that the others come back" {
   var screen = Driver(room([group("Rug", [rejected(item("Jute", 300)), item("Wool", 900)])]))
-  screen.go_to("Wool")
-  screen.press("d")
+  screen.press_on("Wool", "d")
   expect screen.shows("“Jute” would no longer be rejected.")
   screen.press("\r")
   expect screen.line("Rug") == "▾ Rug · pick one 300.00 300.00"
@@ -30,18 +27,15 @@ test "deleting the last option that's left warns that the others come back" {
 
 test "a part can be made an extra, and an option can't" {
   var screen = Driver(living_room())
-  screen.go_to("Paint")
-  screen.press("o")
+  screen.press_on("Paint", "o")
   expect screen.shows("[ ] Paint") and screen.shows("At least 1,300.00")
-  screen.go_to("Jute")
-  screen.press("o")
+  screen.press_on("Jute", "o")
   expect screen.shows("An option can't be optional.")
 }
 
 test "a group can become a package, with a warning if it had a pick" {
   var screen = Driver(room([group("Rug", [chosen(item("Jute", 300)), item("Wool", 900)])]))
-  screen.go_to("Rug")
-  screen.press("t")
+  screen.press_on("Rug", "t")
   expect screen.shows("“Wool” was left out, and would be back in play.")
   screen.press("\r")
   expect screen.line("Rug") == "▾ Rug 1,200.00 1,200.00"

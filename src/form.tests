@@ -17,8 +17,7 @@ test "an outline is built from nothing" {
 
 test "a new row goes after a folded branch, and not into it" {
   var screen = Driver(living_room())
-  screen.go_to("Rug")
-  screen.press(left + "a")
+  screen.press_on("Rug", left + "a")
   expect screen.shows("New item in “Room”")
   screen.press("Mirror\r80\r")
   expect screen.app.current().route == [3] and screen.app.current().name == "Mirror"
@@ -26,8 +25,7 @@ test "a new row goes after a folded branch, and not into it" {
 
 test "a row's name and price can be changed without touching its answer" {
   var screen = Driver(living_room())
-  screen.go_to("Wool")
-  screen.press("y\r kilim\r" + clear_field + "750\r")
+  screen.press_on("Wool", "y\r kilim\r" + clear_field + "750\r")
   expect screen.line("(●)") == "(●) Wool kilim 750.00 750.00 agreed"
 }
 
@@ -48,8 +46,7 @@ test "a number typed straight away replaces the amount, which Enter keeps and Ba
   screen.press("b{backspace}5\r")
   expect screen.app.scheme().budget == 7000.05
 
-  screen.go_to("Jute")
-  screen.press("\r\r350\r")
+  screen.press_on("Jute", "\r\r350\r")
   expect screen.line("Jute").starts_with("( ) Jute 350.00 350.00")
   expect screen.shows("At least 3,480.00")
 }
@@ -70,8 +67,7 @@ fn keys_to_amount() -> Text {
 // A form in which the cursor has just come to a price or a budget of this amount.
 fn at_amount(amount: Price) -> Driver {
   var screen = Driver(room([item("Lamp", amount)]), amount)
-  screen.go_to("Lamp")
-  screen.press(keys_to_amount())
+  screen.press_on("Lamp", keys_to_amount())
   screen
 }
 
@@ -114,8 +110,7 @@ test "once the cursor has moved in an amount, or it has been edited, a digit onl
 
 test "a number typed in a name adds to it, and leaves the price alone" {
   var screen = Driver(room([item("Lamp", 150)]))
-  screen.go_to("Lamp")
-  screen.press("\r2\r\r")
+  screen.press_on("Lamp", "\r2\r\r")
   expect screen.app.scheme().root == room([item("Lamp2", 150)])
 }
 
@@ -138,8 +133,7 @@ test "Esc closes a form and changes nothing" {
 
 test "an extra can't be added to a group" {
   var screen = Driver(living_room())
-  screen.go_to("Jute")
-  screen.press("e")
+  screen.press_on("Jute", "e")
   expect screen.shows("An option can't be optional.") and screen.app.form is none
 }
 
@@ -163,8 +157,7 @@ test "a price is for one, and is refused if its quantity would take it over the 
 
 test "x sets an item's quantity, and blank means 1" {
   var screen = Driver(example_room(), 6500, (80, 40))
-  screen.go_to("Lined linen")
-  screen.press("\r\r61.35\r" + "x14.5\r")
+  screen.press_on("Lined linen", "\r\r61.35\r" + "x14.5\r")
   expect screen.line("Lined linen") == "Lined linen 889.58 889.58"
   expect screen.line("Curtains") == "▾ ( ) Curtains 1,049.58 1,049.58"
   screen.press("x")
@@ -177,23 +170,20 @@ test "x sets an item's quantity, and blank means 1" {
 
 test "a bad quantity is refused, and its form stays open" {
   var screen = Driver(example_room())
-  screen.go_to("Jute")
-  screen.press("x{each("0", "-1", "1.125", "2,5", "10000", "2%", "{clear_field}-1")}\r")
+  screen.press_on("Jute", "x{each("0", "-1", "1.125", "2,5", "10000", "2%", "{clear_field}-1")}\r")
   expect screen.says(Problem.bad_quantity.message) and screen.app.scheme().root == example_room()
 }
 
 test "a quantity is refused if it would take its price over the limit" {
   root = room([item("Wool kilim", 499_999_999_999.99, 2)])
   var screen = Driver(root)
-  screen.go_to("Wool kilim")
-  screen.press("x3\r")
+  screen.press_on("Wool kilim", "x3\r")
   expect screen.says(Problem.too_costly.message) and screen.app.scheme().root == root
 }
 
 test "only an item has a quantity" {
   var screen = Driver(example_room())
-  screen.go_to(each("Seating", "Curtains", "Living room"))
-  screen.press("x")
+  screen.press_on(each("Seating", "Curtains", "Living room"), "x")
   expect screen.shows("Only an item has a quantity.")
   expect screen.app.form is none and screen.app.scheme().root == example_room()
 }
@@ -201,8 +191,7 @@ test "only an item has a quantity" {
 test "% sets a row's discount, 0 keeps an item at full price, and blank removes it" {
   var screen = Driver(example_room(), 6500)
   for (name, percent) in [("Velvet set", "10"), ("Footstool", "25%"), ("Brass", "0")] {
-    screen.go_to(name)
-    screen.press("%{percent}\r")
+    screen.press_on(name, "%{percent}\r")
   }
 
   expect screen.line("Velvet sofa").contains(" 2,520.00 2,520.00")
@@ -221,8 +210,7 @@ test "% sets a row's discount, 0 keeps an item at full price, and blank removes 
 
 test "a discount may be 100, but a bad one is refused, and its form stays open" {
   var screen = Driver(example_room())
-  screen.go_to("Jute")
-  screen.press("%{each("100.01", "-5", "8.125")}\r")
+  screen.press_on("Jute", "%{each("100.01", "-5", "8.125")}\r")
   expect screen.says(Problem.bad_percent.message) and screen.app.scheme().root == example_room()
   screen.press(clear_field + "100%\r")
   expect screen.line("Jute").starts_with("( ) Jute 0.00 0.00")
@@ -262,8 +250,7 @@ test "a refused form gives its reason until Esc, and what's typed for it does no
     ("x2 yards\r", "Only an item has a quantity."),
   )
   var screen = Driver(example_room(), 6500)
-  screen.go_to("Rug")
-  screen.press(keys)
+  screen.press_on("Rug", keys)
   expect screen.app.scheme().root == example_room() and not screen.session.has_quit()
   expect screen.shows(reason) and screen.shows("Esc closes this.")
   screen.press(escape)

@@ -20,18 +20,15 @@ fn rug_and_corner() -> Node {
 
 test "reordering keeps every answer, and doesn't ask" {
   var screen = Driver(rug_and_corner())
-  screen.go_to("Wool")
-  screen.press("K")
-  screen.go_to("Rug")
-  screen.press("JJJ")
+  screen.press_on("Wool", "K")
+  screen.press_on("Rug", "JJJ")
   expect names(screen) == ">Corner >>Lamp >Vase >Rug >>Wool >>Jute"
   expect screen.shows("(●) Wool") and screen.shows("(×) Jute") and screen.shows("no further")
 }
 
 test "taking a pick out of its group says so first" {
   var screen = Driver(rug_and_corner())
-  screen.go_to("Wool")
-  screen.press("<")
+  screen.press_on("Wool", "<")
   expect screen.shows("“Wool” would no longer be the client's choice.")
   expect screen.shows("“Jute” would no longer be rejected.")
   expect screen.app.scheme().root == rug_and_corner()
@@ -41,28 +38,23 @@ test "taking a pick out of its group says so first" {
 
 test "moving into or out of a rejected package says so first" {
   var screen = Driver(rug_and_corner())
-  screen.go_to("Vase")
-  screen.press(">")
+  screen.press_on("Vase", ">")
   expect screen.shows("“Vase” was chosen, and would no longer count.")
   screen.press(escape)
-  screen.go_to("Lamp")
-  screen.press("<")
+  screen.press_on("Lamp", "<")
   expect screen.shows("“Lamp” was left out, and would be back in play.")
 }
 
 test "a chosen extra stays chosen in another package" {
   var screen = Driver(room([package("Shelf", []), chosen(extra(item("Vase", 40)))]))
-  screen.go_to("Shelf")
-  screen.press(left)
-  screen.go_to("Vase")
-  screen.press(">")
+  screen.press_on("Shelf", left)
+  screen.press_on("Vase", ">")
   expect names(screen) == ">Shelf >>Vase" and screen.shows("[✓] Vase")
 }
 
 test "a row is carried anywhere in one move" {
   var screen = Driver(living_room())
-  screen.go_to("Lamp")
-  screen.press("m")
+  screen.press_on("Lamp", "m")
   screen.go_to("Velvet sofa")
   expect screen.shows("Move “Lamp” into “Velvet set”, after “Velvet sofa”?")
   screen.press("m")
@@ -71,10 +63,8 @@ test "a row is carried anywhere in one move" {
 
 test "a branch can't be put inside itself, and Esc gives up the move" {
   var screen = Driver(living_room())
-  screen.go_to("Seating")
-  screen.press("m")
-  screen.go_to("Velvet set")
-  screen.press("dm")
+  screen.press_on("Seating", "m")
+  screen.press_on("Velvet set", "dm")
   expect screen.shows("inside itself") and screen.app.carried is not none
   screen.press(escape)
   expect screen.app.carried is none and screen.app.scheme().root == living_room()
@@ -107,19 +97,16 @@ test "an extra is an option while it's in a group, and an extra again once it's 
 
 test "a row can't go into an item" {
   var screen = Driver(living_room())
-  screen.go_to("Seating")
-  screen.press(">")
+  screen.press_on("Seating", ">")
   expect screen.shows("no package or group just above")
 }
 
 test "Shift and an arrow moves a row too" {
   var screen = Driver(room([package("Shelf", []), item("Vase", 40)]))
-  screen.go_to("Shelf")
-  screen.press("\x1b[1;2B")
+  screen.press_on("Shelf", "\x1b[1;2B")
   expect names(screen) == ">Vase >Shelf"
   screen.press("\x1b[1;2A")
-  screen.go_to("Vase")
-  screen.press("\x1b[1;2C")
+  screen.press_on("Vase", "\x1b[1;2C")
   expect names(screen) == ">Shelf >>Vase"
   screen.press("\x1b[1;2D")
   expect names(screen) == ">Shelf >Vase"
@@ -127,20 +114,16 @@ test "Shift and an arrow moves a row too" {
 
 test "a row can be put down after the branch that it came from has been folded" {
   var screen = Driver(living_room())
-  screen.go_to("Lamp")
-  screen.press("m" + left + left)
+  screen.press_on("Lamp", "m" + left + left)
   expect not screen.shows("Armchair")
-  screen.go_to("Paint")
-  screen.press("m")
+  screen.press_on("Paint", "m")
   expect screen.app.current().name == "Lamp" and screen.app.current().route == [1]
 }
 
 test "a row that stays in its folded branch after a warning is brought back into view" {
   var screen = Driver(rug_and_corner())
-  screen.go_to("Wool")
-  screen.press("m" + left + left)
-  screen.go_to("Vase")
-  screen.press("m")
+  screen.press_on("Wool", "m" + left + left)
+  screen.press_on("Vase", "m")
   expect screen.shows("“Wool” would no longer be the client's choice.")
   screen.press(escape)
   expect screen.app.current().name == "Wool" and screen.shows("(●) Wool")

@@ -13,8 +13,7 @@ test "two options whose names differ only at the end can be told apart" {
   ivory = "Hand-knotted silk rug, 240 x 300 cm, ivory"
   slate = "Hand-knotted silk rug, 240 x 300 cm, slate"
   var screen = Driver(example_room(), 6500)
-  screen.go_to("Jute")
-  screen.press("\r{clear_field}{ivory}\r\r" + down + "\r{clear_field}{slate}\r\r")
+  screen.press_on("Jute", "\r{clear_field}{ivory}\r\r" + down + "\r{clear_field}{slate}\r\r")
   screen.go_to(ivory)
   expect screen.shows(ivory) and not screen.shows(slate)
   screen.press(down)
@@ -157,8 +156,7 @@ test "the working is given for the cursor's row, and Enter still shows the price
   expect not screen.shows("×")
   screen.press("\r\r61.35\r" + "x14.5\r")
   expect screen.shows("This is 14.5 × 61.35.")
-  screen.go_to("Curtains")
-  screen.press("%25\r")
+  screen.press_on("Curtains", "%25\r")
   expect screen.shows("This has 25% off.") and screen.cursor_line().contains(" 787.18 ")
   screen.press(down)
   expect screen.shows("14.5 × 61.35, less 25%") and screen.cursor_line().contains(" 667.18 ")

@@ -43,8 +43,7 @@ test "a group with no options says so" {
 
 test "Left goes up to a branch and then folds it, and Right unfolds it" {
   var screen = Driver(living_room())
-  screen.go_to("Wool")
-  screen.press(left + left)
+  screen.press_on("Wool", left + left)
   expect screen.line("Rug") == "▸ Rug · pick one 300.00 900.00" and not screen.shows("Wool")
   screen.press(right)
   expect screen.shows("Wool")
@@ -56,8 +55,7 @@ test "a screen of any size can be drawn" (columns: u8, rows: u8) {
 
 test "options dim as choices use up the money" {
   var screen = Driver(living_room(), 3000)
-  screen.go_to("Reading corner")
-  screen.press("y")
+  screen.press_on("Reading corner", "y")
   expect screen.dimmed() == "Velvet set, Velvet sofa, Footstool, Wool"
   expect screen.line("Reading corner") == "▾ [✓] Reading corner 850.00 850.00"
   expect screen.shows("Agreed 1,150.00")
@@ -73,18 +71,15 @@ test "a passed-over option stays bright inside a dim branch, if switching to it 
 
 test "choosing an extra picks the option that it's in" {
   var screen = Driver(living_room())
-  screen.go_to("Footstool")
-  screen.press(" ")
+  screen.press_on("Footstool", " ")
   expect screen.shows("(●) Velvet set") and screen.shows("Agreed 2,700.00")
   expect screen.line("Linen sofa") == "( ) Linen sofa 1,000.00 1,000.00 left out"
 }
 
 test "switching a pick asks first, and a second y doesn't answer" {
   var screen = Driver(living_room())
-  screen.go_to("Jute")
-  screen.press("y")
-  screen.go_to("Wool")
-  screen.press("yy")
+  screen.press_on("Jute", "y")
+  screen.press_on("Wool", "yy")
   expect screen.shows("“Jute” would no longer be the client's choice.")
   screen.press(escape)
   expect screen.shows("(●) Jute") and not screen.shows("would no longer")
@@ -94,8 +89,7 @@ test "switching a pick asks first, and a second y doesn't answer" {
 
 test "an answer can be cleared or undone, after a warning" {
   var screen = Driver(living_room())
-  screen.go_to("Reading corner")
-  screen.press("n" + each("c", "u"))
+  screen.press_on("Reading corner", "n" + each("c", "u"))
   expect screen.shows("“Reading corner” would no longer be rejected.")
   expect screen.shows("At most 3,600.00")
   screen.press("\r")
@@ -104,14 +98,12 @@ test "an answer can be cleared or undone, after a warning" {
 
 test "an answer that can't be given says why, until the next key" {
   var screen = Driver(living_room())
-  screen.go_to("Paint")
-  screen.press("n")
+  screen.press_on("Paint", "n")
   expect screen.shows("That's a required part.")
   screen.go_to("Jute")
   expect not screen.shows("That's a required part.")
   screen.press("n")
-  screen.go_to("Wool")
-  screen.press("n")
+  screen.press_on("Wool", "n")
   expect screen.shows("One option has to be picked") and screen.shows("( ) Wool")
 }
 
@@ -138,8 +130,7 @@ test "an empty room says how to begin, and the keys fit on a small screen" {
 
 test "a folded group shows its pick" {
   var screen = Driver(living_room())
-  screen.go_to("Wool")
-  screen.press("y" + left + left)
+  screen.press_on("Wool", "y" + left + left)
   expect screen.line("Rug") == "▸ Rug · Wool 900.00 900.00"
 }
 
