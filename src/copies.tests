@@ -1,4 +1,4 @@
-import ./driver { Driver, down, escape, left }
+import ./driver { Driver, clear_field, down, escape, left }
 import ./edit_model { place_of }
 import ./model { all_nodes, node_with_id }
 import ./samples {
@@ -77,7 +77,7 @@ test "a copy of a folded branch is unfolded, and has its own quantities and disc
     "▾ ( ) Curtains (copy) 787.18 787.18",
     "Lined linen 667.18 667.18",
   ]
-  screen.press("%\x15\r")
+  screen.press("%{clear_field}\r")
   expect screen.lines_from("Curtains", 2)
     == ["▸ ( ) Curtains 787.18 787.18", "▾ ( ) Curtains (copy) 1,049.58 1,049.58"]
 }

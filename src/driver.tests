@@ -12,8 +12,20 @@ pub const up = "\x1b[A"
 pub const down = "\x1b[B"
 pub const right = "\x1b[C"
 pub const left = "\x1b[D"
+pub const shift_up = "\x1b[1;2A"
+pub const shift_down = "\x1b[1;2B"
+pub const shift_right = "\x1b[1;2C"
+pub const shift_left = "\x1b[1;2D"
+pub const home = "\x1b[H"
+pub const end = "\x1b[F"
 pub const escape = "\x1b"
+pub const backspace = "\x7f"
+pub const delete = "\x1b[3~"
+pub const ctrl_a = "\x01"
+pub const ctrl_c = "\x03"
 pub const clear_field = "\x15"  // Ctrl-U
+
+pub fn pasted(text: Str) -> Text { "\x1b[200~{text}\x1b[201~" }
 
 pub data Driver { app: App, session: ui.Session, frame: Frame }
 
@@ -46,7 +58,7 @@ pub fn Driver.press(edit self, keys: Str) {
 pub fn Driver.go_to(edit self, name: Str) {
   position =
     @app.visible_rows().find_where(row => row.name == name) else panic("{name} isn't showing")
-  @press("\x1b[H" + down.repeat(position))
+  @press(home + down.repeat(position))
 }
 
 pub fn Driver.press_on(edit self, name: Str, keys: Str) {

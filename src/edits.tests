@@ -1,4 +1,4 @@
-import ./driver { Driver, left }
+import ./driver { Driver, delete, left }
 import ./samples { chosen, example_room, group, item, living_room, rejected, room }
 
 test "deleting a row leaves the cursor on the one that takes its place, and can be undone" {
@@ -49,7 +49,7 @@ test "the room itself stays a package" {
 
 test "the Delete key deletes a row, without asking if nothing in it is chosen" {
   var screen = Driver(example_room(), 6500)
-  screen.press_on("Jute", "\x1b[3~")
+  screen.press_on("Jute", delete)
   expect not screen.shows("Jute") and screen.shows("At least 4,070.00")
   screen.press("u")
   expect screen.shows("Jute") and screen.shows("At least 3,450.00")

@@ -1,10 +1,10 @@
-import ./driver { Driver, down, escape, left, right, up }
+import ./driver {
+  Driver, backspace, clear_field, ctrl_a, delete, down, end, escape, home, left, pasted, right,
+  shift_down, up,
+}
 import ./money { Price, shown }
 import ./samples { Sketch, example_room, extra, group, item, living_room, package, room, sketched }
 import ./scheme { Scheme, max_nesting }
-
-const clear_field = "\x15"
-const backspace = "\x7f"
 
 test "an outline is built from nothing" {
   var screen = Driver(room([]))
@@ -83,13 +83,13 @@ fn Driver.submitted_amount(edit self) -> Price? {
 
 test "any amount that's typed or pasted straight away replaces any other" (was: Price, new: Price) {
   var screen = at_amount(was)
-  screen.press(each(shown(new), new.text().trim_prefix("0"), "\x1b[200~ {shown(new)}\n\x1b[201~"))
+  screen.press(each(shown(new), new.text().trim_prefix("0"), pasted(" {shown(new)}\n")))
   expect screen.submitted_amount() == new
 }
 
 test "an amount is kept if no number is typed" (was: Price) {
   var screen = at_amount(was)
-  screen.press(each("", " ", left, "\x1b[200~\n\x1b[201~"))
+  screen.press(each("", " ", left, pasted("\n")))
   expect screen.submitted_amount() == was
 }
 
@@ -97,8 +97,8 @@ test "once the cursor has moved in an amount, or it has been edited, a digit onl
   (keys, expected) = each(
     (backspace, "120.57"),
     (left.repeat(3), "1207.50"),
-    ("\x1b[H", "7120.50"),
-    ("\x01", "7120.50"),
+    (home, "7120.50"),
+    (ctrl_a, "7120.50"),
     (right, "120.507"),
     ("-", "120.50-7"),
     ("3\t\t", "37"),
@@ -219,7 +219,7 @@ test "a discount may be 100, but a bad one is refused, and its form stays open" 
 test "the fee and the tax are each replaced, kept or cleared by themselves, and one u undoes both" {
   (keys, expected) = each(
     ("15\r20%\r", Rates { fee: 15, tax: 20 }),
-    ("\r\x1b[200~5%\x1b[201~\r", Rates { fee: 12, tax: 5 }),
+    ("\r{pasted("5%")}\r", Rates { fee: 12, tax: 5 }),
     ("{backspace}0\t\r", Rates { fee: 10, tax: 8.25 }),
     ("\r5{up}7\r\r", Rates { fee: 7, tax: 5 }),
     ("0\r{clear_field}\r", Rates {}),
@@ -265,11 +265,11 @@ type Letter = u8 where ' ' <= it <= '~'
 type Stroke = letter(Letter) | paste(List<Letter>) | enter | other(u8)
 
 fn Stroke.keys(self) -> Text {
-  // The last four are Delete, End, Shift and Down, and a click on the first row.
-  others = ["\t", backspace, up, down, left, "\x1b[3~", "\x1b[F", "\x1b[1;2B", "\x1b[<0;3;4M"]
+  click_on_first_row = "\x1b[<0;3;4M"
+  others = ["\t", backspace, up, down, left, delete, end, shift_down, click_on_first_row]
   match self {
     :letter(letter) => "{Char(letter)}"
-    :paste(letters) => "\x1b[200~{letters.map(letter => "{Char(letter)}").join("")}\r\x1b[201~"
+    :paste(letters) => pasted(letters.map(letter => "{Char(letter)}").join("") + "\r")
     :enter => "\r"
     :other(number) => others[number % others.size]
   }
@@ -310,7 +310,7 @@ test "after a form is refused for nesting too deep, typing changes nothing until
   var nest = package("Innermost", [])
   for _ in 1..max_nesting { nest = package("Box", [nest]) }
   var screen = Driver(room([nest]))
-  screen.press("\x1b[F" + each("eLamp\r5\r", "pBox\r"))
+  screen.press(end + each("eLamp\r5\r", "pBox\r"))
   expect screen.shows("more than 40 levels")
   expect_typing_is_harmless(edit screen, strokes)
 }

@@ -2,7 +2,7 @@
 import sockets { FakeSignals }
 import system { FakeDisk, FakeEnv, FakeLog, FakeStdin, FakeStdout }
 import unix { FakeTerminal }
-import ./driver { down, up }
+import ./driver { clear_field, ctrl_c, down, up }
 import ./samples { example_file }
 
 with Env = FakeEnv { vars: Map(), arguments: ["room.json"] },
@@ -24,7 +24,7 @@ test "q puts the terminal back, and prints the sheet" {
 
 test "Ctrl-C isn't a success" {
   run_as_written()
-  Stdin.after(1s, "\x03")
+  Stdin.after(1s, ctrl_c)
   expect main() == 130
 }
 
@@ -32,7 +32,7 @@ test "Ctrl-C exits after a refused form, and what was typed for it isn't saved" 
   run_as_written()
   Fs.files["room.json"] = copy example_file
   Stdin.after(1s, down.repeat(11) + "eAntique runner\r300\r")
-  Stdin.after(5s, "\x03")
+  Stdin.after(5s, ctrl_c)
   expect main() == 130 and Fs.files["room.json"] == example_file
 }
 
@@ -166,7 +166,7 @@ test "a copy is saved, and is on the sheet like any other row" {
 test "q finishes while the sheet is showing, and the room's new name is printed and saved" {
   run_as_written()
   Fs.files["room.json"] = copy example_file
-  Stdin.after(1s, "\r\x15Den\r" + "s")
+  Stdin.after(1s, "\r{clear_field}Den\r" + "s")
   Stdin.after(2s, "q")
   expect main() == 0
   saved = scheme_file.decode(Fs.files["room.json"])

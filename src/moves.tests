@@ -1,4 +1,4 @@
-import ./driver { Driver, escape, left }
+import ./driver { Driver, escape, left, shift_down, shift_left, shift_right, shift_up }
 import ./model { all_nodes }
 import ./outline { Id }
 import ./rows { row_with_id, rows_of }
@@ -103,12 +103,12 @@ test "a row can't go into an item" {
 
 test "Shift and an arrow moves a row too" {
   var screen = Driver(room([package("Shelf", []), item("Vase", 40)]))
-  screen.press_on("Shelf", "\x1b[1;2B")
+  screen.press_on("Shelf", shift_down)
   expect names(screen) == ">Vase >Shelf"
-  screen.press("\x1b[1;2A")
-  screen.press_on("Vase", "\x1b[1;2C")
+  screen.press(shift_up)
+  screen.press_on("Vase", shift_right)
   expect names(screen) == ">Shelf >>Vase"
-  screen.press("\x1b[1;2D")
+  screen.press(shift_left)
   expect names(screen) == ">Shelf >Vase"
 }
 

@@ -1,13 +1,11 @@
 import extra/tui { display_width }
 import ./charges { Rates }
 import ./costs { Percent, Quantity }
-import ./driver { Driver, down, escape }
+import ./driver { Driver, clear_field, down, end, escape }
 import ./model { cost_of }
 import ./money { Price }
 import ./samples { SmallAmount, example_room, extra, group, item, package, rejected, room }
 import ./scheme { max_nesting }
-
-const clear_field = "\x15"
 
 test "two options whose names differ only at the end can be told apart" {
   ivory = "Hand-knotted silk rug, 240 x 300 cm, ivory"
@@ -175,7 +173,7 @@ test "on 80 columns, an empty package's row says so once, whatever its name and 
     empty = extra(package(name, []))
     set = package("Set", [if is_left_out { rejected(empty) } else { empty }])
     var screen = Driver(room([item("Piano", price), set]), budget)
-    screen.press("\x1b[F")
+    screen.press(end)
     expect screen.cursor_line().count("nothing in it yet") == 1
     expect screen.times_shown("nothing") == 1 and screen.times_shown(name) == 1
   }

@@ -1,7 +1,7 @@
 // The steps that generated sessions are made of, and the keys that take them.
 import ./charges { Rates }
 import ./costs { Percent }
-import ./driver { Driver, clear_field, down, left }
+import ./driver { Driver, clear_field, down, home, left, right }
 import ./money { Money, Price }
 import ./outline { Node }
 import ./samples { SmallAmount, SmallQuantity }
@@ -20,8 +20,8 @@ pub table Action | key: Str {
   move_out       | "<"
   carry          | "m"
   undo           | "u"
-  fold           | "\x1b[D"
-  unfold         | "\x1b[C"
+  fold           | left
+  unfold         | right
   add_item       | "a"
   add_extra      | "e"
   add_package    | "p"
@@ -77,7 +77,7 @@ pub fn Step.target(self, screen: Driver) -> Node {
 }
 
 fn go_to_row(edit screen: Driver, row: u8) {
-  screen.press("\x1b[H" + down.repeat(Int(row) % screen.app.visible_rows().size))
+  screen.press(home + down.repeat(Int(row) % screen.app.visible_rows().size))
 }
 
 // Takes the step as far as its warning, if it has one.

@@ -4,6 +4,7 @@ import server/scenarios {
   HostProcess, becomes_true, read_file, remove_file, set_disk_fault, start_command, wait,
   write_file,
 }
+import ./driver { ctrl_c }
 import ./main
 
 with scenarios
@@ -40,7 +41,7 @@ test "the last change is saved however the session ends" {
     wait(100ms)
     match each("quit", "interrupt", "hang up", "terminate") {
       "quit" => app.type_text("q")
-      "interrupt" => app.type_text("\x03")
+      "interrupt" => app.type_text(ctrl_c)
       "hang up" => app.signal(:hup)
       else => app.signal(:term)
     }
@@ -91,7 +92,7 @@ test "a file that turns into something else during the session is left as it is"
     app.type_text("aLamp\r150\r")
     expect shows(app, "Not saved: another program has changed the file")
 
-    app.type_text(each("q", "\x03"))
+    app.type_text(each("q", ctrl_c))
     expect app.wait_for_exit(3s) == 1 and app.terminal_output().contains(`"name": "Lamp"`)
     expect read_file("room.json") == other
   })
@@ -154,7 +155,7 @@ type Stop = quit | interrupt | terminate
 fn stop(app: HostProcess, how: Stop) {
   match how {
     :quit => app.type_text("q")
-    :interrupt => app.type_text("\x03")
+    :interrupt => app.type_text(ctrl_c)
     :terminate => app.signal(:term)
   }
 

@@ -1,5 +1,5 @@
 import ./charges { Rates }
-import ./driver { Driver, escape, left, right }
+import ./driver { Driver, end, escape, left, right }
 import ./model { finishes, range_of }
 import ./money { Money, Price }
 import ./outline { Node }
@@ -163,7 +163,7 @@ test "the deepest row that's allowed has a name on the screen" {
 test "on 80 columns a name and its answer show at any depth, beside any price" (price: Price) {
   for depth in 1..=max_nesting {
     var screen = Driver(nested(depth, extra(item("Cushion", price))), 5)
-    screen.press("\x1b[F")
+    screen.press(end)
     expect screen.shows("[ ] Cushion")
   }
 }
