@@ -2,7 +2,7 @@
 import ./driver { Driver }
 import ./edit_model { expect_outline }
 import ./model { all_nodes }
-import ./samples { Sketch, living_room, sketched }
+import ./samples { Sketch, sketched, small_room }
 import ./scheme_file
 import ./sessions { play, take_checked_step }
 import ./steps { Action, Step, Steps }
@@ -30,8 +30,8 @@ test "a step does what was asked, and changes nothing else" (sketch: Sketch, dra
 }
 
 // Few generated outlines are this deep.
-test "a step does what was asked in the living room" {
-  try_every_action_on_every_row(living_room(), Step {
+test "a step does what was asked in the small room" {
+  try_every_action_on_every_row(small_room(), Step {
     row: 0,
     action: :choose,
     amount: 5,

@@ -2,7 +2,8 @@ import ./driver { Driver, clear_field, down, escape, left }
 import ./edit_model { place_of }
 import ./model { all_nodes, node_with_id }
 import ./samples {
-  Sketch, chosen, example_room, extra, group, item, living_room, package, rejected, room, sketched,
+  Sketch, chosen, example_room, extra, group, item, nested, package, rejected, room, sketched,
+  small_room,
 }
 import ./scheme { max_nesting }
 import ./sessions { take_checked_step }
@@ -168,9 +169,7 @@ test "a copy is unfolded throughout, even where an earlier one was folded and un
 }
 
 test "a row can be copied however deep the outline is" {
-  var nest = item("Cushion", 5)
-  for _ in 1..max_nesting { nest = package("Box", [nest]) }
-  var screen = Driver(room([nest]))
+  var screen = Driver(room([nested(max_nesting, item("Cushion", 5))]))
   screen.press_on(each("Box", "Cushion"), "v")
   expect screen.shows("Agreed 10.00")
 }
@@ -200,5 +199,5 @@ test "revising a copy never changes its original, nor the other way round" (
 ) {
   set_time_limit(120s)
   revise_copy_and_original(sketched(sketch), drawn)
-  revise_copy_and_original(living_room(), drawn)
+  revise_copy_and_original(small_room(), drawn)
 }

@@ -1,12 +1,12 @@
 import ./driver { Driver, delete, left }
-import ./samples { chosen, example_room, group, item, living_room, rejected, room }
+import ./samples { chosen, example_room, group, item, rejected, room, small_room }
 
 test "deleting a row leaves the cursor on the one that takes its place, and can be undone" {
-  var screen = Driver(living_room())
+  var screen = Driver(small_room())
   screen.press_on("Seating", "d")
   expect not screen.shows("Velvet") and screen.app.current().name == "Rug"
   screen.press("u")
-  expect screen.app.scheme().root == living_room()
+  expect screen.app.scheme().root == small_room()
 }
 
 test "deleting a branch warns of a pick that's folded away inside it" {
@@ -26,7 +26,7 @@ test "deleting the last option that's left warns that the others come back" {
 }
 
 test "a part can be made an extra, and an option can't" {
-  var screen = Driver(living_room())
+  var screen = Driver(small_room())
   screen.press_on("Paint", "o")
   expect screen.shows("[ ] Paint") and screen.shows("At least 1,300.00")
   screen.press_on("Jute", "o")
@@ -42,9 +42,9 @@ test "a group can become a package, with a warning if it had a pick" {
 }
 
 test "the room itself stays a package" {
-  var screen = Driver(living_room())
+  var screen = Driver(small_room())
   screen.press(each("d", "o", "t"))
-  expect screen.shows("whole room") and screen.app.scheme().root == living_room()
+  expect screen.shows("whole room") and screen.app.scheme().root == small_room()
 }
 
 test "the Delete key deletes a row, without asking if nothing in it is chosen" {

@@ -3,7 +3,9 @@ import ./driver {
   shift_down, up,
 }
 import ./money { Price, shown }
-import ./samples { Sketch, example_room, extra, group, item, living_room, package, room, sketched }
+import ./samples {
+  Sketch, example_room, extra, group, item, nested, package, room, sketched, small_room,
+}
 import ./scheme { Scheme, max_nesting }
 
 test "an outline is built from nothing" {
@@ -16,7 +18,7 @@ test "an outline is built from nothing" {
 }
 
 test "a new row goes after a folded branch, and not into it" {
-  var screen = Driver(living_room())
+  var screen = Driver(small_room())
   screen.press_on("Rug", left + "a")
   expect screen.shows("New item in “Room”")
   screen.press("Mirror\r80\r")
@@ -24,13 +26,13 @@ test "a new row goes after a folded branch, and not into it" {
 }
 
 test "a row's name and price can be changed without touching its answer" {
-  var screen = Driver(living_room())
+  var screen = Driver(small_room())
   screen.press_on("Wool", "y\r kilim\r" + clear_field + "750\r")
   expect screen.line("(●)") == "(●) Wool kilim 750.00 750.00 agreed"
 }
 
 test "the budget can be set and cleared" {
-  var screen = Driver(living_room())
+  var screen = Driver(small_room())
   screen.press("b2999\r")
   expect screen.dimmed() == "Footstool"
   screen.press("b" + clear_field + "\r")
@@ -125,14 +127,14 @@ test "a mistake keeps the form open, with the cursor in the field to mend" {
 }
 
 test "Esc closes a form and changes nothing" {
-  var screen = Driver(living_room())
+  var screen = Driver(small_room())
   screen.press(each("a", "e", "p", "g", "b", "%", "f", "\r", "{down}x") + "qd1" + escape)
-  expect screen.app.form is none and screen.app.scheme() == Scheme { root: living_room() }
+  expect screen.app.form is none and screen.app.scheme() == Scheme { root: small_room() }
   expect not screen.session.has_quit()
 }
 
 test "an extra can't be added to a group" {
-  var screen = Driver(living_room())
+  var screen = Driver(small_room())
   screen.press_on("Jute", "e")
   expect screen.shows("An option can't be optional.") and screen.app.form is none
 }
@@ -225,7 +227,7 @@ test "the fee and the tax are each replaced, kept or cleared by themselves, and 
     ("0\r{clear_field}\r", Rates {}),
   )
   before = Rates { fee: 12, tax: 8.25 }
-  var screen = Driver(living_room(), rates: before)
+  var screen = Driver(small_room(), rates: before)
   screen.press("f{keys}")
   expect screen.app.form is none and screen.app.scheme().rates == expected
   screen.press("u")
@@ -233,7 +235,7 @@ test "the fee and the tax are each replaced, kept or cleared by themselves, and 
 }
 
 test "a bad fee or tax sets neither, and leaves the cursor in the field to mend" {
-  var screen = Driver(living_room())
+  var screen = Driver(small_room())
   screen.press("f100.01\r8.125\r")
   expect screen.says(Problem.bad_percent.message) and screen.session.focused_name() == "Fee"
   screen.press(clear_field + "12\r\r")
@@ -307,9 +309,7 @@ test "after any form's key, on any row, typing changes nothing until a form is s
 test "after a form is refused for nesting too deep, typing changes nothing until Esc" (
   strokes: List<Stroke>,
 ) {
-  var nest = package("Innermost", [])
-  for _ in 1..max_nesting { nest = package("Box", [nest]) }
-  var screen = Driver(room([nest]))
+  var screen = Driver(room([nested(max_nesting, package("Innermost", []))]))
   screen.press(end + each("eLamp\r5\r", "pBox\r"))
   expect screen.shows("more than 40 levels")
   expect_typing_is_harmless(edit screen, strokes)

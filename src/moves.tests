@@ -3,7 +3,7 @@ import ./model { all_nodes }
 import ./outline { Id }
 import ./rows { row_with_id, rows_of }
 import ./samples {
-  Sketch, chosen, example_room, extra, group, item, living_room, package, rejected, room, sketched,
+  Sketch, chosen, example_room, extra, group, item, package, rejected, room, sketched, small_room,
 }
 
 fn names(screen: Driver) -> Text {
@@ -53,7 +53,7 @@ test "a chosen extra stays chosen in another package" {
 }
 
 test "a row is carried anywhere in one move" {
-  var screen = Driver(living_room())
+  var screen = Driver(small_room())
   screen.press_on("Lamp", "m")
   screen.go_to("Velvet sofa")
   expect screen.shows("Move “Lamp” into “Velvet set”, after “Velvet sofa”?")
@@ -62,12 +62,12 @@ test "a row is carried anywhere in one move" {
 }
 
 test "a branch can't be put inside itself, and Esc gives up the move" {
-  var screen = Driver(living_room())
+  var screen = Driver(small_room())
   screen.press_on("Seating", "m")
   screen.press_on("Velvet set", "dm")
   expect screen.shows("inside itself") and screen.app.carried is not none
   screen.press(escape)
-  expect screen.app.carried is none and screen.app.scheme().root == living_room()
+  expect screen.app.carried is none and screen.app.scheme().root == small_room()
 }
 
 test "while a row is carried, a form's key does nothing" {
@@ -96,7 +96,7 @@ test "an extra is an option while it's in a group, and an extra again once it's 
 }
 
 test "a row can't go into an item" {
-  var screen = Driver(living_room())
+  var screen = Driver(small_room())
   screen.press_on("Seating", ">")
   expect screen.shows("no package or group just above")
 }
@@ -113,7 +113,7 @@ test "Shift and an arrow moves a row too" {
 }
 
 test "a row can be put down after the branch that it came from has been folded" {
-  var screen = Driver(living_room())
+  var screen = Driver(small_room())
   screen.press_on("Lamp", "m" + left + left)
   expect not screen.shows("Armchair")
   screen.press_on("Paint", "m")

@@ -4,7 +4,7 @@ import ./costs { Percent, Quantity }
 import ./driver { Driver, clear_field, down, end, escape }
 import ./model { cost_of }
 import ./money { Price }
-import ./samples { SmallAmount, example_room, extra, group, item, package, rejected, room }
+import ./samples { SmallAmount, example_room, extra, group, item, nested, package, rejected, room }
 import ./scheme { max_nesting }
 
 test "two options whose names differ only at the end can be told apart" {
@@ -44,8 +44,7 @@ fn screen_on(name: Str, setting: Setting, size: (Int, Int) = (80, 24)) -> Driver
   }
 
   named.discount = setting.discount
-  var nest = if setting.is_extra { extra(named) } else { named }
-  for _ in 1..setting.depth { nest = package("Box", [nest]) }
+  nest = nested(setting.depth, if setting.is_extra { extra(named) } else { named })
   above = List.filled(3 * setting.rows_above, item("Tile", 1))
   below = List.filled(if setting.is_crowded { 30 } else { 0 }, item("Tile", 1))
   root = room([item("Piano", setting.price)] + above + [nest] + below)

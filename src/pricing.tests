@@ -1,13 +1,13 @@
 import ./model { completions }
 import ./samples {
-  Sketch, chosen, discounted, extra, group, item, living_room, package, rejected, room, sketched,
+  Sketch, chosen, discounted, extra, group, item, package, rejected, room, sketched, small_room,
 }
 import ./scheme { Scheme }
 
 fn range(node: Node) -> (Money, Money) { (price_of(node, :cheapest), price_of(node, :dearest)) }
 
 test "every branch has a cheapest and a dearest outcome" {
-  root = living_room()
+  root = small_room()
   expect range(root) == (1600, 4450)
   expect root.children.map(part => range(part))
     == [(300, 300), (1000, 2400), (300, 900), (850, 850)]
@@ -36,12 +36,12 @@ test "the range is that of all the completions" (sketch: Sketch) {
 
 test "an option dims only once it costs a cent too much" {
   // The velvet set needs 2,000 for its sofa, 300 for paint and 300 for the cheaper rug.
-  expect Scheme { root: living_room(), budget: 2600 }.excess_with([1, 1]) is none
-  expect Scheme { root: living_room(), budget: 2599.99 }.excess_with([1, 1]) == 0.01
+  expect Scheme { root: small_room(), budget: 2600 }.excess_with([1, 1]) is none
+  expect Scheme { root: small_room(), budget: 2599.99 }.excess_with([1, 1]) == 0.01
 }
 
 test "an extra inside an option needs that option too" {
-  expect cheapest_with(living_room(), [1, 1, 1]) == 3000
+  expect cheapest_with(small_room(), [1, 1, 1]) == 3000
 }
 
 test "an option that was passed over is priced in place of the pick" {

@@ -1,6 +1,6 @@
 import ./pricing { price_of }
 import ./samples {
-  Sketch, chosen, extra, group, item, living_room, package, rejected, room, sketched,
+  Sketch, chosen, extra, group, item, package, rejected, room, sketched, small_room,
 }
 
 fn names(root: Node, standing: Standing) -> Text {
@@ -8,9 +8,9 @@ fn names(root: Node, standing: Standing) -> Text {
 }
 
 test "only required parts are agreed before the client answers" {
-  expect names(living_room(), :agreed) == "Room, Paint, Seating, Rug"
-  expect names(living_room(), :left_out) == ""
-  expect agreed_subtotal(living_room()) == 300
+  expect names(small_room(), :agreed) == "Room, Paint, Seating, Rug"
+  expect names(small_room(), :left_out) == ""
+  expect agreed_subtotal(small_room()) == 300
 }
 
 test "a pick leaves the other options out, with all that's in them" {

@@ -24,6 +24,13 @@ pub fn chosen(option: Node) -> Node { Node { ..option, answer: :yes } }
 pub fn rejected(option: Node) -> Node { Node { ..option, answer: :no } }
 pub fn discounted(discount: Percent, row: Node) -> Node { Node { ..row, discount } }
 
+// Wraps a row in packages called Box, so that in a room it's this many levels deep.
+pub fn nested(depth: Int, innermost: Node) -> Node {
+  var nest = innermost
+  for _ in 1..depth { nest = package("Box", [nest]) }
+  nest
+}
+
 // The top of an outline, in which every node has an id of its own.
 pub fn room(parts: [Node]) -> Node {
   var root = package("Room", parts), next: Id = 0
@@ -37,8 +44,8 @@ fn number(edit branch: Node, edit next: Id) {
   for edit child in branch.children { number(edit child, edit next) }
 }
 
-// It costs from 1,600 to 4,450.
-pub fn living_room() -> Node {
+// A smaller room than the example, with round prices. It costs from 1,600 to 4,450.
+pub fn small_room() -> Node {
   room([
     item("Paint", 300),
     group("Seating", [

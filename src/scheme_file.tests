@@ -1,4 +1,6 @@
-import ./samples { Sketch, chosen, example_file, group, item, package, rejected, room, sketched }
+import ./samples {
+  Sketch, chosen, example_file, group, item, nested, package, rejected, room, sketched,
+}
 import ./scheme { Flaw, max_nesting }
 
 fn read_back(root: Node) -> Scheme { decode(encode(Scheme { root })) }
@@ -99,8 +101,7 @@ test "answers that can't all have been given are refused" {
 }
 
 test "the deepest outline that's allowed reads back" {
-  var nest = item("Pea", 1)
-  for _ in 1..max_nesting { nest = package("Box", [nest]) }
+  nest = nested(max_nesting, item("Pea", 1))
   expect read_back(room([nest])).root == room([nest])
   expect read_back(room([package("Box", [nest])])) fails Flaw { problem: :too_deep, .. }
 }

@@ -7,14 +7,14 @@ import ./model {
 }
 import ./money { Money, Price }
 import ./samples {
-  Sketch, SmallAmount, chosen, example_room, extra, group, item, living_room, package, rejected,
-  room, sketched, with_namesakes,
+  Sketch, SmallAmount, chosen, example_room, extra, group, item, package, rejected, room, sketched,
+  small_room, with_namesakes,
 }
 
 test "the sheet lists what's agreed, and then what's still open" {
   root = choose(
-    living_room(),
-    rows_of(living_room()).first_where(row => row.name == "Wool") else panic("it's there"),
+    small_room(),
+    rows_of(small_room()).first_where(row => row.name == "Wool") else panic("it's there"),
   )
   expect written(Scheme { root, budget: 3100 }) == """
     SELECTION SHEET: Room
@@ -64,7 +64,7 @@ test "a group with no options, or with one left, is still a question" {
 }
 
 test "the sheet says when the budget can't be met" {
-  expect written(Scheme { root: living_room(), budget: 1500 })
+  expect written(Scheme { root: small_room(), budget: 1500 })
     .contains("exceeded by at least 100.00")
 }
 
@@ -208,12 +208,12 @@ test "answering just the open questions settles everything" (sketch: Sketch) {
 }
 
 test "the sheet can be looked at during the session" {
-  var screen = Driver(living_room())
+  var screen = Driver(small_room())
   screen.press("s")
   expect screen.shows("SELECTION SHEET") and screen.shows("Which one for Rug?")
   screen.press("d" + escape)
   expect screen.shows("Dearest") and not screen.shows("SELECTION SHEET")
-  expect screen.app.scheme().root == living_room()
+  expect screen.app.scheme().root == small_room()
 }
 
 test "one long name doesn't part the other rows from their prices" {
@@ -251,7 +251,7 @@ test "the sheet and the screen give just the rates that are set, and say what's 
     (Rates { tax: 8.25 }, "8.25% tax"),
     (Rates { fee: 99.99, tax: 10.25 }, "99.99% fee and 10.25% tax"),
   )
-  var screen = Driver(living_room(), rates: rates)
+  var screen = Driver(small_room(), rates: rates)
   expect screen.shows("Totals include {said}. Row figures are before fee and tax.")
   screen.press("s")
   expect screen.shows("Totals include {said}, as do amounts over budget.")

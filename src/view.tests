@@ -2,15 +2,14 @@ import ./charges { Rates }
 import ./driver { Driver, end, escape, left, right }
 import ./model { finishes, range_of }
 import ./money { Money, Price }
-import ./outline { Node }
 import ./rows { rows_of }
 import ./samples {
-  Sketch, SmallAmount, example_room, extra, group, item, living_room, package, room, sketched,
+  Sketch, SmallAmount, example_room, extra, group, item, nested, room, sketched, small_room,
 }
 import ./scheme { Scheme, max_nesting }
 
 test "each branch shows its cheapest and dearest outcome" {
-  screen = Driver(living_room(), 3000)
+  screen = Driver(small_room(), 3000)
   expect screen.line("Budget")
     == "█ Agreed 300.00 ▒ At least 1,600.00 ░ At most 4,450.00 ┃ Budget 3,000.00"
   expect screen.line("Seating") == "▾ Seating · pick one 1,000.00 2,400.00"
@@ -19,18 +18,18 @@ test "each branch shows its cheapest and dearest outcome" {
 }
 
 test "what's out of reach is dim, and says by how much" {
-  expect Driver(living_room(), 3000).dimmed() == ""
-  expect Driver(living_room(), 2999.99).dimmed() == "Footstool"
+  expect Driver(small_room(), 3000).dimmed() == ""
+  expect Driver(small_room(), 2999.99).dimmed() == "Footstool"
 
-  screen = Driver(living_room(), 2500)
+  screen = Driver(small_room(), 2500)
   expect screen.dimmed() == "Velvet set, Velvet sofa, Footstool"
   expect screen.line("Footstool") == "[ ] Footstool 400.00 400.00 over by 500.00"
 }
 
-test "nothing dims without a budget" { expect Driver(living_room()).dimmed() == "" }
+test "nothing dims without a budget" { expect Driver(small_room()).dimmed() == "" }
 
 test "the line below the outline prices the row under the cursor" {
-  var screen = Driver(living_room(), 2500)
+  var screen = Driver(small_room(), 2500)
   screen.go_to("Wool")
   expect screen.shows("With this, the cheapest finish is 2,200.00, which leaves 300.00.")
   screen.go_to("Velvet set")
@@ -42,7 +41,7 @@ test "a group with no options says so" {
 }
 
 test "Left goes up to a branch and then folds it, and Right unfolds it" {
-  var screen = Driver(living_room())
+  var screen = Driver(small_room())
   screen.press_on("Wool", left + left)
   expect screen.line("Rug") == "▸ Rug · pick one 300.00 900.00" and not screen.shows("Wool")
   screen.press(right)
@@ -50,11 +49,11 @@ test "Left goes up to a branch and then folds it, and Right unfolds it" {
 }
 
 test "a screen of any size can be drawn" (columns: u8, rows: u8) {
-  _ = Driver(living_room(), 2500, (Int(columns), Int(rows)))
+  _ = Driver(small_room(), 2500, (Int(columns), Int(rows)))
 }
 
 test "options dim as choices use up the money" {
-  var screen = Driver(living_room(), 3000)
+  var screen = Driver(small_room(), 3000)
   screen.press_on("Reading corner", "y")
   expect screen.dimmed() == "Velvet set, Velvet sofa, Footstool, Wool"
   expect screen.line("Reading corner") == "▾ [✓] Reading corner 850.00 850.00"
@@ -70,14 +69,14 @@ test "a passed-over option stays bright inside a dim branch, if switching to it 
 }
 
 test "choosing an extra picks the option that it's in" {
-  var screen = Driver(living_room())
+  var screen = Driver(small_room())
   screen.press_on("Footstool", " ")
   expect screen.shows("(●) Velvet set") and screen.shows("Agreed 2,700.00")
   expect screen.line("Linen sofa") == "( ) Linen sofa 1,000.00 1,000.00 left out"
 }
 
 test "switching a pick asks first, and a second y doesn't answer" {
-  var screen = Driver(living_room())
+  var screen = Driver(small_room())
   screen.press_on("Jute", "y")
   screen.press_on("Wool", "yy")
   expect screen.shows("“Jute” would no longer be the client's choice.")
@@ -88,16 +87,16 @@ test "switching a pick asks first, and a second y doesn't answer" {
 }
 
 test "an answer can be cleared or undone, after a warning" {
-  var screen = Driver(living_room())
+  var screen = Driver(small_room())
   screen.press_on("Reading corner", "n" + each("c", "u"))
   expect screen.shows("“Reading corner” would no longer be rejected.")
   expect screen.shows("At most 3,600.00")
   screen.press("\r")
-  expect screen.app.scheme().root == living_room()
+  expect screen.app.scheme().root == small_room()
 }
 
 test "an answer that can't be given says why, until the next key" {
-  var screen = Driver(living_room())
+  var screen = Driver(small_room())
   screen.press_on("Paint", "n")
   expect screen.shows("That's a required part.")
   screen.go_to("Jute")
@@ -129,14 +128,14 @@ test "an empty room says how to begin, and the keys fit on a small screen" {
 }
 
 test "a folded group shows its pick" {
-  var screen = Driver(living_room())
+  var screen = Driver(small_room())
   screen.press_on("Wool", "y" + left + left)
   expect screen.line("Rug") == "▸ Rug · Wool 900.00 900.00"
 }
 
 test "names stay readable on a narrow screen and in a deep outline" {
-  expect Driver(living_room(), 2500, (50, 24)).line("Foot") == "[ ] Footstool 400.00 400.00"
-  expect Driver(nested(16, item("Cushion", 20))).shows("Cushion")
+  expect Driver(small_room(), 2500, (50, 24)).line("Foot") == "[ ] Footstool 400.00 400.00"
+  expect Driver(room([nested(16, item("Cushion", 20))])).shows("Cushion")
 }
 
 test "large amounts don't crowd out the names" {
@@ -148,21 +147,15 @@ test "a large budget isn't cut off" {
   expect Driver(room([item("Piano", 120_000)]), 150_000).shows("Budget 150,000.00")
 }
 
-fn nested(depth: Int, innermost: Node) -> Node {
-  var nest = innermost
-  for _ in 1..depth { nest = package("Box", [nest]) }
-  room([nest])
-}
-
 test "the deepest row that's allowed has a name on the screen" {
-  var screen = Driver(nested(max_nesting, item("Cushion", 12_000)), 5)
+  var screen = Driver(room([nested(max_nesting, item("Cushion", 12_000))]), 5)
   screen.go_to("Cushion")
   expect screen.shows("Cushion")
 }
 
 test "on 80 columns a name and its answer show at any depth, beside any price" (price: Price) {
   for depth in 1..=max_nesting {
-    var screen = Driver(nested(depth, extra(item("Cushion", price))), 5)
+    var screen = Driver(room([nested(depth, extra(item("Cushion", price)))]), 5)
     screen.press(end)
     expect screen.shows("[ ] Cushion")
   }
