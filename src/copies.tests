@@ -17,17 +17,6 @@ fn Driver.lines_from(self, text: Str, count: Size) -> List<Text> {
   copy @lines()[start..start + count]
 }
 
-// The outline's dim lines. `dimmed` goes by names, and a copy's has its original's in it.
-fn Driver.dim_lines(self) -> List<Text> {
-  var found = List<Text>()
-  for at, line in @lines() {
-    if line.starts_with("─") { break }
-    if @frame.runs()[at].any(run => run.style.dim) { found.push(line) }
-  }
-
-  found
-}
-
 test "a copy of an option goes just after it, and has a price of its own" {
   var screen = example()
   screen.press_on("Wool kilim", "v")
@@ -40,7 +29,7 @@ test "a copy of an option goes just after it, and has a price of its own" {
   expect screen.app.current().name == "Wool kilim (copy)" and screen.app.form is none
   screen.press("\r\r3,400\r")
   expect screen.line("(copy)") == "( ) Wool kilim (copy) 3,400.00 3,400.00 over by 30.00"
-  expect screen.dim_lines() == [screen.line("(copy)")]
+  expect screen.dimmed() == "Wool kilim (copy)"
   expect screen.line("Wool kilim") == "( ) Wool kilim 940.00 940.00"
   expect screen.shows("At most 11,520.00")
 }

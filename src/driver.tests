@@ -84,11 +84,23 @@ pub fn Driver.line(self, text: Str) -> Text {
   @lines().first_where(line => line.contains(text)) else panic("no {text} in {@frame.text()}")
 }
 
-// The names of the rows that are drawn dim.
+// The rates have a line of their own, above the rows.
+pub fn Driver.first_row_line(self) -> Int {
+  if @app.scheme().rates == Rates {} { 3 } else { 4 }
+}
+
+// The names of the rows that are drawn dim. Every row has to be on the screen, with its whole name,
+// and nothing above them may be dim.
 pub fn Driver.dimmed(self) -> Text {
-  runs = @frame.runs().flat_map(line => line.filter(run => run.style.dim))
-  @app.visible_rows()
-    .filter(row => runs.any(run => run.text.contains(row.name)))
-    .map(row => Text(row.name))
-    .join(", ")
+  (top, lines) = (@first_row_line(), @lines())
+  is_dim = @frame.runs().map(line => line.any(run => run.style.dim))
+  expect not is_dim[..top].has(true)
+
+  var names = List<Text>()
+  for position, row in @app.visible_rows() {
+    expect lines[top + position].contains(row.name)
+    if is_dim[top + position] { names.push(row.name) }
+  }
+
+  names.join(", ")
 }

@@ -1,6 +1,5 @@
 // Compares the screen with the slow model, after each step of a generated session.
 import ./charges { Rates }
-import ./driver { Driver }
 import ./model {
   agreed_items, agreed_subtotal, branch_completions, completions, finishes, node_with_id, parent_of,
   range_of, with_charges,
@@ -12,11 +11,6 @@ import ./scheme { Scheme }
 import ./sessions { play }
 import ./steps { Steps }
 
-// The rates have a line of their own, above the rows.
-fn first_row_line(screen: Driver) -> Int {
-  if screen.app.scheme().rates == Rates {} { 3 } else { 4 }
-}
-
 test "a row is drawn dim exactly when every completion with it is over budget" (
   sketch: Sketch,
   budget: SmallAmount,
@@ -25,7 +19,7 @@ test "a row is drawn dim exactly when every completion with it is over budget" (
 ) {
   play(sketch, Price(Money(2 * budget)), rates, steps, (_, screen, _) => {
     scheme = screen.app.scheme()
-    lines = screen.frame.runs()[first_row_line(screen)..]
+    lines = screen.frame.runs()[screen.first_row_line()..]
     for position, row in screen.app.visible_rows() {
       name =
         lines[position].first_where(run => run.text.contains(row.name)) else panic("it's drawn")
@@ -55,8 +49,8 @@ test "a row shows the client's answer, and is struck exactly when no completion 
   play(sketch, Price(Money(2 * budget)), rates, steps, (_, screen, _) => {
     root = screen.app.scheme().root
     (lines, runs, ways) = (
-      screen.lines()[first_row_line(screen)..],
-      screen.frame.runs()[first_row_line(screen)..],
+      screen.lines()[screen.first_row_line()..],
+      screen.frame.runs()[screen.first_row_line()..],
       completions(root),
     )
     for position, row in screen.app.visible_rows() {
@@ -100,7 +94,7 @@ test "the figures beside each row are the model's" (
 ) {
   play(sketch, Price(Money(2 * budget)), rates, steps, (_, screen, _) => {
     scheme = screen.app.scheme()
-    lines = screen.lines()[first_row_line(screen)..]
+    lines = screen.lines()[screen.first_row_line()..]
     for position, row in screen.app.visible_rows() {
       node = node_with_id(scheme.root, row.id) else panic("it's there")
       expect lines[position].contains(node.name)
