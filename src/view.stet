@@ -71,7 +71,7 @@ fn show_outline(edit app: App) {
     width = min(columns, max_width)
     ui.column(width: :fixed(width), height: :fill, padding: (1, 0), () => {
       outline_view.summary(app.scheme(), width - 2)
-      ui.with_size((_, height) => outline_view.outline(edit app, width, height))
+      ui.with_size((_, height) => app.cursor = outline_view.outline(app, width, height))
       footer(app)
     })
   })
