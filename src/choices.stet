@@ -1,5 +1,7 @@
 // Finds the client's choices that a change to the outline would undo. It compares the outline
 // before and after, so it needn't know what the change was.
+//
+// A row is chosen if it's agreed, and the client said yes to it or to something that it's inside.
 import ./labels { label_of, repeated_names }
 import ./outline { Id, Node }
 import ./rows { Row, one_row_per_id, rows_of }
@@ -7,11 +9,11 @@ import ./standings { is_row_of }
 import ./well_formed { has_unique_ids }
 
 pub type Fate =
-  | removed       // It was chosen, and would leave the outline.
-  | answer_lost   // The client's own yes or no on this row would go.
-  | not_bought    // It was chosen, and would no longer count.
-  | only_bought   // It was chosen, and would still be agreed, but no longer as a choice.
-  | brought_back  // It was left out, and would be in play again.
+  | removed            // It was chosen or had a yes, and would leave the outline.
+  | answer_lost        // The client's own yes or no on this row would go.
+  | stops_counting     // It was chosen or had a yes, and would no longer count.
+  | agreed_not_chosen  // It was chosen, and would still be agreed, but no longer as a choice.
+  | brought_back       // It was left out, and would be in play again.
 
 pub data Loss {
   row: Row,
@@ -19,17 +21,17 @@ pub data Loss {
   label: Text,
   fate: Fate,
   // Whether the row was left out, and would be agreed.
-  is_purchase: Bool,
+  is_newly_bought: Bool,
 }
 
 // What the client has been promised about one row, given what becomes of it.
 spec fn is_honored(before: Row, after: Row?) -> Bool {
-  is_wanted = before.answer == :yes
-  is_bought = before.is_in_chosen and before.standing == :agreed
-  now = after else return not is_wanted and not is_bought
+  had_own_yes = before.answer == :yes
+  was_chosen = before.is_in_chosen and before.standing == :agreed
+  now = after else return not had_own_yes and not was_chosen
   (before.answer == :open or now.answer == before.answer)
-    and (not is_bought or (now.standing == :agreed and now.is_in_chosen))
-    and (not is_wanted or before.standing == :left_out or now.standing != :left_out)
+    and (not was_chosen or (now.standing == :agreed and now.is_in_chosen))
+    and (not had_own_yes or before.standing == :left_out or now.standing != :left_out)
     and (before.standing != :left_out or now.standing == :left_out)
 }
 
@@ -55,7 +57,6 @@ pub spec fn are_losses(listed: [Loss], before: Node, after: Node) -> Bool {
   }
 }
 
-// The row is agreed, and the client said yes to it or to something that it's inside.
 pub spec fn is_chosen(root: Node, id: Id) -> Bool {
   any row: Row {
     is_row_of(root, row) and row.id == id and row.standing == :agreed and row.is_in_chosen
@@ -78,16 +79,19 @@ pub proof fn chosen_until_warned(versions: [Node], warnings: [List<Loss>], id: I
 
 // Whether what the warning says of this fate is true of the row.
 spec fn is_true_of(fate: Fate, before: Row, after: Row?) -> Bool {
-  was_chosen = before.answer == :yes or before.is_in_chosen
-  now = after else return fate == :removed and was_chosen
+  had_a_yes = before.answer == :yes or before.is_in_chosen
+  now = after else return fate == :removed and had_a_yes
 
   // Whatever else is true of a row that would be agreed but no longer chosen, that has to be said.
   stays_agreed = before.standing == :agreed and now.standing == :agreed
-  if stays_agreed and before.is_in_chosen and not now.is_in_chosen { return fate == :only_bought }
+  if stays_agreed and before.is_in_chosen and not now.is_in_chosen {
+    return fate == :agreed_not_chosen
+  }
+
   match fate {
-    :removed | :only_bought => false
+    :removed | :agreed_not_chosen => false
     :answer_lost => before.answer != :open and now.answer != before.answer
-    :not_bought => was_chosen and before.standing != :left_out and now.standing != :agreed
+    :stops_counting => had_a_yes and before.standing != :left_out and now.standing != :agreed
     :brought_back => before.standing == :left_out and now.standing != :left_out
   }
 }
@@ -115,7 +119,7 @@ pub fn losses(before: Node, after: Node) -> List<Loss> {
   claim result.is_empty() == keeps_choices(before, after)
   claim every loss in result { has_true_fate(loss, after) }
   claim every loss in result {
-    loss.is_purchase == (loss.row.standing == :left_out and has_agreed_row(after, loss.row.id))
+    loss.is_newly_bought == (loss.row.standing == :left_out and has_agreed_row(after, loss.row.id))
   }
 
   (rows, later_rows) = (rows_of(before), rows_of(after))
@@ -127,8 +131,8 @@ pub fn losses(before: Node, after: Node) -> List<Loss> {
     later = later_rows.first_where(each => each.id == row.id)
     prove is_undone(row, after) == not is_honored(row, later) by { one_row_per_id(after) }
     fate = fate_of(row, later) else continue
-    is_purchase = row.standing == :left_out and later?.standing == :agreed
-    found.push(Loss { row, label: label_of(before, row, repeated), fate, is_purchase })
+    is_newly_bought = row.standing == :left_out and later?.standing == :agreed
+    found.push(Loss { row, label: label_of(before, row, repeated), fate, is_newly_bought })
   }
 
   found
@@ -138,13 +142,13 @@ fn fate_of(before: Row, after: read Row?) -> Fate? {
   claim (result is none) == is_honored(before, after)
   claim if result is some(fate) { is_true_of(fate, before, after) }
 
-  is_bought = before.is_in_chosen and before.standing == :agreed
-  now = after else return if before.answer == :yes or is_bought { :removed } else { none }
-  if is_bought and now.standing == :agreed and not now.is_in_chosen { return :only_bought }
+  was_chosen = before.is_in_chosen and before.standing == :agreed
+  now = after else return if before.answer == :yes or was_chosen { :removed } else { none }
+  if was_chosen and now.standing == :agreed and not now.is_in_chosen { return :agreed_not_chosen }
   if before.answer != :open and now.answer != before.answer { return :answer_lost }
   if now.standing == before.standing { return none }
   if before.standing == :left_out { return :brought_back }
-  if is_bought or (before.answer == :yes and now.standing == :left_out) { return :not_bought }
+  if was_chosen or (before.answer == :yes and now.standing == :left_out) { return :stops_counting }
   none
 }
 
@@ -176,13 +180,14 @@ pub Loss is Shown {
       :removed => "{name} was chosen, and would be removed."
       :answer_lost if @row.answer == :yes => "{name} would no longer be the client's choice."
       :answer_lost => "{name} would no longer be rejected."
-      :not_bought => "{name} was chosen, and would no longer count."
-      :only_bought if @row.answer == :yes =>
+      :stops_counting => "{name} was chosen, and would no longer count."
+      :agreed_not_chosen if @row.answer == :yes =>
         "{name} would no longer be the client's choice. It would still be bought."
-      :only_bought => "{name} would still be bought, but no longer be part of the client's choice."
+      :agreed_not_chosen =>
+        "{name} would still be bought, but no longer be part of the client's choice."
       :brought_back => "{name} was left out, and would be back in play."
     }
 
-    if @is_purchase { "{reason} It would be bought." } else { reason }
+    if @is_newly_bought { "{reason} It would be bought." } else { reason }
   }
 }

@@ -45,8 +45,8 @@ pub fn confirm_as_warned(edit screen: Driver) {
   (ways, agreed) = (completions(before.root), agreed_nodes(after.root))
   for loss in headlines(change.losses) {
     was_left_out = not ways.any(way => way.bought.has(loss.row.id))
-    is_bought = was_left_out and agreed.any(node => node.id == loss.row.id)
-    expect warned.says("{loss}") and "{loss}".ends_with(". It would be bought.") == is_bought
+    is_newly_bought = was_left_out and agreed.any(node => node.id == loss.row.id)
+    expect warned.says("{loss}") and "{loss}".ends_with(". It would be bought.") == is_newly_bought
     named = node_with_id(before.root, loss.row.id) else panic("it was there")
     expect "{loss}".starts_with("“{called(before.root, named)}” ")
   }
