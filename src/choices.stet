@@ -151,43 +151,3 @@ fn fate_of(before: Row, after: read Row?) -> Fate? {
   if was_chosen or (before.answer == :yes and now.standing == :left_out) { return :stops_counting }
   none
 }
-
-// Leaves out the rows that only share the fate of a branch that they're in. The losses are in the
-// outline's order, so the first is always kept.
-pub fn headlines(all: [Loss]) -> List<Loss> {
-  claim result.is_empty() == all.is_empty()
-  claim every loss in result { all.has(loss) }
-
-  // Each of the client's own answers is named, and so is any other loss or a branch that it's in.
-  claim every loss in all {
-    result.has(loss)
-      or (loss.row.answer == :open and result.any(outer => loss.row.is_within(outer.row)))
-  }
-
-  var kept = List<Loss>()
-  for loss in all {
-    is_implied = loss.row.answer == :open and kept.any(outer => loss.row.is_within(outer.row))
-    if not is_implied { kept.push(loss) }
-  }
-
-  kept
-}
-
-pub Loss is Shown {
-  fn text(self) -> Text {
-    name = "“{@label}”"
-    reason: Text = match @fate {
-      :removed => "{name} was chosen, and would be removed."
-      :answer_lost if @row.answer == :yes => "{name} would no longer be the client's choice."
-      :answer_lost => "{name} would no longer be rejected."
-      :stops_counting => "{name} was chosen, and would no longer count."
-      :agreed_not_chosen if @row.answer == :yes =>
-        "{name} would no longer be the client's choice. It would still be bought."
-      :agreed_not_chosen =>
-        "{name} would still be bought, but no longer be part of the client's choice."
-      :brought_back => "{name} was left out, and would be back in play."
-    }
-
-    if @is_newly_bought { "{reason} It would be bought." } else { reason }
-  }
-}

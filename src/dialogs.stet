@@ -2,10 +2,9 @@
 import extra/term_ui as ui
 import extra/tui { Style }
 import ./app { App }
-import ./choices { headlines }
 import ./form as forms { Entry }
 import ./history { HeldChange, History }
-import ./money { shown }
+import ./warnings
 
 const dialog_width: ui.Length = :fixed(72)
 
@@ -13,19 +12,14 @@ const dialog_width: ui.Length = :fixed(72)
 pub fn warning(edit app: App, change: HeldChange) {
   claim before History.confirm(_) { last ui.is_pressed(key) returned true and key == :enter }
 
-  ui.dialog("warning", "This undoes a choice of the client's", width: dialog_width, () => {
-    // A long list scrolls above the rest, so what the client said yes to comes first.
-    listed = headlines(change.losses)
-      .sorted_by(loss => (loss.row.answer != :yes, loss.row.answer == :open))
+  ui.dialog("warning", warnings.title, width: dialog_width, () => {
+    // A long list scrolls above the rest.
+    listed = warnings.listed(change)
     ui.scroll_list("losses", listed.size, height: :fit, position => {
-      ui.text("{listed[position]}", style: Style { color: :yellow })
+      ui.text(warnings.line(listed[position]), style: Style { color: :yellow })
     })
 
-    if change.agreed_before != change.agreed_after {
-      (before, after) = (shown(change.agreed_before), shown(change.agreed_after))
-      ui.text("Agreed would go from {before} to {after}.", style: Style { bold: true })
-    }
-
+    if warnings.figures(change) is some(figures) { ui.text(figures, style: Style { bold: true }) }
     ui.label("")
     if ui.is_pressed(:enter, help: "go ahead") { app.confirm() }
     if ui.is_pressed(:escape, help: "leave it as it is") { app.history.cancel() }

@@ -1,6 +1,6 @@
-import ./choices { headlines }
 import ./outline { Id, Node }
 import ./samples { chosen, extra, group, item, package, rejected }
+import ./warnings { headlines }
 
 fn with_id(id: Id, node: Node) -> Node { Node { ..node, id } }
 
@@ -16,7 +16,7 @@ fn warning(before: [Node], after: [Node]) -> Text {
   history.propose(plan(after))
   change = history.held else return ""
   expect history.current.value == plan(before)
-  headlines(change.losses).map(loss => "{loss}").join(" ")
+  headlines(change.losses).map(loss => warnings.line(loss)).join(" ")
 }
 
 test "removing a pick, or taking it out of its group, is held" {

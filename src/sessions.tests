@@ -1,6 +1,5 @@
 // Plays generated sessions through the real keys and screen, and checks what holds of every step.
 import ./charges { Rates }
-import ./choices { headlines }
 import ./driver { Driver, escape }
 import ./edit_model { edited, expect_budget_and_rates, never_asks }
 import ./model {
@@ -12,6 +11,7 @@ import ./outline { Node }
 import ./samples { Sketch, sketched }
 import ./scheme { Scheme }
 import ./steps { Step, Steps, take_step }
+import ./warnings { headlines }
 
 // Takes the step as far as its warning, and compares what it has done by then with the model.
 pub fn take_checked_step(edit screen: Driver, step: Step) {
@@ -46,9 +46,10 @@ pub fn confirm_as_warned(edit screen: Driver) {
   for loss in headlines(change.losses) {
     was_left_out = not ways.any(way => way.bought.has(loss.row.id))
     is_newly_bought = was_left_out and agreed.any(node => node.id == loss.row.id)
-    expect warned.says("{loss}") and "{loss}".ends_with(". It would be bought.") == is_newly_bought
+    line = warnings.line(loss)
+    expect warned.says(line) and line.ends_with(". It would be bought.") == is_newly_bought
     named = node_with_id(before.root, loss.row.id) else panic("it was there")
-    expect "{loss}".starts_with("“{called(before.root, named)}” ")
+    expect line.starts_with("“{called(before.root, named)}” ")
   }
 }
 
@@ -79,7 +80,7 @@ pub fn play(
     expect is_warned == (screen.app.history.held is not none)
     if screen.app.history.held is some(change) {
       expect screen.app.scheme() == before
-      expect headlines(change.losses).all(loss => screen.says("{loss}"))
+      expect headlines(change.losses).all(loss => screen.says(warnings.line(loss)))
     }
 
     if is_warned and step.goes_ahead {
