@@ -1,17 +1,11 @@
 // Records the client's answers. Each function returns a new outline, for the caller to propose.
 import ./outcomes { is_route }
 import ./outline { Node, node_at }
+import ./refusals { Refusal }
 import ./rows { Row, role_of, row_in_parent, child_at }
 import ./standings { is_agreed, is_row_of }
 import ./well_formed {
   answering, editing, has_same_ids, is_consistent, is_well_formed, nests_within,
-}
-
-pub table Refusal   | message: Str {
-  nothing_to_choose | "That's always included. Choose an option or an extra."
-  required          | "That's a required part. Only an option or an extra can be rejected."
-  last_option       | "One option has to be picked, and that's the last. Add another first."
-  unanswered        | "The client hasn't answered that one."
 }
 
 // Says yes to the row, and to each option and extra that it's in.

@@ -6,6 +6,7 @@ import ./form { Addition, Form, Mistake }
 import ./history { History }
 import ./moves
 import ./outline { Id, Node }
+import ./refusals { Refusal }
 import ./rows { Row, row_with_id, rows_of }
 import ./scheme { Scheme }
 import ./well_formed { is_well_formed }
@@ -31,12 +32,12 @@ pub data App {
   carried: Id? = none,
   form: Form? = none,
   // Why a form was refused. It takes the form's place until it's closed.
-  form_refusal: edits.Refusal? = none,
+  form_refusal: Refusal? = none,
   // Text that's shown in place of the outline.
   page: Text? = none,
   save_problem: Text? = none,
   // Why the last key did nothing.
-  notice: Text = "",
+  notice: Refusal? = none,
 }
 
 pub fn App.new(take start: Scheme) -> App {
@@ -102,12 +103,8 @@ pub fn App.run(edit self, command: Command) {
     :move_down => moves.down(root, row)
     :move_in => moves.inward(root, row)
     :move_out => moves.outward(root, row)
-  } catch e {
-    @notice = match e {
-      answers.Refusal(refusal) => refusal.message
-      edits.Refusal(refusal) => refusal.message
-    }
-
+  } catch refusal {
+    @notice = refusal
     return
   }
 
@@ -121,18 +118,14 @@ pub fn App.place(self) -> Place {
 }
 
 pub fn App.pick_up(edit self) {
-  if @current().route.is_empty() {
-    @notice = edits.Refusal.whole_room.message
-  } else {
-    @carried = @cursor
-  }
+  if @current().route.is_empty() { @notice = :whole_room } else { @carried = @cursor }
 }
 
 pub fn App.put_down(edit self) {
   id = @carried else return
   root = @scheme().root
   changed = moves.move(root, row_with_id(root, id), @place()) catch refusal {
-    @notice = refusal.message
+    @notice = refusal
     return
   }
 
@@ -145,7 +138,7 @@ pub fn App.put_down(edit self) {
 pub fn App.copy_row(edit self) {
   row = @current()
   changed = copies.duplicate(@scheme().root, row) catch refusal {
-    @notice = refusal.message
+    @notice = refusal
     return
   }
 
@@ -183,7 +176,7 @@ pub fn App.submit(edit self) {
   typed = @form.take() else return
   @carry_out(typed) catch e {
     match e {
-      edits.Refusal(refusal) => @form_refusal = refusal
+      Refusal(refusal) => @form_refusal = refusal
       Mistake(mistake) => @form = Form { ..typed, mistake }
     }
   }
@@ -211,7 +204,7 @@ fn App.carry_out(edit self, typed: Form) {
 
 pub fn App.undo(edit self) {
   position = @position()
-  if not @history.undo() { @notice = "There's nothing to undo." }
+  if not @history.undo() { @notice = :nothing_to_undo }
   @settle_cursor(position)
 }
 

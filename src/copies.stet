@@ -2,12 +2,13 @@
 part proofs/copies
 
 import ./costs { Percent }
-import ./edits { Refusal, add_child, unused_id }
+import ./edits { add_child, unused_id }
 import ./outcomes {
   Outcome, completes, discount_at, discount_taken, is_route, may_pick, settles_part,
 }
 import ./outline { Id, Name, Node, node_at, replaced }
 import ./pricing { Extreme, price_at }
+import ./refusals { Refusal }
 import ./rows { Row, one_step_further, row_in_parent }
 import ./standings { is_row_of }
 import ./well_formed { editing, id_count, is_consistent, is_well_formed, nests_within }

@@ -3,23 +3,12 @@
 import ./costs { Lot, Percent }
 import ./outcomes { is_route }
 import ./outline { Id, Name, Node, node_at, replaced }
+import ./refusals { Refusal }
 import ./rows { Row, row_in_parent, row_with_id }
 import ./scheme { max_nesting }
 import ./standings { is_row_of }
 import ./well_formed {
   answering, editing, has_same_ids, id_count, is_consistent, is_well_formed, nests_within,
-}
-
-pub table Refusal | message: Str {
-  whole_room      | "That can't be done to the whole room."
-  too_deep        | "That would nest the outline more than 40 levels deep."
-  in_group        | "An option can't be optional. Add one such as “None”, at 0, instead."
-  not_a_branch    | "Only a package or a group can be turned into the other."
-  not_an_item     | "Only an item has a quantity."
-  into_itself     | "It can't go after or inside itself."
-  into_item       | "Nothing can go inside an item."
-  no_further      | "It can go no further that way."
-  no_branch_above | "There's no package or group just above it to go into."
 }
 
 pub type Place = before(Id) | after(Id) | end_of(Id)

@@ -1,6 +1,7 @@
 // Rearranges the outline. Each function returns a new outline, for the caller to propose.
-import ./edits { Place, Refusal, insert, locate, parent_at, remove }
+import ./edits { Place, insert, locate, parent_at, remove }
 import ./outline { Node }
+import ./refusals { Refusal }
 import ./rows { Row }
 import ./standings { is_row_of }
 import ./well_formed { editing, has_same_ids, is_consistent, is_well_formed, nests_within }

@@ -63,7 +63,7 @@ fn show_page(edit app: App) {
 fn show_outline(edit app: App) {
   // A notice lasts until the next key.
   ui.intercept_keys(_ => {
-    app.notice.clear()
+    app.notice = none
     false
   })
 
@@ -101,7 +101,10 @@ fn save_warning(app: App) {
 }
 
 fn status_line(app: App, row: Row) {
-  if not app.notice.is_empty() { return ui.text(app.notice, style: Style { color: :yellow }) }
+  if app.notice is some(refusal) {
+    return ui.text(refusal.message, style: Style { color: :yellow })
+  }
+
   root = app.scheme().root
   if root.children.is_empty() {
     return ui.text("Press a to add an item, p for a package or g for a pick-one group.")
