@@ -2,7 +2,7 @@
 import ./answers
 import ./copies
 import ./edits { Place }
-import ./form { Addition, Form, Mistake }
+import ./form { Form, Mistake, Purpose }
 import ./history { History }
 import ./moves
 import ./outline { Id, Node }
@@ -149,26 +149,31 @@ pub fn App.copy_row(edit self) {
   @cursor = variant.id
 }
 
-pub fn App.start_adding(edit self, addition: Addition) {
-  parent = edits.parent_at(@scheme().root, @place())
-  if addition == :extra and parent.kind is :group {
-    @form_refusal = :in_group
-  } else {
-    @form = Form.to_add(addition, parent.name)
+// Opens a form for the row under the cursor, or the reason why there can't be one.
+pub fn App.open_form(edit self, purpose: Purpose) {
+  @form = @form_for(purpose) catch refusal {
+    @form_refusal = refusal
+    return
   }
 }
 
-pub fn App.ask_quantity(edit self) {
-  row = @current()
-  if row.kind is :item(lot) {
-    @form = Form.for_quantity(row.name, lot.quantity)
-  } else {
-    @form_refusal = :not_an_item
+fn App.form_for(self, purpose: Purpose) -> Form {
+  match purpose {
+    :add(addition) => {
+      parent = edits.parent_at(@scheme().root, @place())
+      if addition == :extra and parent.kind is :group { fail Refusal.in_group }
+      Form.to_add(addition, parent.name)
+    }
+    :revise => Form.to_revise(@current())
+    :quantity => {
+      row = @current()
+      :item(lot) = row.kind else fail Refusal.not_an_item
+      Form.for_quantity(row.name, lot.quantity)
+    }
+    :discount => Form.for_discount(@scheme().root.at(@current().route))
+    :budget => Form.for_budget(@scheme().budget)
+    :rates => Form.for_rates(@scheme().rates)
   }
-}
-
-pub fn App.ask_discount(edit self) {
-  @form = Form.for_discount(@scheme().root.at(@current().route))
 }
 
 // Carries out the form and closes it, unless it has a mistake.

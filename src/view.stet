@@ -4,7 +4,6 @@ import extra/tui { Style }
 import ./app { App }
 import ./dialogs
 import ./edits { parent_at }
-import ./form { Form }
 import ./history { History }
 import ./outline_view
 import ./rows { Row, row_with_id }
@@ -127,16 +126,16 @@ fn outline_keys(edit app: App) {
   if ui.is_pressed(:char('y'), help: "choose") or ui.is_pressed(:char(' ')) { app.run(:choose) }
   if ui.is_pressed(:char('n'), help: "reject") { app.run(:reject) }
   if ui.is_pressed(:char('c')) { app.run(:reopen) }
-  if ui.is_pressed(:char('a'), help: "add") { app.start_adding(:item) }
-  if ui.is_pressed(:char('e')) { app.start_adding(:extra) }
-  if ui.is_pressed(:char('p')) { app.start_adding(:package) }
-  if ui.is_pressed(:char('g')) { app.start_adding(:group) }
+  if ui.is_pressed(:char('a'), help: "add") { app.open_form(:add(:item)) }
+  if ui.is_pressed(:char('e')) { app.open_form(:add(:extra)) }
+  if ui.is_pressed(:char('p')) { app.open_form(:add(:package)) }
+  if ui.is_pressed(:char('g')) { app.open_form(:add(:group)) }
   if ui.is_pressed(:char('v')) { app.copy_row() }
-  if ui.is_pressed(:enter) { app.form = Form.to_revise(app.current()) }
-  if ui.is_pressed(:char('x')) { app.ask_quantity() }
-  if ui.is_pressed(:char('%')) { app.ask_discount() }
-  if ui.is_pressed(:char('b'), help: "budget") { app.form = Form.for_budget(app.scheme().budget) }
-  if ui.is_pressed(:char('f')) { app.form = Form.for_rates(app.scheme().rates) }
+  if ui.is_pressed(:enter) { app.open_form(:revise) }
+  if ui.is_pressed(:char('x')) { app.open_form(:quantity) }
+  if ui.is_pressed(:char('%')) { app.open_form(:discount) }
+  if ui.is_pressed(:char('b'), help: "budget") { app.open_form(:budget) }
+  if ui.is_pressed(:char('f')) { app.open_form(:rates) }
   if ui.is_pressed(:char('d')) or ui.is_pressed(:delete) { app.run(:remove) }
   if ui.is_pressed(:char('o')) { app.run(:toggle_extra) }
   if ui.is_pressed(:char('t')) { app.run(:toggle_kind) }
