@@ -142,11 +142,7 @@ pub fn App.copy_row(edit self) {
     return
   }
 
-  // Its ids may have belonged to folded branches that are now gone.
-  variant = changed.at(copies.route_of_copy(row))
-  for inner in rows_of(variant) { _ = @folded.swap_remove(inner.id) }
-  @propose(changed)
-  @cursor = variant.id
+  @propose_addition(changed, changed.at(copies.route_of_copy(row)))
 }
 
 // Opens a form for the row under the cursor, or the reason why there can't be one.
@@ -192,12 +188,7 @@ fn App.carry_out(edit self, typed: Form) {
   match typed.purpose {
     :add(addition) => {
       node = typed.read_node(addition, edits.unused_id(root))
-      changed = edits.insert(root, @place(), node)
-
-      // The id may have belonged to a folded branch that has since been deleted.
-      _ = @folded.swap_remove(node.id)
-      @propose(changed)
-      @cursor = node.id
+      @propose_addition(edits.insert(root, @place(), node), node)
     }
     :revise => @propose(edits.revise(root, row, typed.read_name(), typed.read_lot(row)))
     :quantity => @propose(edits.revise(root, row, row.name, typed.read_lot(row)))
@@ -217,6 +208,16 @@ pub fn App.confirm(edit self) {
   position = @position()
   @history.confirm()
   @settle_cursor(position)
+}
+
+// Proposes an outline that has one new row or branch, which starts unfolded and takes the cursor.
+fn App.propose_addition(edit self, take root: Node, added: Node) {
+  proved require is_well_formed(root)
+
+  // Its ids may have belonged to folded branches that are now gone.
+  for row in rows_of(added) { _ = @folded.swap_remove(row.id) }
+  @propose(root)
+  @cursor = added.id
 }
 
 fn App.propose(edit self, take root: Node) {
