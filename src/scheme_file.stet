@@ -1,4 +1,6 @@
 // A scheme as it's kept in a file: JSON that a person can read and edit.
+part scheme_file_errors
+
 import json { Json }
 import system
 import ./charges { Rates }
@@ -7,9 +9,6 @@ import ./money { Price }
 import ./outline { Answer, Id, Name, Node }
 import ./scheme { Scheme }
 import ./well_formed { id_count, is_well_formed }
-
-// The library cuts an error's path short, from about ten levels down or at a very long name.
-const cut_mark = "..."
 
 data SavedScheme {
   name: Name,
@@ -69,7 +68,7 @@ fn if_set(rate: Percent) -> Percent? {
 pub fn decode(bytes: [u8]) -> Scheme {
   claim if succeeds { is_well_formed(result.root) }
 
-  saved = json.decode_saved<SavedScheme>(bytes) catch e { fail with_whole_path(e, bytes) }
+  saved = json.decode_saved<SavedScheme>(bytes) catch e { fail reportable(e, bytes) }
   var last_id: Id = 0
   children = all_from_saved(saved.contents, edit last_id)
   scheme = Scheme {
@@ -80,44 +79,6 @@ pub fn decode(bytes: [u8]) -> Scheme {
 
   if scheme.flaw() is some(flaw) { fail flaw }
   scheme
-}
-
-// The library's message would hide an unknown field's name, but it's for whoever wrote the file.
-fn with_whole_path(take error: json.Error, bytes: [u8]) -> json.Error {
-  if error.path.ends_with(cut_mark) { error = uncut(error, bytes) }
-  path = system.unquoted_line(error.path)
-  error.with_logged_path(path)
-}
-
-fn uncut(error: json.Error, bytes: [u8]) -> json.Error {
-  file = json.parse(bytes) catch _ { return error }
-  error_within(file.root()) else json.Error { ..error, path: whole_name(error.path, file.root()) }
-}
-
-// Finds the row in a branch that can't be read, by reading each as a room's only row.
-fn error_within(branch: json.Node) -> json.Error? {
-  for index, row in try branch.at("contents").as_list() {
-    alone = `{"name":"Room","contents":[` + row.json() + "]}"
-    _ = json.decode_saved<SavedScheme>(alone) catch e {
-      place = "contents[{index}]"
-      if error_within(row) is some(inner) {
-        return json.Error { ..inner, path: "{place}.{inner.path}" }
-      }
-
-      field = e.path.strip_prefix("contents[0].") else return json.Error { ..e, path: place }
-      return json.Error { ..e, path: "{place}.{whole_name(field, row)}" }
-    }
-  }
-
-  none
-}
-
-// The name of one of the object's fields, given as much of it as a path has.
-fn whole_name(given: Str, object: json.Node) -> Text {
-  if object.get(given) is not none { return given }
-  start = given.strip_suffix(cut_mark) else return given
-  fields = object.as_object() else return given
-  fields.first_where(field => field.name.starts_with(start))?.name else given
 }
 
 fn to_saved(node: Node) -> SavedNode {
