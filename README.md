@@ -1,50 +1,94 @@
 # Room Options Presenter
 
-A full-screen outline of a room's furnishing choices, for a designer to go through with a client. Priced items nest into packages, optional extras and groups from which exactly one is picked. Every branch shows its cheapest and dearest outcome, and options dim as decisions use up the budget. The session ends with a selection sheet and a list of open questions.
+This is a full-screen terminal program in which an interior designer goes through a room's furnishing choices with a client. It shows which choices are still within reach of the budget, and ends by printing a selection sheet and the open questions.
+
+## What the screen shows
+A room is an outline of priced *items*, which nest in two kinds of branch. A *package* holds things that are bought together. A *group* holds *options*, marked `( )`, of which the client picks exactly one. An *extra*, marked `[ ]`, is something that the client may take or leave. Every other row is required, and every row shows its cheapest and dearest cost.
+
+Three totals stand above the outline. **Agreed** is what the client is committed to so far. **At least** and **At most** are the cheapest and dearest ways to settle all that's still open.
+
+A row **dims** when even the cheapest way of finishing the room with it is over budget. A row is struck through when it's *left out*, which means that it, or a branch that it's in, was rejected or passed over.
+
+## An example
+Build the program, and open a copy of the example living room, whose budget is 6,500.
 
     stet build
     cp examples/living-room.json tmp/room.json
-    tmp/main tmp/room.json                            # present it; q finishes and prints the sheet
-    tmp/main tmp/room.json --sheet > tmp/sheet.txt    # just the sheet
+    tmp/main tmp/room.json
 
-Changes are saved in the file as they're made. Name a file that doesn't exist to start an empty room.
+1. Press ↓ four times and then `y`, to choose Velvet set. Agreed goes from 850.00 to 3,650.00.
+2. Press End and then `y`, to take the Antique mirror. Leather corner sofa dims, over by 300.00, and so does Hand-knotted silk, over by 580.00.
+3. Press `q`, and the program prints this sheet.
 
-| Keys | |
+```
+SELECTION SHEET: Living room
+
+  Paint and labour             850.00
+  Seating
+    Velvet set
+      Velvet sofa            2,800.00
+  Antique mirror               650.00
+
+  Total agreed               4,300.00
+  Cheapest finish            5,000.00
+  Dearest finish             9,320.00
+  Budget                     6,500.00
+
+OPEN QUESTIONS
+
+  1. Which one for Legs?
+       Oak                       0.00
+       Brass                   180.00
+  2. Include Footstool?        420.00
+  3. Which one for Rug?
+       Jute                    320.00
+       Wool kilim              940.00
+       Hand-knotted silk     2,400.00 (over budget by 580.00)
+  4. Which one for Windows?
+       Roller blinds           380.00
+       Curtains              1,050.00
+  5. Include Reading corner?   970.00
+```
+
+Changes are saved in the file as they're made, so `tmp/main tmp/room.json --sheet` prints the same sheet again. To start an empty room, name a file that doesn't exist.
+
+## Keys
+| Key | What it does |
 |-|-|
-| ↑ ↓, ← → | Go to a row; fold or unfold a branch |
+| ↑ ↓, Home, End | Go to a row |
+| ← → | Fold or unfold a branch |
 | `y` or Space, `n`, `c` | Choose, reject, or clear the client's answer |
-| `a`, `e`, `p`, `g` | Add an item, an optional extra, a package or a pick-one group |
+| `a`, `e`, `p`, `g` | Add an item, an extra, a package or a group |
 | `v` | Copy a row, with everything in it |
-| Enter, `d` | Change a name or price; delete |
-| `x`, `%`, `f` | Set an item's quantity, any row's discount, or the fee and tax |
-| `o`, `t` | Make a row optional or required; turn a package into a group or back |
+| Enter | Change a name or price |
+| `d` or Delete | Delete a row |
+| `x`, `%` | Set an item's quantity, or any row's discount |
+| `b`, `f` | Set the budget, or the fee and tax |
+| `o` | Make a row optional or required |
+| `t` | Turn a package into a group, or back |
 | `K` `J`, `>` `<`, or Shift and an arrow | Move a row up, down, in or out |
-| `m` | Pick a row up, and put it down anywhere |
-| `b`, `u`, `s`, `?`, `q` | Budget, undo, look at the sheet, list the keys, finish |
+| `m` | Pick a row up, carry it anywhere, and put it down |
+| `u`, `s`, `?`, `q` | Undo, look at the sheet, list the keys, or finish |
 
-A number typed straight into a price, a quantity, a percentage or the budget replaces it. Enter alone keeps it, Backspace edits it, and Ctrl-U clears it. A blank quantity is 1, and a blank budget, discount, fee or tax is none. If `e` or `x` is refused, the reason stays until Esc, and nothing that's typed meanwhile has any effect.
+## The finer rules
+**Warnings.** A change that would undo a client's choice asks first. Enter goes ahead, and Esc leaves things as they are.
 
-An item costs its price times its quantity, less its discount, rounded once to the cent. It takes its own discount, or else that of the nearest branch around it that has one, so 0 keeps it at full price. The fee is a percentage of the subtotal, and the tax of the subtotal plus the fee. The totals and the dimming include both, and the figures beside rows don't. The working for a quantity or a discount is below the outline while the cursor is on its row, and on the sheet.
+**Prices.** An item costs the price of one times its quantity, less its discount, rounded once to the cent. It takes its own discount, or else that of the nearest branch around it that has one, the room included. So discounts never combine, and 0 keeps an item at full price. The fee is a percentage of the subtotal, and the tax is a percentage of the subtotal plus the fee. Each is rounded to the cent. The totals and the dimming include both, and the figures beside rows and open questions don't.
 
-In the file, these are the numbers `quantity` on an item, `discount` on any row, and `fee` and `tax` beside `budget`. A file that has any of them can't be opened by a version of the program from before they were added.
+**Forms.** A number that's typed straight into a field replaces the one that was there. Enter alone keeps it, Backspace edits it, and Ctrl-U clears it. A blank quantity is 1, and a blank budget, discount, fee or tax is none.
 
-A copy goes just after its original, with " (copy)" added to its name, and the client's answers come along. A group has only one pick, so a copy of that pick starts unanswered, and is left out until the client switches to it.
-
-A change that undoes a client's choice asks first. The warning says if a row that was left out would be bought, and what Agreed would go from and to. In a warning or an open question, a row whose name is repeated is given by its path, as in "Seating / Velvet set / Legs".
-
-An empty package counts as 0.00, and says "nothing in it yet". It's an open question until it's filled or left out.
-
-`( )` marks an option and `[ ]` an extra. A dim row is out of reach, and a struck one is left out. If the name on the cursor's row is cut short, it's given whole below the outline.
+NOTES.md has the rest of the rules, including those for editing the file by hand.
 
 ## Limits
 - On a screen of 80 by 24, the cursor's name is shown whole if it's up to 150 columns wide. A longer name, or one on a smaller screen, may be cut.
 - On a very small screen, such as 30 by 14, the totals and the keys can leave no room for rows.
-- Where "nothing in it yet" doesn't fit after a name, it takes the place of "left out" or "over by". If the screen is too narrow for those notes, it may be cut.
+- An empty package says "nothing in it yet". Where that doesn't fit after its name, it takes the place of "left out" or "over by". If the screen is too narrow for those notes, it may be cut.
 - Rows whose whole paths match read alike in warnings and open questions.
 - While a row is carried, a form's key does nothing and gives no reason. So an `m` typed next, as part of a name, puts the row down.
 - Closing the terminal while it says "Not saved" loses that work.
 - The closing sheet is the scheme on the screen, even if its file was edited elsewhere.
 - An open option's figures on the sheet count answers kept inside it, without listing them.
+- A file with a quantity, discount, fee or tax can't be opened by a version of the program from before those were added.
 - An unknown field's name may be cut short in the message if it's over 100 bytes long.
 - A warning about thousands of rows can be slow to open and to scroll.
 - No price is negative, and an outline nests at most 40 levels deep.
@@ -53,7 +97,7 @@ An empty package counts as 0.00, and says "nothing in it yet". It's an open ques
 ## What's proved
 The proofs cover what the program works out. That the keys do the right thing, and that the screen and the printed sheet show those results, is only tested. No proof rules out a panic.
 
-To *complete* a scheme is to settle every open question, keeping the client's answers. A package or group with nothing in it counts as free. A row is *agreed* if it, and each branch that it's in, is required or has the client's yes. It's *left out* if it, or a branch that it's in, was rejected or passed over. It's *chosen* if the client said yes to it, or it's an agreed part of something that they said yes to.
+A *scheme* is an outline with its budget, fee and tax. To *complete* it is to settle every open question, keeping the client's answers. A package or group with nothing in it counts as free. A row is *agreed* if it, and each branch that it's in, is required or has the client's yes. It's *chosen* if the client said yes to it, or it's an agreed part of something that they said yes to.
 
 - **Costs.** An item's cost, the fee and the tax follow the rules above to the cent, with halves rounding up. No discount makes an item dearer or its cost negative, and a charge that isn't set is 0.
 - **Dimming.** A row is out of reach exactly when there's a budget, and even the cheapest way of completing the scheme with that row costs more, with discounts, fee and tax. "Over by" is the difference. A row that's left out is priced as if the client switched to it.
@@ -77,17 +121,12 @@ To *complete* a scheme is to settle every open question, keeping the client's an
 src/outcomes.stet, src/standings.stet and src/well_formed.stet define these terms exactly.
 
 ## What's only tested
-- That the screen draws those results on the right rows, and shows the warning in the right words. Generated sessions are played through the real keys, changing prices, quantities, discounts, the fee, the tax and the budget as well as the outline. The dimming, the marks and strikes, the figures beside each row, the totals above them and the line below are compared with a model that lists every completion.
-- That a warning shows its figures, and keeps them in view while it scrolls. That warnings and questions give a path just where a name is repeated, and that an empty package's row says so.
-- That nothing typed after a refused form changes the scheme before Esc.
-- That the cursor's whole name is on the screen, with the totals, the rates, its row, its working and its cheapest finish, for generated names, depths and prices.
-- That an edit does what was asked, such as putting a row in the right place, that it changes nothing else, and that a fair move or addition is accepted. Each answer, edit and move is tried on every row of generated outlines.
-- That `v` and the forms act on the cursor's row, and that a copy is made without asking, is unfolded, and takes the cursor.
-- That a number typed straight away replaces the old one, and that other keys edit it. That a bad entry is refused with its form left open, and that a quantity, a discount, the fee or the tax is set without asking.
-- Turning the sheet's lines and questions into text, with their order, numbers, figures and working. The printed page is compared with the same model.
-- That a scheme reads back as it was saved, and that a file which can't be understood, or which another program has changed, is never overwritten. That a field which isn't known, or a number that breaks a limit, is named with its place. That a session's work ends up in the file or is printed, and that `q` prints the sheet either way. Saving is tried through kills, power cuts, a full disk and two sessions on one file.
-- That no key makes the program panic.
-- Speed: a script runs the built program on 10,000 rows.
+- **The screen.** Generated sessions are played through the real keys. The dimming, marks, strikes, figures and totals are compared with a model that lists every completion. Other tests check that the cursor's whole name and its working stay in view with the totals, and that an empty package says so.
+- **The words** of warnings and of the sheet are compared with that model, including their figures, the paths of repeated names, and the order of the questions. A warning's figures stay in view while it scrolls.
+- **Edits.** Each answer, edit, copy and move is tried on every row of generated outlines. It has to be accepted if it's fair, do what was asked, and change nothing else.
+- **Forms.** Tests check how a number is replaced or edited, that a bad entry leaves its form open, and that nothing typed after a refused form changes the scheme before Esc.
+- **Files.** A scheme reads back as it was saved, and a bad field is named with its place. A file that can't be understood, or that another program has changed, is never overwritten. A session's work ends up in the file or is printed, and `q` prints the sheet either way. Saving is tried through kills, power cuts, a full disk and two sessions on one file.
+- **Panics and speed.** Generated keys and clicks cause no panic, and a script runs the built program on 10,000 rows.
 
 ## What's checked at run time
 Names, amounts, quantities, percentages and the limit on price times quantity are checked as they're typed or read, and a file's answers and depth as it's opened. Each change is also checked again for the answers and the depth, though it's proved to pass.
