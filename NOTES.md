@@ -24,12 +24,18 @@ These use the terms that README.md defines, such as *agreed*, *chosen* and *left
 - The last option of a group can't be ruled out, and is an open question until it's picked. If it's deleted or moved away, those that were ruled out come back, after a warning.
 - A row loses its answer when it leaves or enters a group, or when its parent turns from a package into a group or back. An extra keeps its answer from package to package, and one that became an option is an extra again once it's back in a package. A row keeps its own quantity and discount through other edits and moves.
 - A new or carried row goes at the end of the branch under the cursor if that's unfolded, and otherwise just after the cursor.
-- A copy is unfolded throughout, takes the cursor, and is one step to undo. Nothing can be copied while a row is carried.
+- A copy goes just after its original, with " (copy)" added to its name alone. All else is the same, answers included, except that a copy of a group's pick starts unanswered, and keeps the answers inside it. It's unfolded throughout, takes the cursor, and is one step to undo. The room can't be copied, and nothing can while a row is carried.
 - Undo goes back to the start of the session, and isn't saved.
 
 ### Warnings
-- A "move" in rule 3 is any change or undo, and README.md lists just what asks first. So deleting something rejected asks only if there's a yes inside it, and undoing a copy asks if it's chosen or has a yes inside it. Adding or copying a row doesn't ask, and no change asks just because it alters a cost or Agreed.
-- A warning lists what the client said yes to first, and scrolls if it's long. If Agreed would change, both figures stay in view below the list.
+- A "move" in rule 3 is any change or undo. It undoes a choice, and so asks first, exactly when it would do one of these:
+  - clear or reverse a yes or a no, on a row that stays
+  - remove a row that's chosen or has a yes, or stop it from counting
+  - leave a chosen row agreed, but no longer chosen
+  - bring back a row that's left out
+
+  So deleting something rejected asks only if there's a yes inside it. Adding or copying a row doesn't ask, and no change asks just because it alters a cost or Agreed.
+- A warning lists just those rows, though a branch stands for the unanswered rows in it. What the client said yes to comes first, and a long list scrolls. If Agreed would change, both figures stay in view below the list.
 - A line about a row that was left out, and would become agreed, ends in "It would be bought." A chosen row that would stay agreed, but no longer be chosen, is said to be still bought. Once that's confirmed, it's an ordinary required part, which can be deleted without asking.
 
 ### The screen

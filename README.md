@@ -3,7 +3,7 @@
 This is a full-screen terminal program in which an interior designer goes through a room's furnishing choices with a client. It shows which choices are still within reach of the budget, and ends by printing a selection sheet and the open questions.
 
 ## What the screen shows
-A room is an outline of priced *items*, which nest in two kinds of branch. A *package* holds things that are bought together. A *group* holds *options*, marked `( )`, of which the client picks exactly one. An *extra*, marked `[ ]`, is something that the client may take or leave. Every other row is required, and every row shows its cheapest and dearest cost.
+A room is an outline of priced *items*, which nest in two kinds of branch. A *package* holds things that are bought together. A *group* holds *options*, marked `( )`, of which the client picks exactly one. An *extra*, marked `[ ]`, is something that the client may take or leave. The remaining rows are required. Each row shows its cheapest and dearest cost.
 
 Three totals stand above the outline. **Agreed** is what the client is committed to so far. **At least** and **At most** are the cheapest and dearest ways to settle all that's still open.
 
@@ -99,30 +99,22 @@ The proofs cover what the program works out. That the keys do the right thing, a
 
 A *scheme* is an outline with its budget, fee and tax. To *complete* it is to settle every open question, keeping the client's answers. A package or group with nothing in it counts as free. A row is *agreed* if it, and each branch that it's in, is required or has the client's yes. It's *chosen* if the client said yes to it, or it's an agreed part of something that they said yes to.
 
-- **Costs.** An item's cost, the fee and the tax follow the rules above to the cent, with halves rounding up. No discount makes an item dearer or its cost negative, and a charge that isn't set is 0.
-- **Dimming.** A row is out of reach exactly when there's a budget, and even the cheapest way of completing the scheme with that row costs more, with discounts, fee and tax. "Over by" is the difference. A row that's left out is priced as if the client switched to it.
-- **Ranges.** A branch's cheapest and dearest figures can each be reached, and no way of completing it falls outside them. They take in the discount of a branch around it. The same holds for At least and At most, with fee and tax.
-- **Rejected packages.** Nothing inside a branch that's left out affects the agreed subtotal, fee, tax or total, or At least or At most.
-- **Rows.** Everything in the outline has a row, with the right answer and discount, and is rightly found to be agreed, undecided or left out. No way of completing the scheme buys a row that's left out.
-- **Warnings.** A change or an undo waits for Enter in a warning exactly when it would do one of these:
-  - clear or reverse a yes or a no, on a row that stays
-  - remove a chosen row, or stop it from counting
-  - leave a chosen row agreed, but no longer chosen
-  - bring back a row that's left out
-
-  Just those rows are picked for the warning, though a branch may stand for the unanswered rows in it, and the reason that's found for each is true. A row is marked as one that would be bought exactly when it was left out and would be agreed. The warning's two figures are what Agreed is before and after confirming, with fee and tax. Canceling leaves the scheme and what can be undone as they were.
-- **What's chosen stays chosen.** Over any number of changes and undos, a row that's chosen and agreed stays so, until a warning about it or its branch is confirmed. Its cost isn't protected: a new price, quantity or discount, or a move under another discount, changes that without asking.
+- **Costs.** An item's cost, the fee and the tax follow the rules above to the cent, with halves rounding up.
+- **Dimming.** A row is out of reach exactly when there's a budget, and even the cheapest completion with that row costs more. "Over by" is the difference. A row that's left out is priced as if the client switched to it.
+- **Ranges.** A branch's cheapest and dearest figures can each be reached, and no completion falls outside them. The same holds for At least and At most.
+- **What counts.** Every row is rightly found to be agreed, undecided or left out. Nothing inside a branch that's left out affects Agreed, At least or At most.
+- **Warnings.** A change or an undo waits for confirmation exactly when it would undo a choice, as NOTES.md defines that. So a chosen row stays chosen until a warning about it or its branch is confirmed, though its cost can change without asking. A warning's two figures are Agreed before and after confirming, and canceling changes nothing.
 - **Undo** goes back to the version before the last change that hasn't been undone.
-- **Copies.** Any row but the room can be copied. The copy comes just after its original, and nothing else in the outline changes. It's the same throughout, except that its name ends in " (copy)", and a copy of a group's pick is unanswered. It has the original's cheapest and dearest figures. Changing one row's name, price, quantity or own discount changes no other row's, so a copy and its original are revised apart.
-- **A well-formed outline.** In a file that opens, and after any change or undo, no group has two picks or all of its options ruled out, no required part has an answer, and nothing nests more than 40 deep. A move neither loses nor repeats a row.
-- **The sheet.** The selection has every agreed item and agreed choice, has nothing that isn't agreed, and adds up to the subtotal. The subtotal, fee and tax add up to Total agreed, which is the screen's Agreed. The open questions are exactly the unanswered extras, the groups with no pick and the empty packages, apart from the room and those that are left out. If there are none, Total agreed is the final cost, and no empty package or group in the room is bought. Which options are listed under a question, and the amount on each item's line, are only tested.
+- **Copies.** A copy has its original's cheapest and dearest figures. Changing a name, price, quantity or own discount in one never changes the other's.
+- **A well-formed outline.** No group ever has two picks or all of its options ruled out, no required part has an answer, and nothing nests more than 40 deep. A move neither loses nor repeats a row.
+- **The sheet.** The selection has every agreed item and choice, and nothing that isn't agreed. With the fee and tax, it adds up to the screen's Agreed. The open questions are exactly the unanswered extras, the groups with no pick and the empty packages, apart from the room and those that are left out. If there are none, Total agreed is the final cost. Which options are listed under a question, and the amount on each item's line, are only tested.
 - **Saving.** Saving is the only thing that writes a file, and it succeeds only if the write does. That the file then holds your scheme, and that you're told when a save fails, are only tested.
 
 src/outcomes.stet, src/standings.stet and src/well_formed.stet define these terms exactly.
 
 ## What's only tested
 - **The screen.** Generated sessions are played through the real keys. The dimming, marks, strikes, figures and totals are compared with a model that lists every completion. Other tests check that the cursor's whole name and its working stay in view with the totals, and that an empty package says so.
-- **The words** of warnings and of the sheet are compared with that model, including their figures, the paths of repeated names, and the order of the questions. A warning's figures stay in view while it scrolls.
+- **Wording.** The printed sheet is compared with the same model, as are the names, purchases and figures in a warning.
 - **Edits.** Each answer, edit, copy and move is tried on every row of generated outlines. It has to be accepted if it's fair, do what was asked, and change nothing else.
 - **Forms.** Tests check how a number is replaced or edited, that a bad entry leaves its form open, and that nothing typed after a refused form changes the scheme before Esc.
 - **Files.** A scheme reads back as it was saved, and a bad field is named with its place. A file that can't be understood, or that another program has changed, is never overwritten. A session's work ends up in the file or is printed, and `q` prints the sheet either way. Saving is tried through kills, power cuts, a full disk and two sessions on one file.
